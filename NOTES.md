@@ -1,0 +1,15 @@
+# Notes
+
+## Open questions about the spec
+- **May a step end just past a block?** C allows that, but here it's refused. A block that fills its slot ends where its neighbor starts, so that offset would resolve to the neighbor. Padding each block by a byte would allow it, but would break the rule of the smallest class.
+- **What does an empty block resolve to?** It has no offset inside it. Its start resolves to it anyway, with a length of 0, so that it can be freed and told apart from other blocks.
+- **When does a class have an alignment?** Here, when all of its slots do. A 48-byte slot that happens to lie on a multiple of 32 doesn't serve a request for that alignment.
+
+## Rules that always hold
+1. Every offset inside a live block resolves to that block's exact start and requested length, and no other offset resolves to a block, apart from an empty block's start.
+2. A copy, a fill or a string operation that would cross either block's end writes nothing, and one that fits is never refused.
+3. Each request uses the smallest class that holds it with the required alignment.
+4. Nothing that I do to one block changes another block's bytes or bounds.
+5. A step never takes me out of the block that I started in.
+6. A bounds lookup takes constant time, and doesn't divide.
+7. Memory that I free can be used again, for blocks of any size.
