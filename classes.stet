@@ -1,0 +1,81 @@
+// The size classes, and the arithmetic that finds a slot without dividing.
+//
+// A class is known by the size of its slots. The sizes go up by 16 as far as 128, then by four
+// steps to each doubling (160, 192, 224, 256, 320 and so on), and from 128 KiB by whole zones.
+
+pub const zone_bits = 15
+pub const zone_size = 1 << zone_bits
+const smallest_class = 16
+
+// No list is longer than this, so no region is.
+pub const max_size = 1 << 48
+
+pub type Length = Int where 0 <= it <= max_size
+pub type ClassSize = Int where smallest_class <= it <= max_size
+
+// Returns the smallest class that holds this many bytes, and whose slots all have this alignment.
+pub fn class_for(length: Length, alignment: Int) -> ClassSize {
+  require alignment.is_power_of_two()
+  claim serves(result, length, alignment) by bits
+  claim every other: ClassSize {
+    if serves(other, length, alignment) { result <= other }
+  } by bits
+
+  last = max(length, 1) - 1
+
+  // An alignment beyond a zone's is met by choosing the zone, and needs no larger slot.
+  step = min(max(1 << step_bits(last), alignment), zone_size)
+  (last | (step - 1)) + 1
+}
+
+spec fn serves(size: ClassSize, length: Length, alignment: Int) -> Bool {
+  is_class(size) and size >= length and (size & (alignment - 1) == 0 or size % zone_size == 0)
+}
+
+// Four steps to a doubling are the numbers that have at most three significant bits.
+spec fn is_class(size: ClassSize) -> Bool {
+  size % zone_size == 0 or (size <= 128 * 1024 and size % 16 == 0 and has_three_bits(size))
+}
+
+spec fn has_three_bits(size: ClassSize) -> Bool {
+  any shift in 0..16 { size < 8 << shift and size & ((1 << shift) - 1) == 0 }
+}
+
+// Classes lie 2^result bytes apart, around the one whose slots have a byte at this position.
+fn step_bits(position: Length) -> Int { max(position.bit_width() - 3, 4) }
+
+// A run is a row of zones that's cut into slots of one class. In a class of whole zones, each block
+// has a run to itself.
+pub fn is_whole_zones(size: ClassSize) -> Bool { size & (zone_size - 1) == 0 }
+
+// The other classes share their runs. None of them is larger than this, or needs a longer run.
+pub const max_shared_size = 4 * zone_size
+pub const max_shared_run = 8 * zone_size
+
+pub type SharedSize = Int where smallest_class <= it <= max_shared_size
+
+// Rounding a reciprocal up adds less than position / 2^35 to a quotient. That's under 1 / size, and
+// so can't reach the next whole number, as long as max_shared_run * max_shared_size <= 2^35.
+const reciprocal_bits = 35
+
+pub fn reciprocal_of(size: SharedSize) -> u32 { u32((1 << reciprocal_bits) / size + 1) }
+
+// Returns the number of the slot that has this position of a run. A run with one slot has a
+// reciprocal of 0, and may be of any length.
+pub fn slot_number(position: Length, reciprocal: u32) -> Int {
+  (position * reciprocal) >> reciprocal_bits
+}
+
+pub proof fn multiplying_divides(position: Length, size: SharedSize) {
+  require position < max_shared_run
+  claim slot_number(position, reciprocal_of(size)) == position / size
+
+  reciprocal = (1 << reciprocal_bits) / size + 1
+  slot = position / size
+  prove 1 << reciprocal_bits < reciprocal * size <= (1 << reciprocal_bits) + size
+  prove slot * size <= position < (slot + 1) * size
+  prove position * size < 1 << reciprocal_bits
+  prove position * reciprocal * size < ((position + 1) << reciprocal_bits)
+  prove position * reciprocal < (slot + 1) << reciprocal_bits
+  prove position * reciprocal >= slot << reciprocal_bits
+}
