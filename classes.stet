@@ -54,6 +54,22 @@ pub const max_shared_run = 8 * zone_size
 
 pub type SharedSize = Int where smallest_class <= it <= max_shared_size
 
+pub const shared_count = 48
+
+// Counts the classes that are smaller than this one.
+pub fn number_of(size: SharedSize) -> Int {
+  last = size - 1
+  bits = step_bits(last)
+  (bits - 4) * 4 + (last >> bits)
+}
+
+// Returns the fewest zones whose slots would leave at most a sixteenth of them over.
+pub fn usual_run_zones(size: SharedSize) -> Size {
+  var run_size = zone_size
+  while run_size % size > run_size / 16 { run_size += zone_size }
+  run_size / zone_size
+}
+
 // Rounding a reciprocal up adds less than position / 2^35 to a quotient. That's under 1 / size, and
 // so can't reach the next whole number, as long as max_shared_run * max_shared_size <= 2^35.
 const reciprocal_bits = 35

@@ -32,3 +32,10 @@ test "the first and last bytes of every slot give its number" {
     }
   }
 }
+
+test "each shared class has its own number, and a run that its reciprocal covers" {
+  for number, size in plain.classes_up_to(max_shared_size) {
+    expect number_of(size) == number and number < shared_count
+    expect size <= usual_run_zones(size) * zone_size <= max_shared_run
+  }
+}
