@@ -28,7 +28,12 @@ pub type Region {
 pub data Block { start: Size, length: Size, class_size: Size }
 
 // Why a call was refused. A call that's refused writes nothing.
-pub type Refusal = out_of_memory | negative_length(Int) | bad_alignment(Int)
+pub type Refusal =
+  | out_of_memory
+  | negative_length(Int)
+  | bad_alignment(Int)
+  | no_block(Int)
+  | not_a_start(Int)
 
 Refusal is Shown {
   fn text(self) -> Text {
@@ -36,6 +41,8 @@ Refusal is Shown {
       :out_of_memory => "the region has no room for the block"
       :negative_length(length) => "a block can't be {length} bytes long"
       :bad_alignment(alignment) => "the alignment {alignment} isn't a power of two"
+      :no_block(at) => "offset {at} isn't in a live block"
+      :not_a_start(at) => "offset {at} isn't the start of its block"
     }
   }
 }
@@ -63,6 +70,7 @@ const unused_zone = Zone {
 const entry_size = 2
 const free_entry = zone_size + 1
 
+fn Zone.slot_of(self, at: Int) -> Int { classes.slot_number(at - @run_start, @reciprocal) }
 fn Zone.entry_at(self, slot: Int) -> Int { @entries_at + slot * entry_size }
 
 // Makes an empty region of this many bytes, rounded down to whole zones. That includes its side
@@ -90,7 +98,7 @@ pub inline fn Region.bounds(self, at: Int) -> Block? {
   claim never allocates
 
   zone = try @zones.get(at >> zone_bits)
-  slot = classes.slot_number(at - zone.run_start, zone.reciprocal)
+  slot = zone.slot_of(at)
   if slot >= zone.slot_count { return none }
 
   entry = Int(@memory.load_le16(zone.entry_at(slot)))

@@ -1,7 +1,6 @@
 import lowfat { Block, Region }
 import ../plain
-
-const zone = 32 * 1024
+import ./helpers { fill_region, zone }
 
 test "every offset in a block resolves to it, and the rest of its slot resolves to nothing" {
   var region = Region.new(1 << 20)
@@ -27,14 +26,6 @@ test "empty blocks are distinct" {
   second = region.allocate(0, alignment)
   expect first != second and region.bounds(first)?.length == 0
   expect region.bounds(first + 1) is none
-}
-
-// Allocates until the region is full.
-fn fill_region(edit region: Region, length: Int) -> List<Int> {
-  var starts = List<Int>()
-  loop {
-    starts.push(region.allocate(length) catch :out_of_memory { return starts })
-  }
 }
 
 test "in a full region of any class, the blocks resolve and the gaps between them don't" {

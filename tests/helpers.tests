@@ -1,0 +1,11 @@
+import lowfat { Region }
+
+pub const zone = 32 * 1024
+
+// Allocates until the region is full.
+pub fn fill_region(edit region: Region, length: Int) -> List<Int> {
+  var starts = List<Int>()
+  loop {
+    starts.push(region.allocate(length) catch :out_of_memory { return starts })
+  }
+}
