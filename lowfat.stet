@@ -7,7 +7,7 @@
 
 pub module
 
-part allocator
+part access, allocator
 
 import cost
 import ./classes { ClassSize, Length, SharedSize, zone_bits, zone_size }
@@ -27,6 +27,9 @@ pub type Region {
 // Where a live block is, and how long it is. Its slot has room for class_size bytes.
 pub data Block { start: Size, length: Size, class_size: Size }
 
+// Returns the offset just past the block's last byte.
+pub fn Block.end(self) -> Int { @start + @length }
+
 // Why a call was refused. A call that's refused writes nothing.
 pub type Refusal =
   | out_of_memory
@@ -34,6 +37,7 @@ pub type Refusal =
   | bad_alignment(Int)
   | no_block(Int)
   | not_a_start(Int)
+  | out_of_bounds(Int, Int)
 
 Refusal is Shown {
   fn text(self) -> Text {
@@ -43,6 +47,7 @@ Refusal is Shown {
       :bad_alignment(alignment) => "the alignment {alignment} isn't a power of two"
       :no_block(at) => "offset {at} isn't in a live block"
       :not_a_start(at) => "offset {at} isn't the start of its block"
+      :out_of_bounds(at, count) => "going {count} bytes from offset {at} would leave its block"
     }
   }
 }

@@ -1,0 +1,86 @@
+// Checked stepping, reading, writing, copying and filling. Each call checks all of its bounds
+// before it writes a byte.
+
+part of lowfat
+
+// Moves an offset forward or back inside its block. Use this in place of +, since an offset that
+// has strayed into another block can't be told from one that was meant for it.
+pub fn Region.step(self, at: Int, distance: Int) -> Size fails Refusal {
+  claim succeeds
+    == (@bounds(at) is some(block)
+      and (distance == 0 or block.start <= at + distance < block.start + block.length))
+  claim if succeeds { result == at + distance }
+
+  block = @bounds(at) else fail :no_block(at)
+  if not block.start - at <= distance < block.end() - at and distance != 0 {
+    fail :out_of_bounds(at, distance)
+  }
+
+  at + distance
+}
+
+// Lends the bytes, without copying them.
+pub fn Region.read_bytes(self, at: Int, count: Int) -> [u8] fails Refusal {
+  claim succeeds == @fits(at, count)
+  claim if succeeds { result == @memory[at..at + count] }
+
+  @check_range(at, count)
+  @memory[at..at + count]
+}
+
+pub fn Region.write_bytes(edit self, at: Int, bytes: [u8]) fails Refusal {
+  claim succeeds == (old self).fits(at, bytes.size)
+  claim if succeeds { @is_overwritten(old self, at, bytes) } else { identical(self, old self) }
+
+  @check_range(at, bytes.size)
+  @memory[at..at + bytes.size].copy_from(bytes)
+}
+
+// The two ranges may overlap, as in C's memmove.
+pub fn Region.copy_bytes(edit self, to: Int, from: Int, count: Int) fails Refusal {
+  claim succeeds == ((old self).fits(to, count) and (old self).fits(from, count))
+  claim if succeeds {
+    @is_overwritten(old self, to, old @memory[from..from + count])
+  } else {
+    identical(self, old self)
+  }
+
+  @check_range(to, count)
+  @check_range(from, count)
+  @memory.copy_items(from, to, count)
+}
+
+pub fn Region.fill_bytes(edit self, at: Int, byte: u8, count: Int) fails Refusal {
+  claim succeeds == (old self).fits(at, count)
+  claim if succeeds {
+    @differs_only_in(old self, at, count) and every i in at..at + count { @memory[i] == byte }
+  } else {
+    identical(self, old self)
+  }
+
+  @check_range(at, count)
+  @memory[at..at + count].fill(byte)
+}
+
+inline fn Region.check_range(self, at: Int, count: Int) fails Refusal {
+  block = @bounds(at) else fail :no_block(at)
+  if not 0 <= count <= block.end() - at { fail :out_of_bounds(at, count) }
+}
+
+// Whether these bytes all lie in one live block.
+spec fn Region.fits(self, at: Int, count: Int) -> Bool {
+  @bounds(at) is some(block)
+    and count >= 0
+    and block.start <= at
+    and at + count <= block.start + block.length
+}
+
+spec fn Region.is_overwritten(self, before: Region, at: Int, bytes: [u8]) -> Bool {
+  @differs_only_in(before, at, bytes.size) and every i, byte in bytes { @memory[at + i] == byte }
+}
+
+spec fn Region.differs_only_in(self, before: Region, at: Int, count: Int) -> Bool {
+  identical(self, Region { ..before, memory: @memory })
+    and @memory.size == before.memory.size
+    and every i in 0..@memory.size { at <= i < at + count or @memory[i] == before.memory[i] }
+}
