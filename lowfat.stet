@@ -7,7 +7,7 @@
 
 pub module
 
-part access, allocator
+part access, allocator, strings
 
 import cost
 import ./classes { ClassSize, Length, SharedSize, zone_bits, zone_size }
@@ -38,6 +38,8 @@ pub type Refusal =
   | no_block(Int)
   | not_a_start(Int)
   | out_of_bounds(Int, Int)
+  | unterminated(Int)
+  | zero_in_text(Int)
 
 Refusal is Shown {
   fn text(self) -> Text {
@@ -48,6 +50,8 @@ Refusal is Shown {
       :no_block(at) => "offset {at} isn't in a live block"
       :not_a_start(at) => "offset {at} isn't the start of its block"
       :out_of_bounds(at, count) => "going {count} bytes from offset {at} would leave its block"
+      :unterminated(at) => "the string at offset {at} has no zero before its block ends"
+      :zero_in_text(position) => "byte {position} of the text is a zero"
     }
   }
 }

@@ -1,10 +1,5 @@
 import lowfat { Region }
-
-fn block_of(edit region: Region, bytes: [u8]) -> Int {
-  start = region.allocate(bytes.size)
-  region.write_bytes(start, bytes)
-  start
-}
+import ./helpers { block_of }
 
 test "a step stays in its block, even when a neighbor starts at its end" {
   var region = Region.new(1 << 20)

@@ -1,0 +1,77 @@
+// Strings as C has them, which end at a zero byte. The search for that byte stops at the block's
+// end, and a string that doesn't fit is refused and never cut short.
+
+part of lowfat
+
+// Counts the bytes before the string's zero.
+pub fn Region.string_length(self, at: Int) -> Size fails Refusal {
+  claim succeeds == @has_string(at)
+  claim if succeeds { @is_string(at, result) }
+
+  block = @bounds(at) else fail :no_block(at)
+  @memory[at..block.end()].find(0) else fail :unterminated(at)
+}
+
+// Lends the bytes before the string's zero.
+pub fn Region.read_string(self, at: Int) -> [u8] fails Refusal {
+  claim succeeds == @has_string(at)
+  claim if succeeds {
+    @is_string(at, result.size) and result == @memory[at..at + result.size]
+  }
+
+  @memory[at..at + @string_length(at)]
+}
+
+// Writes the text, and then a zero. The text can't have one, or it would read back shorter.
+pub fn Region.write_string(edit self, at: Int, text: [u8]) fails Refusal {
+  claim succeeds == ((old self).fits(at, text.size + 1) and not text.has(0))
+  claim if succeeds { @is_overwritten(old self, at, text + [0]) } else { identical(self, old self) }
+
+  @check_range(at, text.size + 1)
+  if text.find(0) is some(position) { fail :zero_in_text(position) }
+  @memory[at..at + text.size].copy_from(text)
+  @memory[at + text.size] = 0
+}
+
+// Copies a string with its zero, as C's strcpy does. The two may overlap.
+pub fn Region.copy_string(edit self, to: Int, from: Int) fails Refusal {
+  claim if fails { identical(self, old self) }
+  claim if succeeds { (old self).has_string(from) }
+  claim every length: Size {
+    if (old self).is_string(from, length) {
+      succeeds == (old self).fits(to, length + 1)
+        and if succeeds {
+          @is_overwritten(old self, to, old @memory[from..from + length + 1])
+        }
+    }
+  }
+
+  @copy_bytes(to, from, @string_length(from) + 1)
+}
+
+// Adds a string to the end of another, as C's strcat does. The two may be the same.
+pub fn Region.append_string(edit self, to: Int, from: Int) fails Refusal {
+  claim if fails { identical(self, old self) }
+  claim if succeeds { (old self).has_string(to) and (old self).has_string(from) }
+
+  // The first string's zero is inside its block, so the copy is checked against that block.
+  @copy_string(to + @string_length(to), from)
+}
+
+// Returns -1 if the left string sorts first, 1 if the right one does, and 0 if they're equal. Bytes
+// are compared as unsigned numbers.
+pub fn Region.compare_strings(self, left: Int, right: Int) -> Int fails Refusal {
+  (first, second) = (@read_string(left), @read_string(right))
+  if first == second { 0 } else if first.less(second) { -1 } else { 1 }
+}
+
+// Whether there's a zero between this offset and the end of its block.
+spec fn Region.has_string(self, at: Int) -> Bool {
+  @bounds(at) is some(block) and any i in at..block.start + block.length { @memory.get(i) == 0 }
+}
+
+spec fn Region.is_string(self, at: Int, length: Int) -> Bool {
+  @fits(at, length + 1)
+    and @memory.get(at + length) == 0
+    and every i in at..at + length { @memory.get(i) != 0 }
+}
