@@ -1,0 +1,218 @@
+// Compares a Region with a plain heap, in which each block is its own list and a lookup tries every
+// block. The plain heap takes only each block's start from the real one.
+
+import codec
+import lowfat { Block, Refusal, Region }
+import random
+import ../plain
+import ./helpers { zone }
+
+data PlainBlock { start: Int, class_size: Int, bytes: List<u8> }
+type PlainHeap { blocks: List<PlainBlock> = [] }
+
+// Returns which block has this offset, and where in it the offset is.
+fn PlainHeap.locate(self, at: Int) -> (Int, Int) fails Refusal {
+  for index, block in @blocks {
+    if at == block.start or block.start < at < block.start + block.bytes.size {
+      return (index, at - block.start)
+    }
+  }
+
+  fail :no_block(at)
+}
+
+fn PlainHeap.bounds(self, at: Int) -> Block? {
+  (index, _) = @locate(at) catch _ { return none }
+  block = @blocks[index]
+  Block { start: block.start, length: block.bytes.size, class_size: block.class_size }
+}
+
+fn PlainHeap.free(edit self, at: Int) fails Refusal {
+  (index, position) = @locate(at)
+  if position != 0 { fail :not_a_start(at) }
+  @blocks.swap_remove(index)
+}
+
+fn PlainHeap.step(self, at: Int, distance: Int) -> Int fails Refusal {
+  (index, position) = @locate(at)
+  if distance != 0 and @blocks[index].bytes.get(position + distance) is none {
+    fail :out_of_bounds(at, distance)
+  }
+
+  at + distance
+}
+
+fn PlainHeap.read_bytes(self, at: Int, count: Int) -> List<u8> fails Refusal {
+  (index, position) = @locate(at)
+  @blocks[index].bytes.slice(position, position + count) else fail :out_of_bounds(at, count)
+}
+
+fn PlainHeap.write_bytes(edit self, at: Int, bytes: [u8]) fails Refusal {
+  _ = @read_bytes(at, bytes.size)
+  (index, position) = @locate(at)
+  @blocks[index].bytes[position..position + bytes.size].copy_from(bytes)
+}
+
+fn PlainHeap.read_string(self, at: Int) -> List<u8> fails Refusal {
+  (index, position) = @locate(at)
+  (text, rest) = @blocks[index].bytes[position..].cut(0)
+  if rest is none { fail :unterminated(at) }
+  text
+}
+
+type Operation =
+  | allocate
+  | free
+  | step
+  | read_bytes
+  | write_bytes
+  | copy_bytes
+  | fill_bytes
+  | write_string
+  | copy_string
+  | append_string
+  | compare_strings
+
+data Call { operation: Operation, at: Int, other: Int, count: Int, byte: u8 }
+
+fn Call.bytes(self) -> List<u8> { List.filled(@count.abs(), @byte) }
+
+// These two make a call, and describe its answer.
+fn real_answer(edit region: Region, call: Call) -> Text fails Refusal {
+  Call { at, other, count, byte, .. } = call
+  match call.operation {
+    :allocate => panic("the heaps allocate together")
+    :free => region.free(at)
+    :step => return "{region.step(at, count)}"
+    :read_bytes => return codec.hex(region.read_bytes(at, count))
+    :write_bytes => region.write_bytes(at, call.bytes())
+    :copy_bytes => region.copy_bytes(at, other, count)
+    :fill_bytes => region.fill_bytes(at, byte, count)
+    :write_string => region.write_string(at, call.bytes())
+    :copy_string => region.copy_string(at, other)
+    :append_string => region.append_string(at, other)
+    :compare_strings => return "{region.compare_strings(at, other)}"
+  }
+
+  "done"
+}
+
+fn plain_answer(edit heap: PlainHeap, call: Call) -> Text fails Refusal {
+  Call { at, other, count, byte, .. } = call
+  match call.operation {
+    :allocate => panic("the heaps allocate together")
+    :free => heap.free(at)
+    :step => return "{heap.step(at, count)}"
+    :read_bytes => return codec.hex(heap.read_bytes(at, count))
+    :write_bytes => heap.write_bytes(at, call.bytes())
+    :copy_bytes => {
+      _ = heap.read_bytes(at, count)
+      heap.write_bytes(at, heap.read_bytes(other, count))
+    }
+    :fill_bytes => heap.write_bytes(at, heap.read_bytes(at, count).map(_ => byte))
+    :write_string => {
+      _ = heap.read_bytes(at, count.abs() + 1)
+      if call.bytes().has(0) { fail :zero_in_text(0) }
+      heap.write_bytes(at, call.bytes() + [0])
+    }
+    :copy_string => heap.write_bytes(at, heap.read_string(other) + [0])
+    :append_string => {
+      end = at + heap.read_string(at).size
+      heap.write_bytes(end, heap.read_string(other) + [0])
+    }
+    :compare_strings => {
+      (left, right) = (heap.read_string(at), heap.read_string(other))
+      return "{Int(left > right) - Int(left < right)}"
+    }
+  }
+
+  "done"
+}
+
+// Returns a number from just below 0 to just past the limit, and often one of those at the ends.
+fn near_ends(edit rng: random.Rng, limit: Int) -> Int {
+  match rng.below(8) {
+    0..=2 => 0
+    3 => -1
+    4 | 5 => limit - 1 + rng.below(3)
+    else => rng.below(limit + 1)
+  }
+}
+
+// Returns an offset in or beside some block, and how far it is from that block's end.
+fn any_place(edit rng: random.Rng, heap: PlainHeap) -> (Int, Int) {
+  if heap.blocks.is_empty() or rng.below(16) == 0 { return (rng.below(50 * zone) - zone, 8) }
+  block = heap.blocks[rng.below(heap.blocks.size)]
+  position = near_ends(edit rng, block.bytes.size)
+  (block.start + position, max(block.bytes.size - position, 0))
+}
+
+fn any_call(edit rng: random.Rng, heap: PlainHeap, operation: Operation) -> Call {
+  (at, room) = any_place(edit rng, heap)
+  (other, other_room) = any_place(edit rng, heap)
+  count = match rng.below(4) {
+    0 => -rng.below(20)
+    1 => other_room + rng.below(2)
+    2 => room - 1 + rng.below(3)
+    else => rng.below(min(room, other_room) + 1)
+  }
+
+  Call { operation, at, other, count, byte: u8(rng.below(4) * 85) }
+}
+
+fn allocate_in_both(edit region: Region, edit heap: PlainHeap, length: Int, alignment: Int) {
+  start = region.allocate(length, alignment) catch :out_of_memory { return }
+  class_size = plain.smallest_class(length, alignment)
+  expect start > 0 and start % alignment == 0
+  for block in heap.blocks {
+    expect start + class_size <= block.start or block.start + block.class_size <= start
+  }
+
+  heap.blocks.push(PlainBlock { start, class_size, bytes: List.filled(length, u8(0)) })
+}
+
+fn expect_same_blocks(region: Region, heap: PlainHeap) {
+  for block in heap.blocks {
+    end = block.start + block.bytes.size
+    expect region.read_bytes(block.start, block.bytes.size) == block.bytes
+    for at in [block.start - 1, block.start, (block.start + end) / 2, end - 1, end] {
+      expect region.bounds(at) == heap.bounds(at)
+    }
+  }
+}
+
+fn compare_heaps(seed: u64, call_count: Int) {
+  var rng = random.new(seed), region = Region.new(48 * zone), heap = PlainHeap {}
+
+  // With a few usual lengths, runs fill up and blocks have neighbors.
+  usual_lengths = [rng.below(50), 1 << rng.below(14), rng.below(20_000)]
+
+  for number in 1..=call_count {
+    is_growing = number % 400 < 250
+    operation = match rng.below(3) {
+      0 => if is_growing { Operation.allocate } else { Operation.free }
+      else => Operation.all[rng.below(Operation.all.size)]
+    }
+
+    if operation == :allocate {
+      length = usual_lengths.get(rng.below(5)) else rng.below(1 << rng.below(19))
+      alignment = if rng.below(6) == 0 { 1 << rng.below(19) } else { 1 }
+      allocate_in_both(edit region, edit heap, length, alignment)
+    } else {
+      call = any_call(edit rng, heap, operation)
+      answer = real_answer(edit region, call) catch refusal { "{refusal}" }
+      expect answer == (plain_answer(edit heap, call) catch refusal { "{refusal}" })
+      expect region.bounds(call.at) == heap.bounds(call.at)
+    }
+
+    if number % 50 == 0 { expect_same_blocks(region, heap) }
+  }
+
+  // No zone has been lost.
+  for block in heap.blocks { region.free(block.start) }
+  expect region.allocate(47 * zone) == zone
+}
+
+test "short histories agree with a plain heap" (seed: u64) { compare_heaps(seed, 150) }
+
+test "long histories agree with a plain heap" { compare_heaps(u64(each(0..6)), 4000) }
