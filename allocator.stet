@@ -50,9 +50,9 @@ pub fn Region.free(edit self, start: Int) fails Refusal {
   class = classes.number_of(zone.slot_size)
   if @is_full(run) { @link(class, run) }
 
-  slot = zone.slot_of(start)
+  slot = u16(zone.slot_of(start))
   @memory.store_le16(zone.entry_at(slot), free_entry + @runs[run].first_free)
-  @runs[run].first_free = u16(slot)
+  @runs[run].first_free = slot
   @runs[run].live_count -= 1
   if @runs[run].live_count == 0 { @close_run(class, run) }
 }
@@ -168,7 +168,7 @@ fn Region.lay_out_run(edit self, first: Size, zone_count: Size, size: ClassSize)
 
   @zones[first..first + zone_count].fill(zone)
   @runs[first] = Run { zone_count }
-  for slot in 0..slot_count {
+  for slot in 0..zone.slot_count {
     @memory.store_le16(zone.entry_at(slot), u16(free_entry + slot + 1))
   }
 }

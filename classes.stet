@@ -77,9 +77,9 @@ const reciprocal_bits = 35
 pub fn reciprocal_of(size: SharedSize) -> u32 { u32((1 << reciprocal_bits) / size + 1) }
 
 // Returns the number of the slot that has this position of a run. A run with one slot has a
-// reciprocal of 0, and may be of any length.
-pub fn slot_number(position: Length, reciprocal: u32) -> Int {
-  (position * reciprocal) >> reciprocal_bits
+// reciprocal of 0, so the mask loses nothing however long that run is.
+pub fn slot_number(position: Int, reciprocal: u32) -> Int {
+  ((position & (max_shared_run - 1)) * reciprocal) >> reciprocal_bits
 }
 
 pub proof fn multiplying_divides(position: Length, size: SharedSize) {

@@ -22,10 +22,10 @@ pub type Region {
   free_zones: FreeZones,
   runs: List<Run>,
   shared_classes: [SharedClass; classes.shared_count],
-}
+} where memory.size == zones.size * zone_size
 
 // Where a live block is, and how long it is. Its slot has room for class_size bytes.
-pub data Block { start: Size, length: Size, class_size: Size }
+pub data Block { start: Int, length: Int, class_size: Int }
 
 // Returns the offset just past the block's last byte.
 pub fn Block.end(self) -> Int { @start + @length }
@@ -62,8 +62,10 @@ data Zone {
   slot_size: ClassSize,
   entries_at: Length,
   reciprocal: u32,
-  slot_count: u16,
+  slot_count: SlotCount,
 }
+
+type SlotCount = u16 where it <= zone_size / 16
 
 const unused_zone = Zone {
   run_start: 0,
@@ -79,8 +81,8 @@ const unused_zone = Zone {
 const entry_size = 2
 const free_entry = zone_size + 1
 
-fn Zone.slot_of(self, at: Int) -> Int { classes.slot_number(at - @run_start, @reciprocal) }
-fn Zone.entry_at(self, slot: Int) -> Int { @entries_at + slot * entry_size }
+fn Zone.slot_of(self, at: Length) -> Int { classes.slot_number(at - @run_start, @reciprocal) }
+fn Zone.entry_at(self, slot: u16) -> Int { @entries_at + slot * entry_size }
 
 // Makes an empty region of this many bytes, rounded down to whole zones. That includes its side
 // tables. It never grows.
@@ -106,11 +108,13 @@ pub inline fn Region.bounds(self, at: Int) -> Block? {
   claim cost.steps() == 0
   claim never allocates
 
-  zone = try @zones.get(at >> zone_bits)
+  if not 0 <= at < @memory.size { return none }
+
+  zone = @zones[at >> zone_bits]
   slot = zone.slot_of(at)
   if slot >= zone.slot_count { return none }
 
-  entry = Int(@memory.load_le16(zone.entry_at(slot)))
+  entry = Int(@memory.load_le16(zone.entry_at(u16(slot))))
   if entry >= free_entry { return none }
 
   start = zone.run_start + slot * zone.slot_size
