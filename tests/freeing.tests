@@ -1,4 +1,5 @@
 import lowfat { Block, Region }
+import random
 import ../plain
 import ./helpers { fill_region, zone }
 
@@ -45,6 +46,20 @@ test "every slot that's freed in a full region can be had again" {
   freed.extend(starts[starts.size / 4..starts.size * 3 / 4])
   for start in Set.of(freed) { region.free(start) }
   expect fill_region(edit region, length).sorted() == Set.of(freed).keys().sorted()
+}
+
+test "no slot is lost, whatever order the runs empty in" (seed: u64) {
+  var rng = random.new(seed), region = Region.new(24 * zone)
+  length = 10_000  // Three of these fill a run.
+  all = fill_region(edit region, length).sorted()
+
+  var starts = copy all
+  for _ in 0..5 {
+    rng.shuffle(edit starts)
+    for start in starts.split_off(rng.below(starts.size)) { region.free(start) }
+    starts.append(fill_region(edit region, length))
+    expect starts.sorted() == all
+  }
 }
 
 test "what one class frees, any other can use" {
