@@ -1,0 +1,52 @@
+// Tries what's too large for the other tests: millions of blocks, and offsets beyond 32 bits.
+
+import lowfat { Block, Region }
+
+data Wrong { what: Text }
+
+fn check(is_right: Bool, what: Str) {
+  if not is_right { fail Wrong { what } }
+}
+
+fn length_of(number: Int) -> Int { 1 + number * 7919 % 200 }
+
+fn try_many_blocks() {
+  size = 256 << 20
+  var region = Region.new(size)
+  starts = List.filled_by(2_000_000, number => region.allocate(length_of(number)))
+
+  for number, start in starts {
+    length = length_of(number)
+    for at in [start, start + length - 1] {
+      block = region.bounds(at) else fail Wrong { what: "block {number} is missing" }
+      check(block.start == start and block.length == length, "a small block's bounds")
+    }
+  }
+
+  for start in starts { region.free(start) }
+
+  // The side table takes a thousandth of the region.
+  _ = region.allocate(size - size / 1024)
+}
+
+// Only the pages that are written take up memory, so the alignment gets past 4 GiB cheaply.
+fn try_high_offsets() {
+  var region = Region.new((4 << 30) + (1 << 20))
+  low = region.allocate(100)
+  high = region.allocate(300_000, 1 << 32)
+  check(high == 1 << 32, "the aligned block's start")
+  check(
+    region.bounds(high + 299_999) == Block { start: high, length: 300_000, class_size: 327_680 },
+    "the high block's bounds",
+  )
+
+  check(region.bounds(high + 300_000) is none, "the offset past the high block")
+  region.write_string(low, "far")
+  region.copy_string(to: region.step(high, 299_996), from: low)
+  check(region.read_string(high + 299_996) == "far", "the copied string")
+}
+
+fn main() {
+  try_many_blocks()
+  try_high_offsets()
+}
