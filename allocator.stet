@@ -3,8 +3,9 @@
 part of lowfat
 
 // The side table at the region's start has this many entries for each zone. A zone of smaller slots
-// needs more, and keeps its entries after its last slot.
-const table_entries_per_zone = 16
+// needs more, and keeps its entries after its last slot. Fewer would save a little room, but
+// entries that are spread over the zones miss the cache more often.
+const table_entries_per_zone = 256
 const table_bytes_per_zone = table_entries_per_zone * entry_size
 
 // A run is known by its first zone. The runs of a class that have a free slot are in a linked list.

@@ -25,8 +25,8 @@ fn try_many_blocks() {
 
   for start in starts { region.free(start) }
 
-  // The side table takes a thousandth of the region.
-  _ = region.allocate(size - size / 1024)
+  // The side table takes a 64th of the region.
+  _ = region.allocate(size - size / 64)
 }
 
 // Only the pages that are written take up memory, so the alignment gets past 4 GiB cheaply.
