@@ -53,6 +53,16 @@ pub fn Region.copy_string(edit self, to: Int, from: Int) fails Refusal {
 pub fn Region.append_string(edit self, to: Int, from: Int) fails Refusal {
   claim if fails { identical(self, old self) }
   claim if succeeds { (old self).has_string(to) and (old self).has_string(from) }
+  claim every kept: Size {
+    every added: Size {
+      if (old self).is_string(to, kept) and (old self).is_string(from, added) {
+        succeeds == (old self).fits(to + kept, added + 1)
+          and if succeeds {
+            @is_overwritten(old self, to + kept, old @memory[from..from + added + 1])
+          }
+      }
+    }
+  }
 
   // The first string's zero is inside its block, so the copy is checked against that block.
   @copy_string(to + @string_length(to), from)
