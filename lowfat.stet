@@ -9,7 +9,6 @@ pub module
 
 part access, allocator, strings
 
-import cost
 import ./classes { ClassSize, Length, SharedSize, zone_bits, zone_size }
 import ./free_zones { FreeZones }
 
@@ -105,7 +104,7 @@ pub inline fn Region.bounds(self, at: Int) -> Block? {
     at == block.start or block.start < at < block.start + block.length
   }
 
-  claim cost.steps() == 0
+  claim terminates
   claim never allocates
 
   if not 0 <= at < @memory.size { return none }
