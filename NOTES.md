@@ -13,3 +13,12 @@
 5. A step never takes me out of the block that I started in.
 6. A bounds lookup takes constant time, and doesn't divide.
 7. Memory that I free can be used again, for blocks of any size.
+
+## Other rules
+- A region's size is rounded down to whole zones.
+- Alignment is of offsets, and not of the machine's addresses.
+- Each class in use holds at least one zone, so a region of a few zones can run out with most of its bytes unused. Blocks never move.
+- A request is refused for lack of memory only if its class has no free slot, and no row of free zones would hold one slot at that alignment.
+- An operation on no bytes still needs an offset in a live block.
+- `write_string` refuses text that has a zero byte, since it would read back shorter.
+- `compare_strings` refuses a string with no zero in its block, even if the two differ before that.

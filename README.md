@@ -1,2 +1,74 @@
 # lowfat
-A heap in which any offset reveals its block's start and length by arithmetic. SPEC.md describes it, and NOTES.md lists its rules.
+A heap for runtimes that pass around plain offsets. Any offset inside a block reveals that block's start and exact length, in constant time and with no division, so a copy can be checked though no reference carries a length.
+
+Add it to a program with `stet add PATH_TO_THIS_FOLDER local/lowfat`.
+
+```stet
+import local/lowfat { Region }
+
+fn main() {
+  var region = Region.new(1 << 20)
+  name = region.allocate(6)
+  region.write_string(name, "heron")
+
+  // An offset into the middle is enough to find the block.
+  inside = region.step(name, 2)
+  if region.bounds(inside) is some(block) { Console.print("{block.length} bytes") }
+
+  // "ron" and its zero don't fit in 3 bytes, so nothing is written.
+  small = region.allocate(3)
+  region.copy_string(to: small, from: inside) catch refusal { Console.print("{refusal}") }
+}
+```
+
+demo/main.stet is a longer example, with blocks that refer to each other. `stet build demo/main.stet -o tmp/demo` builds it.
+
+## Calls
+| Call | What it does |
+|-|-|
+| `Region.new(size)` | Makes a heap of a fixed size. It needs at least 64 KiB to hold anything. |
+| `allocate(length, alignment = 1)` | Returns the start of a block of zeros. That's a multiple of 16, and never 0. The alignment may be any power of two. |
+| `free(start)` | Frees a block. |
+| `bounds(at)` | Returns the `start`, `length` and `class_size` of the live block that has this offset, or none. |
+| `step(at, distance)` | Moves an offset forward or back, inside its block. |
+| `read_bytes(at, count)`, `write_bytes(at, bytes)` | Lend a block's bytes, or write to them. |
+| `copy_bytes(to, from, count)`, `fill_bytes(at, byte, count)` | C's `memmove` and `memset`. |
+| `read_string(at)`, `write_string(at, text)` | Lend or write a string that ends at a zero byte. |
+| `string_length(at)`, `copy_string(to, from)`, `append_string(to, from)`, `compare_strings(left, right)` | C's `strlen`, `strcpy`, `strcat` and `strcmp`. |
+
+A call that can't be done fails with a `Refusal` that says why, and writes nothing. Offsets and counts may be any Int.
+
+An offset is only a number, so two mistakes can't be caught:
+- **An offset that `+` has carried into another live block** is checked against that block. Move offsets with `step`, which refuses to leave the block, even for the offset just past its end.
+- **An offset into a freed block** is refused only until that memory is allocated again.
+
+## How it works
+The region is cut into aligned zones of 32 KiB, and a zone in use has slots of one class. The classes are 16, 32, … 128 bytes, then four to each doubling (160, 192, 224, 256, 320, …), and from 128 KiB every multiple of a zone. A request gets the smallest class that's long enough and whose size is a multiple of the alignment. For an alignment beyond 32 KiB, it gets whole zones that start at such an offset.
+
+A lookup shifts the offset to index a table of zones, and multiplies by that zone's reciprocal to get the slot's number. It then reads the slot's entry in a side table inside the region. That's two bytes, however long the block is, since it holds only what the slot has to spare.
+
+The first 64th of the region, rounded up to a zone, has the entries for classes of 128 bytes and more. Smaller classes keep theirs after each zone's last slot. The table of zones and the allocator's records are outside the region, and add about half a percent to it.
+
+## What's proved
+These hold for every call that returns or is refused.
+- The class that's worked out for a length and an alignment holds that length with that alignment, and no smaller class does.
+- Multiplying by a class's reciprocal gives the same slot as dividing would, for every class up to 128 KiB and every position in 256 KiB of slots. Larger classes have one slot to a run of zones, and need no quotient.
+- A block that `bounds` returns has the offset that was asked about. A lookup ends, and allocates nothing.
+- A step, a read, a write, a copy or a fill succeeds exactly when it stays in the blocks that `bounds` reports. So does measuring, reading, writing, copying or appending a string, given that it has its zero there and no other.
+- If one of those is refused, it changes nothing. If it succeeds, it writes exactly the bytes that it should and no others, even when the source and the destination overlap.
+
+## What's only tested
+Nothing is proved about the allocator, and so **that `bounds` reports the start and length that were allocated is only tested.** So is that blocks never overlap each other or a side table, that each is placed in the class that was worked out and is aligned and zeroed, that freed memory can be used again, and the order that `compare_strings` gives.
+
+The tests fill regions with each class up to 192 KiB, and compare random histories with a plain heap. test/large.stet tries two million blocks, and offsets beyond 4 GiB. Indexes into the region and its tables are checked at run time, where only a bug in this package could make one fail.
+
+## Speed
+`stet build bench/main.stet -o tmp/bench` builds a benchmark, and `tmp/bench 1000` runs it on 1,000 blocks of 16 to 255 bytes, at random offsets. These are the times for one call, on an AMD EPYC.
+
+| | 1,000 blocks | 1,000,000 blocks |
+|-|-:|-:|
+| `bounds` | 2.4 ns | 5 ns |
+| A binary search of the blocks | 7 ns | 45 ns |
+| `copy_bytes` of 16 bytes | 4.1 ns | 35 ns |
+| The same copy, by references that carry their ends | 3.0 ns | 10 ns |
+| `free` and then `allocate` | 20 ns | 110 ns |
