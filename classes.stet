@@ -88,10 +88,6 @@ pub proof fn multiplying_divides(position: Length, size: SharedSize) {
 
   reciprocal = (1 << reciprocal_bits) / size + 1
   slot = position / size
-  prove 1 << reciprocal_bits < reciprocal * size <= (1 << reciprocal_bits) + size
-  prove slot * size <= position < (slot + 1) * size
-  prove position * size < 1 << reciprocal_bits
-  prove position * reciprocal * size < ((position + 1) << reciprocal_bits)
   prove position * reciprocal < (slot + 1) << reciprocal_bits
   prove position * reciprocal >= slot << reciprocal_bits
 }
