@@ -8,18 +8,21 @@ part of lowfat
 const table_entries_per_zone = 256
 const table_bytes_per_zone = table_entries_per_zone * entry_size
 
-// A run is known by its first zone. The runs of a class that have a free slot are in a linked list.
-data Run {
-  zone_count: Size = 0,
-  live_count: u16 = 0,
-  first_free: u16 = 0,
-  previous: Size? = none,
-  next: Size? = none,
-}
+// A run is known by its first zone. Its free slots are in a chain: each but the last begins with
+// the number of the next, which is safe since no call can reach a free slot. The slots from
+// first_unused on have never held a block, and end the chain in order without being written.
+data Run { slot_count: u16 = 0, live_count: u16 = 0, first_free: u16 = 0, first_unused: u16 = 0 }
+
+// The first zone is part of the side table, so it starts no run.
+const no_run = 0
+
+// The runs of a class that have a free slot are in a linked list. Nothing reads `previous` of
+// the list's first run or of no_run, which saves a test each time that a run opens or fills.
+data Links { previous: Size = no_run, next: Size = no_run }
 
 // A class keeps one empty run as a spare, so that a block that comes and goes doesn't have a run
 // laid out each time. It's given up when another class needs the room.
-data SharedClass { first_open: Size? = none, spare: Size? = none }
+data SharedClass { first_open: Size = no_run, spare: Size? = none }
 
 // Returns the start of a new block, which is all zeros. It's a multiple of the alignment and of 16,
 // and is never 0.
@@ -49,10 +52,10 @@ pub fn Region.free(edit self, start: Int) fails Refusal {
   if classes.is_whole_zones(zone.slot_size) { return @release_run(run) }
 
   class = classes.number_of(zone.slot_size)
-  if @is_full(run) { @link(class, run) }
-
   slot = u16(zone.slot_of(start))
-  @memory.store_le16(zone.entry_at(slot), free_entry + @runs[run].first_free)
+  @memory.store_le16(zone.entry_at(slot), free_entry)
+  if @is_full(run) { @link(class, run) } else { @memory.store_le16(start, @runs[run].first_free) }
+
   @runs[run].first_free = slot
   @runs[run].live_count -= 1
   if @runs[run].live_count == 0 { @close_run(class, run) }
@@ -62,35 +65,38 @@ fn Region.take_whole_zones(edit self, size: ClassSize, length: Length, alignment
   zone_count = size >> zone_bits
   first = @acquire_zones(zone_count, max(alignment >> zone_bits, 1)) else fail Refusal.out_of_memory
   @lay_out_run(first, zone_count, size)
-  @take_slot(first, length)
+  @memory.store_le16(@zones[first].entry_at(0), u16(size - length))
+  first * zone_size
 }
 
-fn Region.take_shared_slot(edit self, size: SharedSize, length: Length) -> Size {
+inline fn Region.take_shared_slot(edit self, size: SharedSize, length: Length) -> Size {
   class = classes.number_of(size)
-  run = @shared_classes[class].first_open else @open_run(class, size)
-  start = @take_slot(run, length)
-  if @is_full(run) { @unlink(class, run) }
+  if @shared_classes[class].first_open == no_run { @open_run(class, size) }
+
+  first = @shared_classes[class].first_open
+  edit run = @runs[first]
+  slot = run.first_free
+  start = first * zone_size + slot * size
+  run.live_count += 1
+  if run.live_count == run.slot_count {
+    run.first_unused = run.slot_count
+    @shared_classes[class].first_open = @links[first].next
+  } else if slot == run.first_unused {
+    (run.first_free, run.first_unused) = (slot + 1, slot + 1)
+  } else {
+    run.first_free = @memory.load_le16(start)
+  }
+
+  @memory.store_le16(@zones[first].entry_at(slot), u16(size - length))
   start
 }
 
-fn Region.take_slot(edit self, run: Size, length: Length) -> Size {
-  zone = @zones[run]
-  slot = @runs[run].first_free
-  entry_at = zone.entry_at(slot)
-
-  @runs[run].first_free = @memory.load_le16(entry_at) - free_entry
-  @runs[run].live_count += 1
-  @memory.store_le16(entry_at, u16(zone.slot_size - length))
-  zone.run_start + slot * zone.slot_size
-}
-
-fn Region.is_full(self, run: Size) -> Bool { @runs[run].live_count == @zones[run].slot_count }
+fn Region.is_full(self, run: Size) -> Bool { @runs[run].live_count == @runs[run].slot_count }
 
 // Finds a run for a class that has no free slot.
-fn Region.open_run(edit self, class: Int, size: SharedSize) -> Size {
+fn Region.open_run(edit self, class: Int, size: SharedSize) {
   run = @shared_classes[class].spare.take() else @new_run(size)
   @link(class, run)
-  run
 }
 
 fn Region.close_run(edit self, class: Int, run: Size) {
@@ -102,20 +108,19 @@ fn Region.close_run(edit self, class: Int, run: Size) {
   }
 }
 
-fn Region.link(edit self, class: Int, run: Size) {
+inline fn Region.link(edit self, class: Int, run: Size) {
   next = replace(edit @shared_classes[class].first_open, run)
-  @runs[run].previous = none
-  @runs[run].next = next
-  if next is some(after) { @runs[after].previous = run }
+  @links[run].next = next
+  @links[next].previous = run
 }
 
 fn Region.unlink(edit self, class: Int, run: Size) {
-  Run { previous, next, .. } = @runs[run]
-  if next is some(after) { @runs[after].previous = previous }
-  if previous is some(before) {
-    @runs[before].next = next
-  } else {
+  Links { previous, next } = @links[run]
+  if @shared_classes[class].first_open == run {
     @shared_classes[class].first_open = next
+  } else {
+    @links[previous].next = next
+    @links[next].previous = previous
   }
 }
 
@@ -143,7 +148,8 @@ fn Region.acquire_zones(edit self, count: Size, alignment: Int) -> Size? {
 }
 
 fn Region.release_run(edit self, run: Size) {
-  zone_count = @runs[run].zone_count
+  zone = @zones[run]
+  zone_count = @zones[run..].find_where(other => other != zone) else (@zones.size - run)
   @zones[run..run + zone_count].fill(unused_zone)
   @free_zones.release(run, zone_count)
 }
@@ -168,8 +174,6 @@ fn Region.lay_out_run(edit self, first: Size, zone_count: Size, size: ClassSize)
   }
 
   @zones[first..first + zone_count].fill(zone)
-  @runs[first] = Run { zone_count }
-  for slot in 0..zone.slot_count {
-    @memory.store_le16(zone.entry_at(slot), u16(free_entry + slot + 1))
-  }
+  @runs[first] = Run { slot_count: zone.slot_count }
+  for slot in 0..zone.slot_count { @memory.store_le16(zone.entry_at(slot), free_entry) }
 }

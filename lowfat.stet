@@ -20,6 +20,7 @@ pub type Region {
   // Only the allocator reads these.
   free_zones: FreeZones,
   runs: List<Run>,
+  links: List<Links>,
   shared_classes: [SharedClass; classes.shared_count],
 } where memory.size == zones.size * zone_size
 
@@ -75,8 +76,7 @@ const unused_zone = Zone {
 }
 
 // Each slot has an entry in a side table. A live block's entry is the number of bytes that its slot
-// has to spare, which is never more than a zone. A free slot's is free_entry plus the number of the
-// run's next free slot, so the allocator keeps nothing in memory that a block has had.
+// has to spare, which is never more than a zone. A free slot's is free_entry.
 const entry_size = 2
 const free_entry = zone_size + 1
 
@@ -94,6 +94,7 @@ pub fn Region.new(size: Size) -> Region {
     zones: List.filled(zone_count, unused_zone),
     free_zones: FreeZones.new(table_zones, zone_count),
     runs: List.filled(zone_count, Run {}),
+    links: List.filled(zone_count, Links {}),
     shared_classes: [SharedClass {}; classes.shared_count],
   }
 }
