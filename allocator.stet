@@ -2,12 +2,6 @@
 
 part of lowfat
 
-// The side table at the region's start has this many entries for each zone. A zone of smaller slots
-// needs more, and keeps its entries after its last slot. Fewer would save a little room, but
-// entries that are spread over the zones miss the cache more often.
-const table_entries_per_zone = 256
-const table_bytes_per_zone = table_entries_per_zone * entry_size
-
 // A run is known by its first zone. Its free slots are in a chain: each but the last begins with
 // the number of the next, which is safe since no call can reach a free slot. The slots from
 // first_unused on have never held a block, and end the chain in order without being written.
@@ -48,12 +42,15 @@ pub fn Region.free(edit self, start: Int) fails Refusal {
   if block.start != start { fail :not_a_start(start) }
 
   zone = @zones[start >> zone_bits]
-  run = zone.run_start >> zone_bits
-  if classes.is_whole_zones(zone.slot_size) { return @release_run(run) }
+  if zone.is_whole() {
+    return @release_zones(start >> zone_bits, block.class_size >> zone_bits)
+  }
 
-  class = classes.number_of(zone.slot_size)
-  slot = u16(zone.slot_of(start))
-  @memory.store_le16(zone.entry_at(slot), free_entry)
+  class = zone.kind()
+  position = zone.position_in_run(start)
+  run = (start - position) >> zone_bits
+  slot = u16(classes.slot_number(position, formats[class].reciprocal))
+  zone.set_entry(edit @memory, slot, free_entry)
   if @is_full(run) { @link(class, run) } else { @memory.store_le16(start, @runs[run].first_free) }
 
   @runs[run].first_free = slot
@@ -64,8 +61,8 @@ pub fn Region.free(edit self, start: Int) fails Refusal {
 fn Region.take_whole_zones(edit self, size: ClassSize, length: Length, alignment: Int) -> Size {
   zone_count = size >> zone_bits
   first = @acquire_zones(zone_count, max(alignment >> zone_bits, 1)) else fail Refusal.out_of_memory
-  @lay_out_run(first, zone_count, size)
-  @memory.store_le16(@zones[first].entry_at(0), u16(size - length))
+  zone = @enter_whole_block(first, length)
+  @zones[first..first + zone_count].fill(zone)
   first * zone_size
 }
 
@@ -87,7 +84,7 @@ inline fn Region.take_shared_slot(edit self, size: SharedSize, length: Length) -
     run.first_free = @memory.load_le16(start)
   }
 
-  @memory.store_le16(@zones[first].entry_at(slot), u16(size - length))
+  @zones[first].set_entry(edit @memory, slot, u32(length + 1))
   start
 }
 
@@ -128,7 +125,9 @@ fn Region.unlink(edit self, class: Int, run: Size) {
 fn Region.new_run(edit self, size: SharedSize) -> Size {
   for zone_count in reverse size.ceil_div(zone_size)..=classes.usual_run_zones(size) {
     run = @acquire_zones(zone_count, 1) else continue
-    @lay_out_run(run, zone_count, size)
+    zone = @enter_run(run, size)
+    @zones[run..run + zone_count].fill(zone)
+    @runs[run] = Run { slot_count: u16(slot_count_of(size, zone_count)) }
     return run
   }
 
@@ -149,31 +148,11 @@ fn Region.acquire_zones(edit self, count: Size, alignment: Int) -> Size? {
 
 fn Region.release_run(edit self, run: Size) {
   zone = @zones[run]
-  zone_count = @zones[run..].find_where(other => other != zone) else (@zones.size - run)
-  @zones[run..run + zone_count].fill(unused_zone)
-  @free_zones.release(run, zone_count)
+  @release_row(zone)
+  @release_zones(run, @zones[run..].find_where(other => other != zone) else (@zones.size - run))
 }
 
-// Cuts these zones into free slots.
-fn Region.lay_out_run(edit self, first: Size, zone_count: Size, size: ClassSize) {
-  run_start = first * zone_size
-  run_size = zone_count * zone_size
-  has_own_table = size < zone_size / table_entries_per_zone
-  slot_count = run_size / if has_own_table { size + entry_size } else { size }
-
-  zone = Zone {
-    run_start,
-    slot_size: size,
-    entries_at: if has_own_table {
-      run_start + slot_count * size
-    } else {
-      first * table_bytes_per_zone
-    },
-    reciprocal: if classes.is_whole_zones(size) { 0 } else { classes.reciprocal_of(size) },
-    slot_count: u16(slot_count),
-  }
-
-  @zones[first..first + zone_count].fill(zone)
-  @runs[first] = Run { slot_count: zone.slot_count }
-  for slot in 0..zone.slot_count { @memory.store_le16(zone.entry_at(slot), free_entry) }
+fn Region.release_zones(edit self, first: Size, count: Size) {
+  @zones[first..first + count].fill(unused_zone)
+  @free_zones.release(first, count)
 }

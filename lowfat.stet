@@ -2,12 +2,12 @@
 // plain number and still be checked.
 //
 // The region is cut into zones of 32 KiB, and each zone in use has slots of one size. An offset's
-// high bits pick its zone, a multiplication gives its slot, and two bytes in a side table say how
-// much of that slot was asked for.
+// high bits pick its zone, a multiplication gives its slot, and a byte or two in a side table say
+// how much of that slot was asked for.
 
 pub module
 
-part access, allocator, strings
+part access, allocator, side_table, strings
 
 import ./classes { ClassSize, Length, SharedSize, zone_bits, zone_size }
 import ./free_zones { FreeZones }
@@ -22,6 +22,7 @@ pub type Region {
   runs: List<Run>,
   links: List<Links>,
   shared_classes: [SharedClass; classes.shared_count],
+  packed: PackedEntries,
 } where memory.size == zones.size * zone_size
 
 // Where a live block is, and how long it is. Its slot has room for class_size bytes.
@@ -56,33 +57,6 @@ Refusal is Shown {
   }
 }
 
-// All that a lookup needs to know about a run. Each of the run's zones has a copy.
-data Zone {
-  run_start: Length,
-  slot_size: ClassSize,
-  entries_at: Length,
-  reciprocal: u32,
-  slot_count: SlotCount,
-}
-
-type SlotCount = u16 where it <= zone_size / 16
-
-const unused_zone = Zone {
-  run_start: 0,
-  slot_size: zone_size,
-  entries_at: 0,
-  reciprocal: 0,
-  slot_count: 0,
-}
-
-// Each slot has an entry in a side table. A live block's entry is the number of bytes that its slot
-// has to spare, which is never more than a zone. A free slot's is free_entry.
-const entry_size = 2
-const free_entry = zone_size + 1
-
-fn Zone.slot_of(self, at: Length) -> Int { classes.slot_number(at - @run_start, @reciprocal) }
-fn Zone.entry_at(self, slot: u16) -> Int { @entries_at + slot * entry_size }
-
 // Makes an empty region of this many bytes, rounded down to whole zones. That includes its side
 // tables. It never grows.
 pub fn Region.new(size: Size) -> Region {
@@ -96,29 +70,27 @@ pub fn Region.new(size: Size) -> Region {
     runs: List.filled(zone_count, Run {}),
     links: List.filled(zone_count, Links {}),
     shared_classes: [SharedClass {}; classes.shared_count],
+    packed: PackedEntries.new(zone_count),
   }
 }
 
 // Returns the live block that has this offset, if there is one. An empty block has only its start.
 pub inline fn Region.bounds(self, at: Int) -> Block? {
-  claim if result is some(block) {
+  tested claim if result is some(block) {
     at == block.start or block.start < at < block.start + block.length
   }
 
   claim terminates
   claim never allocates
 
-  if not 0 <= at < @memory.size { return none }
+  zone = try @zones.get(at >> zone_bits)
+  place = if zone.is_whole() {
+    zone.whole_place(@memory, at)
+  } else {
+    zone.shared_place(@memory, at)
+  }
 
-  zone = @zones[at >> zone_bits]
-  slot = zone.slot_of(at)
-  if slot >= zone.slot_count { return none }
-
-  entry = Int(@memory.load_le16(zone.entry_at(u16(slot))))
-  if entry >= free_entry { return none }
-
-  start = zone.run_start + slot * zone.slot_size
-  length = zone.slot_size - entry
-  if not 0 <= at - start < length and at != start { return none }
-  Block { start, length, class_size: zone.slot_size }
+  Place { position, length, class_size } = place
+  if not 0 <= position < length and position | length != 0 { return none }
+  Block { start: at - position, length, class_size }
 }

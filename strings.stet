@@ -5,8 +5,8 @@ part of lowfat
 
 // Counts the bytes before the string's zero.
 pub fn Region.string_length(self, at: Int) -> Size fails Refusal {
-  claim succeeds == @has_string(at)
-  claim if succeeds { @is_string(at, result) }
+  tested claim succeeds == @has_string(at)
+  tested claim if succeeds { @is_string(at, result) }
 
   block = @bounds(at) else fail :no_block(at)
   @memory[at..block.end()].find(0) else fail :unterminated(at)
@@ -14,8 +14,8 @@ pub fn Region.string_length(self, at: Int) -> Size fails Refusal {
 
 // Lends the bytes before the string's zero.
 pub fn Region.read_string(self, at: Int) -> [u8] fails Refusal {
-  claim succeeds == @has_string(at)
-  claim if succeeds {
+  tested claim succeeds == @has_string(at)
+  tested claim if succeeds {
     @is_string(at, result.size) and result == @memory[at..at + result.size]
   }
 
@@ -24,8 +24,12 @@ pub fn Region.read_string(self, at: Int) -> [u8] fails Refusal {
 
 // Writes the text, and then a zero. The text can't have one, or it would read back shorter.
 pub fn Region.write_string(edit self, at: Int, text: [u8]) fails Refusal {
-  claim succeeds == ((old self).fits(at, text.size + 1) and not text.has(0))
-  claim if succeeds { @is_overwritten(old self, at, text + [0]) } else { identical(self, old self) }
+  tested claim succeeds == ((old self).fits(at, text.size + 1) and not text.has(0))
+  tested claim if succeeds {
+    @is_overwritten(old self, at, text + [0])
+  } else {
+    identical(self, old self)
+  }
 
   @check_range(at, text.size + 1)
   if text.find(0) is some(position) { fail :zero_in_text(position) }
@@ -35,9 +39,9 @@ pub fn Region.write_string(edit self, at: Int, text: [u8]) fails Refusal {
 
 // Copies a string with its zero, as C's strcpy does. The two may overlap.
 pub fn Region.copy_string(edit self, to: Int, from: Int) fails Refusal {
-  claim if fails { identical(self, old self) }
-  claim if succeeds { (old self).has_string(from) }
-  claim every length: Size {
+  tested claim if fails { identical(self, old self) }
+  tested claim if succeeds { (old self).has_string(from) }
+  tested claim every length: Size {
     if (old self).is_string(from, length) {
       succeeds == (old self).fits(to, length + 1)
         and if succeeds {
@@ -51,9 +55,9 @@ pub fn Region.copy_string(edit self, to: Int, from: Int) fails Refusal {
 
 // Adds a string to the end of another, as C's strcat does. The two may be the same.
 pub fn Region.append_string(edit self, to: Int, from: Int) fails Refusal {
-  claim if fails { identical(self, old self) }
-  claim if succeeds { (old self).has_string(to) and (old self).has_string(from) }
-  claim every kept: Size {
+  tested claim if fails { identical(self, old self) }
+  tested claim if succeeds { (old self).has_string(to) and (old self).has_string(from) }
+  tested claim every kept: Size {
     every added: Size {
       if (old self).is_string(to, kept) and (old self).is_string(from, added) {
         succeeds == (old self).fits(to + kept, added + 1)

@@ -48,6 +48,25 @@ test "in a full region of any class, the blocks resolve and the gaps between the
   }
 }
 
+test "blocks of any class resolve after tiny ones have used up the side table" {
+  var region = Region.new(8 * zone)
+  for class_size in [16, 160, 8192, 16_384] + plain.classes_up_to(4 * zone) {
+    starts = fill_region(edit region, class_size)
+    for start in starts { region.fill_bytes(start, 1, class_size) }
+
+    var end = 0
+    for start in starts.sorted() {
+      expect region.bounds(start + class_size - 1)
+        == Block { start, length: class_size, class_size }
+      for gap in end..start by 16 { expect region.bounds(gap) is none }
+      end = start + class_size
+    }
+
+    for gap in end..8 * zone by 16 { expect region.bounds(gap) is none }
+    for start in starts { region.free(start) }
+  }
+}
+
 test "a block has its alignment, in the smallest class that gives it" {
   var region = Region.new(4 << 20)
   alignment = 1 << each(0..=19)
