@@ -23,7 +23,7 @@ data SharedClass { first_open: Size = no_run, spare: Size? = none }
 pub fn Region.allocate(edit self, length: Int, alignment: Int = 1) -> Size fails Refusal {
   if length < 0 { fail :negative_length(length) }
   if not alignment.is_power_of_two() { fail :bad_alignment(alignment) }
-  if length > @memory.size { fail :out_of_memory }
+  if length > @zone_count * zone_size { fail :out_of_memory }
 
   size = classes.class_for(length, alignment)
   start = if classes.is_whole_zones(size) {
@@ -61,6 +61,7 @@ pub fn Region.free(edit self, start: Int) fails Refusal {
 fn Region.take_whole_zones(edit self, size: ClassSize, length: Length, alignment: Int) -> Size {
   zone_count = size >> zone_bits
   first = @acquire_zones(zone_count, max(alignment >> zone_bits, 1)) else fail Refusal.out_of_memory
+  @reach(first + zone_count, used_size: length)
   zone = @enter_whole_block(first, length)
   @zones[first..first + zone_count].fill(zone)
   first * zone_size
@@ -125,6 +126,7 @@ fn Region.unlink(edit self, class: Int, run: Size) {
 fn Region.new_run(edit self, size: SharedSize) -> Size {
   for zone_count in reverse size.ceil_div(zone_size)..=classes.usual_run_zones(size) {
     run = @acquire_zones(zone_count, 1) else continue
+    @reach(run + zone_count, used_size: zone_count * zone_size)
     zone = @enter_run(run, size)
     @zones[run..run + zone_count].fill(zone)
     @runs[run] = Run { slot_count: u16(slot_count_of(size, zone_count)) }
