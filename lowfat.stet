@@ -11,6 +11,7 @@ part access, allocator, growth, side_table, strings
 
 import ./classes { ClassSize, Length, SharedSize, zone_bits, zone_size }
 import ./free_zones { FreeZones }
+import ./rows
 
 pub type Region {
   // The first zones are a side table. Each of the rest is free, or is part of a run of slots.

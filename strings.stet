@@ -4,12 +4,12 @@
 part of lowfat
 
 // Counts the bytes before the string's zero.
-pub fn Region.string_length(self, at: Int) -> Size fails Refusal {
+pub simd fn Region.string_length(self, at: Int) -> Size fails Refusal {
   tested claim succeeds == @has_string(at)
   tested claim if succeeds { @is_string(at, result) }
 
   block = @bounds(at) else fail :no_block(at)
-  @memory[at..block.end()].find(0) else fail :unterminated(at)
+  rows.find_zero(@memory, at, block.end()) else fail :unterminated(at)
 }
 
 // Lends the bytes before the string's zero.
@@ -74,9 +74,11 @@ pub fn Region.append_string(edit self, to: Int, from: Int) fails Refusal {
 
 // Returns -1 if the left string sorts first, 1 if the right one does, and 0 if they're equal. Bytes
 // are compared as unsigned numbers.
-pub fn Region.compare_strings(self, left: Int, right: Int) -> Int fails Refusal {
-  (first, second) = (@read_string(left), @read_string(right))
-  if first == second { 0 } else if first.less(second) { -1 } else { 1 }
+pub simd fn Region.compare_strings(self, left: Int, right: Int) -> Int fails Refusal {
+  // If one string begins the other, the bytes that are compared include the shorter one's zero.
+  same = rows.count_same(@memory, left, right, min(@string_length(left), @string_length(right)))
+  (first, second) = (@memory[left + same], @memory[right + same])
+  Int(first > second) - Int(first < second)
 }
 
 // Whether there's a zero between this offset and the end of its block.

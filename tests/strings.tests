@@ -1,5 +1,5 @@
 import lowfat { Region }
-import ./helpers { block_of }
+import ./helpers { block_of, zone }
 
 fn string_of(edit region: Region, text: [u8], room: Int) -> Int {
   start = region.allocate(room)
@@ -63,4 +63,20 @@ test "strings compare by their unsigned bytes, up to the zero" {
   }
 
   expect region.compare_strings(starts[1], block_of(edit region, ['a', 0, 'z'])) == 0
+}
+
+test "strings of any length work up to the region's last byte" {
+  var region = Region.new(2 * zone)
+  start = region.allocate(zone)
+  for length in 1..300 {
+    text = List.filled_by(length, i => u8(1 + i % 255))
+    at = start + zone - length - 1
+    region.write_string(at, text)
+    region.copy_string(to: start, from: at)
+    expect region.read_string(at) == text and region.compare_strings(start, at) == 0
+
+    region.append_string(to: start, from: at)
+    expect region.read_string(start) == text + text
+    expect region.compare_strings(start, at) == 1 and region.compare_strings(at, start) == -1
+  }
 }
