@@ -5,7 +5,7 @@ part of lowfat
 
 // Moves an offset forward or back inside its block. Use this in place of +, since an offset that
 // has strayed into another block can't be told from one that was meant for it.
-pub fn Region.step(self, at: Int, distance: Int) -> Size fails Refusal {
+pub inline fn Region.step(self, at: Int, distance: Int) -> Size fails Refusal {
   tested claim succeeds
     == (@bounds(at) is some(block)
       and (distance == 0 or block.start <= at + distance < block.start + block.length))
@@ -20,7 +20,7 @@ pub fn Region.step(self, at: Int, distance: Int) -> Size fails Refusal {
 }
 
 // Lends the bytes, without copying them.
-pub fn Region.read_bytes(self, at: Int, count: Int) -> [u8] fails Refusal {
+pub inline fn Region.read_bytes(self, at: Int, count: Int) -> [u8] fails Refusal {
   tested claim succeeds == @fits(at, count)
   tested claim if succeeds { result == @memory[at..at + count] }
 
@@ -28,7 +28,7 @@ pub fn Region.read_bytes(self, at: Int, count: Int) -> [u8] fails Refusal {
   @memory[at..at + count]
 }
 
-pub fn Region.write_bytes(edit self, at: Int, bytes: [u8]) fails Refusal {
+pub inline fn Region.write_bytes(edit self, at: Int, bytes: [u8]) fails Refusal {
   tested claim succeeds == (old self).fits(at, bytes.size)
   tested claim if succeeds {
     @is_overwritten(old self, at, bytes)
@@ -41,7 +41,7 @@ pub fn Region.write_bytes(edit self, at: Int, bytes: [u8]) fails Refusal {
 }
 
 // The two ranges may overlap, as in C's memmove.
-pub fn Region.copy_bytes(edit self, to: Int, from: Int, count: Int) fails Refusal {
+pub simd fn Region.copy_bytes(edit self, to: Int, from: Int, count: Int) fails Refusal {
   tested claim succeeds == ((old self).fits(to, count) and (old self).fits(from, count))
   tested claim if succeeds {
     @is_overwritten(old self, to, old @memory[from..from + count])
@@ -51,10 +51,10 @@ pub fn Region.copy_bytes(edit self, to: Int, from: Int, count: Int) fails Refusa
 
   @check_range(to, count)
   @check_range(from, count)
-  @memory.copy_items(from, to, count)
+  rows.move(edit @memory, to, from, count)
 }
 
-pub fn Region.fill_bytes(edit self, at: Int, byte: u8, count: Int) fails Refusal {
+pub simd fn Region.fill_bytes(edit self, at: Int, byte: u8, count: Int) fails Refusal {
   tested claim succeeds == (old self).fits(at, count)
   tested claim if succeeds {
     @differs_only_in(old self, at, count) and every i in at..at + count { @memory[i] == byte }
@@ -63,7 +63,7 @@ pub fn Region.fill_bytes(edit self, at: Int, byte: u8, count: Int) fails Refusal
   }
 
   @check_range(at, count)
-  @memory[at..at + count].fill(byte)
+  rows.fill(edit @memory[at..at + count], byte)
 }
 
 inline fn Region.check_range(self, at: Int, count: Int) fails Refusal {

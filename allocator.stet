@@ -20,7 +20,7 @@ data SharedClass { first_open: Size = no_run, spare: Size? = none }
 
 // Returns the start of a new block, which is all zeros. It's a multiple of the alignment and of 16,
 // and is never 0.
-pub fn Region.allocate(edit self, length: Int, alignment: Int = 1) -> Size fails Refusal {
+pub simd fn Region.allocate(edit self, length: Int, alignment: Int = 1) -> Size fails Refusal {
   if length < 0 { fail :negative_length(length) }
   if not alignment.is_power_of_two() { fail :bad_alignment(alignment) }
   if length > @zone_count * zone_size { fail :out_of_memory }
@@ -32,7 +32,7 @@ pub fn Region.allocate(edit self, length: Int, alignment: Int = 1) -> Size fails
     @take_shared_slot(size, length)
   }
 
-  @memory[start..start + length].fill(0)
+  rows.fill(edit @memory[start..start + length], 0)
   start
 }
 

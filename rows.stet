@@ -30,3 +30,85 @@ pub inline fn count_same(bytes: [u8], left: Int, right: Int, limit: Int) -> Int 
 
   bytes[left..left + limit].common_prefix(bytes[right..right + limit]).size
 }
+
+// The two ranges may overlap. Blending one row into the destination would take fewer branches, but
+// was slower, since it has to wait for the destination's old bytes.
+pub inline fn move(edit bytes: [u8], to: Int, from: Int, count: Int) {
+  require 0 <= count <= bytes.size, 0 <= to <= bytes.size - count, 0 <= from <= bytes.size - count
+
+  if count < 16 {
+    if count >= 4 {
+      move_words(edit bytes, to, from, count)
+    } else if count > 0 {
+      move_pieces<1>(edit bytes, to, from, count)
+    }
+  } else if count <= 64 {
+    move_pieces<16>(edit bytes, to, from, count)
+  } else if count <= 256 {
+    move_pieces<64>(edit bytes, to, from, count)
+  } else {
+    bytes.copy_items(from, to, count)
+  }
+}
+
+pub inline fn fill(edit bytes: [u8], byte: u8) {
+  if bytes.size < 16 {
+    if bytes.size >= 4 {
+      fill_pieces<4>(edit bytes, byte)
+    } else if bytes.size > 0 {
+      fill_pieces<1>(edit bytes, byte)
+    }
+  } else if bytes.size <= 64 {
+    fill_pieces<16>(edit bytes, byte)
+  } else if bytes.size <= 256 {
+    fill_pieces<64>(edit bytes, byte)
+  } else {
+    bytes.fill(byte)
+  }
+}
+
+// Four pieces of n bytes, two from each end, cover any count from n to 4n by overlapping.
+inline fn move_pieces<n>(edit bytes: [u8], to: Int, from: Int, count: Int) {
+  last = count - n
+  inset = min(n, last)
+  first_piece = load<n>(bytes, from)
+  second_piece = load<n>(bytes, from + inset)
+  third_piece = load<n>(bytes, from + last - inset)
+  last_piece = load<n>(bytes, from + last)
+  store(edit bytes, to, first_piece)
+  store(edit bytes, to + inset, second_piece)
+  store(edit bytes, to + last - inset, third_piece)
+  store(edit bytes, to + last, last_piece)
+}
+
+// This is move_pieces<4>, which the compiler would do a byte at a time.
+inline fn move_words(edit bytes: [u8], to: Int, from: Int, count: Int) {
+  last = count - 4
+  inset = min(4, last)
+  first_piece = bytes.load_le32(from)
+  second_piece = bytes.load_le32(from + inset)
+  third_piece = bytes.load_le32(from + last - inset)
+  last_piece = bytes.load_le32(from + last)
+  bytes.store_le32(to, first_piece)
+  bytes.store_le32(to + inset, second_piece)
+  bytes.store_le32(to + last - inset, third_piece)
+  bytes.store_le32(to + last, last_piece)
+}
+
+inline fn fill_pieces<n>(edit bytes: [u8], byte: u8) {
+  last = bytes.size - n
+  inset = min(n, last)
+  piece = [byte; n]
+  store(edit bytes, 0, piece)
+  store(edit bytes, inset, piece)
+  store(edit bytes, last - inset, piece)
+  store(edit bytes, last, piece)
+}
+
+inline fn load<n>(bytes: [u8], at: Int) -> [u8; n] {
+  var piece = [u8(0); n]
+  piece.copy_from(bytes[at..at + n])
+  piece
+}
+
+inline fn store<n>(edit bytes: [u8], at: Int, piece: [u8; n]) { bytes[at..at + n].copy_from(piece) }

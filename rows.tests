@@ -21,3 +21,24 @@ test "the bytes that are the same are counted up to a difference or the limit" {
     }
   }
 }
+
+fn distinct_bytes(size: Size) -> List<u8> { List.filled_by(size, i => u8(1 + i % 251)) }
+
+test "a move of any length, with any overlap, is the same as a plain one" {
+  for count in 0..300 {
+    for to in [0, 1, 69, 70, 71, 73, 86, 135, 70 + count] {
+      var bytes = distinct_bytes(max(to, 70) + count), expected = copy bytes
+      move(edit bytes, to, 70, count)
+      expected.copy_items(70, to, count)
+      expect bytes == expected
+    }
+  }
+}
+
+test "a fill of any length reaches every byte" {
+  for count in 0..300 {
+    var bytes = distinct_bytes(count)
+    fill(edit bytes, 0xfe)
+    expect bytes == List.filled(count, u8(0xfe))
+  }
+}

@@ -38,7 +38,7 @@ pub fn Region.write_string(edit self, at: Int, text: [u8]) fails Refusal {
 }
 
 // Copies a string with its zero, as C's strcpy does. The two may overlap.
-pub fn Region.copy_string(edit self, to: Int, from: Int) fails Refusal {
+pub simd fn Region.copy_string(edit self, to: Int, from: Int) fails Refusal {
   tested claim if fails { identical(self, old self) }
   tested claim if succeeds { (old self).has_string(from) }
   tested claim every length: Size {
@@ -50,7 +50,9 @@ pub fn Region.copy_string(edit self, to: Int, from: Int) fails Refusal {
     }
   }
 
-  @copy_bytes(to, from, @string_length(from) + 1)
+  count = @string_length(from) + 1
+  @check_range(to, count)
+  rows.move(edit @memory, to, from, count)
 }
 
 // Adds a string to the end of another, as C's strcat does. The two may be the same.
