@@ -67,6 +67,20 @@ pub inline fn fill(edit bytes: [u8], byte: u8) {
   }
 }
 
+// Copies a text of 4 to 128 bytes, if it has no zero, and returns whether it did. Searching and
+// copying together saves guessing at the text's length twice.
+pub inline fn copy_short_text(edit to: [u8], text: [u8]) -> Bool {
+  require to.size == text.size
+
+  if text.size < 16 {
+    text.size >= 4 and copy_text_words(edit to, text)
+  } else if text.size <= 64 {
+    copy_text_pieces<16>(edit to, text)
+  } else {
+    text.size <= 128 and copy_text_pieces<32>(edit to, text)
+  }
+}
+
 // Four pieces of n bytes, two from each end, cover any count from n to 4n by overlapping.
 inline fn move_pieces<n>(edit bytes: [u8], to: Int, from: Int, count: Int) {
   last = count - n
@@ -103,6 +117,51 @@ inline fn fill_pieces<n>(edit bytes: [u8], byte: u8) {
   store(edit bytes, inset, piece)
   store(edit bytes, last - inset, piece)
   store(edit bytes, last, piece)
+}
+
+inline fn copy_text_pieces<n>(edit to: [u8], text: [u8]) -> Bool {
+  last = text.size - n
+  inset = min(n, last)
+  first_piece = load<n>(text, 0)
+  second_piece = load<n>(text, inset)
+  third_piece = load<n>(text, last - inset)
+  last_piece = load<n>(text, last)
+
+  var zeros: u32 = 0
+  for k in 0..n {
+    least = min(min(first_piece[k], second_piece[k]), min(third_piece[k], last_piece[k]))
+    zeros |= if least == 0 { u32(1) << k } else { 0 }
+  }
+
+  if zeros != 0 { return false }
+  store(edit to, 0, first_piece)
+  store(edit to, inset, second_piece)
+  store(edit to, last - inset, third_piece)
+  store(edit to, last, last_piece)
+  true
+}
+
+inline fn copy_text_words(edit to: [u8], text: [u8]) -> Bool {
+  last = text.size - 4
+  inset = min(4, last)
+  if has_zero(text, 0)
+      | has_zero(text, inset)
+      | has_zero(text, last - inset)
+      | has_zero(text, last) {
+    return false
+  }
+
+  to.store_le32(0, text.load_le32(0))
+  to.store_le32(inset, text.load_le32(inset))
+  to.store_le32(last - inset, text.load_le32(last - inset))
+  to.store_le32(last, text.load_le32(last))
+  true
+}
+
+// Tests four bytes. Taking 1 from each turns a top bit on only if there's a zero to borrow for.
+inline fn has_zero(bytes: [u8], at: Int) -> Bool {
+  word = bytes.load_le32(at)
+  (word -% 0x0101_0101) & ~word & 0x8080_8080 != 0
 }
 
 inline fn load<n>(bytes: [u8], at: Int) -> [u8; n] {

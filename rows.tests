@@ -42,3 +42,17 @@ test "a fill of any length reaches every byte" {
     expect bytes == List.filled(count, u8(0xfe))
   }
 }
+
+test "a short text is copied, unless it has a zero anywhere" {
+  for size in 0..140 {
+    text = distinct_bytes(size)
+    var to = List.filled(size, u8(0xfe))
+    for zero in 0..size {
+      expect not copy_short_text(edit to, text[..zero] + [0] + text[zero + 1..])
+      expect to == List.filled(size, u8(0xfe))
+    }
+
+    expect copy_short_text(edit to, text) == (4 <= size <= 128)
+    if 4 <= size <= 128 { expect to == text }
+  }
+}

@@ -23,7 +23,7 @@ pub fn Region.read_string(self, at: Int) -> [u8] fails Refusal {
 }
 
 // Writes the text, and then a zero. The text can't have one, or it would read back shorter.
-pub fn Region.write_string(edit self, at: Int, text: [u8]) fails Refusal {
+pub simd fn Region.write_string(edit self, at: Int, text: [u8]) fails Refusal {
   tested claim succeeds == ((old self).fits(at, text.size + 1) and not text.has(0))
   tested claim if succeeds {
     @is_overwritten(old self, at, text + [0])
@@ -32,8 +32,11 @@ pub fn Region.write_string(edit self, at: Int, text: [u8]) fails Refusal {
   }
 
   @check_range(at, text.size + 1)
-  if text.find(0) is some(position) { fail :zero_in_text(position) }
-  @memory[at..at + text.size].copy_from(text)
+  if not rows.copy_short_text(edit @memory[at..at + text.size], text) {
+    if text.find(0) is some(position) { fail :zero_in_text(position) }
+    @memory[at..at + text.size].copy_from(text)
+  }
+
   @memory[at + text.size] = 0
 }
 
