@@ -41,7 +41,7 @@ pub inline fn Region.write_bytes(edit self, at: Int, bytes: [u8]) fails Refusal 
 }
 
 // The two ranges may overlap, as in C's memmove.
-pub simd fn Region.copy_bytes(edit self, to: Int, from: Int, count: Int) fails Refusal {
+pub inline fn Region.copy_bytes(edit self, to: Int, from: Int, count: Int) fails Refusal {
   tested claim succeeds == ((old self).fits(to, count) and (old self).fits(from, count))
   tested claim if succeeds {
     @is_overwritten(old self, to, old @memory[from..from + count])
@@ -54,7 +54,7 @@ pub simd fn Region.copy_bytes(edit self, to: Int, from: Int, count: Int) fails R
   rows.move(edit @memory, to, from, count)
 }
 
-pub simd fn Region.fill_bytes(edit self, at: Int, byte: u8, count: Int) fails Refusal {
+pub inline fn Region.fill_bytes(edit self, at: Int, byte: u8, count: Int) fails Refusal {
   tested claim succeeds == (old self).fits(at, count)
   tested claim if succeeds {
     @differs_only_in(old self, at, count) and every i in at..at + count { @memory[i] == byte }

@@ -42,14 +42,11 @@ pub fn Region.free(edit self, start: Int) fails Refusal {
   if block.start != start { fail :not_a_start(start) }
 
   zone = @zones[start >> zone_bits]
-  if zone.is_whole() {
-    return @release_zones(start >> zone_bits, block.class_size >> zone_bits)
-  }
+  run = zone.run_start >> zone_bits
+  if classes.is_whole_zones(zone.slot_size) { return @release_run(run) }
 
-  class = zone.kind()
-  position = zone.position_in_run(start)
-  run = (start - position) >> zone_bits
-  slot = u16(classes.slot_number(position, formats[class].reciprocal))
+  class = classes.number_of(zone.slot_size)
+  slot = u16(zone.slot_of(start))
   zone.set_entry(edit @memory, slot, free_entry)
   if @is_full(run) { @link(class, run) } else { @memory.store_le16(start, @runs[run].first_free) }
 
@@ -62,7 +59,8 @@ fn Region.take_whole_zones(edit self, size: ClassSize, length: Length, alignment
   zone_count = size >> zone_bits
   first = @acquire_zones(zone_count, max(alignment >> zone_bits, 1)) else fail Refusal.out_of_memory
   @reach(first + zone_count, used_size: length)
-  zone = @enter_whole_block(first, length)
+  zone = Zone.new(first, size, first * home_size)
+  zone.set_entry(edit @memory, 0, zone.entry_for(length))
   @zones[first..first + zone_count].fill(zone)
   first * zone_size
 }
@@ -85,7 +83,8 @@ inline fn Region.take_shared_slot(edit self, size: SharedSize, length: Length) -
     run.first_free = @memory.load_le16(start)
   }
 
-  @zones[first].set_entry(edit @memory, slot, u32(length + 1))
+  zone = @zones[first]
+  zone.set_entry(edit @memory, slot, zone.entry_for(length))
   start
 }
 
@@ -151,10 +150,8 @@ fn Region.acquire_zones(edit self, count: Size, alignment: Int) -> Size? {
 fn Region.release_run(edit self, run: Size) {
   zone = @zones[run]
   @release_row(zone)
-  @release_zones(run, @zones[run..].find_where(other => other != zone) else (@zones.size - run))
-}
-
-fn Region.release_zones(edit self, first: Size, count: Size) {
-  @zones[first..first + count].fill(unused_zone)
-  @free_zones.release(first, count)
+  count =
+    @zones[run..].find_where(other => other.run_start != zone.run_start) else (@zones.size - run)
+  @zones[run..run + count].fill(unused_zone)
+  @free_zones.release(run, count)
 }

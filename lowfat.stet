@@ -91,14 +91,15 @@ pub inline fn Region.bounds(self, at: Int) -> Block? {
   claim terminates
   claim never allocates
 
-  zone = try @zones.get(at >> zone_bits)
-  place = if zone.is_whole() {
-    zone.whole_place(@memory, at)
-  } else {
-    zone.shared_place(@memory, at)
-  }
+  if not 0 <= at < @memory.size { return none }
 
-  Place { position, length, class_size } = place
-  if not 0 <= position < length and position | length != 0 { return none }
-  Block { start: at - position, length, class_size }
+  zone = @zones[at >> zone_bits]
+  slot = zone.slot_of(at)
+  entry = @memory.load_le16(zone.entry_at(u16(slot))) & zone.entry_mask
+  if entry == free_entry { return none }
+
+  start = zone.run_start + slot * zone.slot_size
+  length = zone.slot_size + 1 - entry
+  if not 0 <= at - start < length and at != start { return none }
+  Block { start, length, class_size: zone.slot_size }
 }

@@ -1,10 +1,10 @@
 import ./plain
 
-test "each class's entries fit in their home, where a lookup can read four bytes from the last" {
+test "each class's entries fit in their home, where a lookup can read two bytes from the last" {
   for size in plain.classes_up_to(classes.max_shared_size) {
     if size < smallest_at_home {
       expect classes.usual_run_zones(size) == 1
-      expect slot_count_of(size, 1) * size + row_size(size) + 3 <= zone_size
+      expect slot_count_of(size, 1) * size + row_size(size) + 1 <= zone_size
     } else {
       expect row_size(size) <= home_size
     }

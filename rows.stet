@@ -44,8 +44,8 @@ pub inline fn move(edit bytes: [u8], to: Int, from: Int, count: Int) {
     }
   } else if count <= 64 {
     move_pieces<16>(edit bytes, to, from, count)
-  } else if count <= 256 {
-    move_pieces<64>(edit bytes, to, from, count)
+  } else if count <= 128 {
+    move_pieces<32>(edit bytes, to, from, count)
   } else {
     bytes.copy_items(from, to, count)
   }
@@ -60,8 +60,8 @@ pub inline fn fill(edit bytes: [u8], byte: u8) {
     }
   } else if bytes.size <= 64 {
     fill_pieces<16>(edit bytes, byte)
-  } else if bytes.size <= 256 {
-    fill_pieces<64>(edit bytes, byte)
+  } else if bytes.size <= 128 {
+    fill_pieces<32>(edit bytes, byte)
   } else {
     bytes.fill(byte)
   }
