@@ -23,7 +23,7 @@ data SharedClass { first_open: Size = no_run, spare: Size? = none }
 pub simd fn Region.allocate(edit self, length: Int, alignment: Int = 1) -> Size fails Refusal {
   if length < 0 { fail :negative_length(length) }
   if not alignment.is_power_of_two() { fail :bad_alignment(alignment) }
-  if length > @zone_count * zone_size { fail :out_of_memory }
+  if length > @growth.limit * zone_size { fail :out_of_memory }
 
   size = classes.class_for(length, alignment)
   start = if classes.is_whole_zones(size) {

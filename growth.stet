@@ -1,38 +1,62 @@
-// A region's lists cover only the zones that it has reached, so that a well-used one can have huge
-// pages. Those spare a lookup most of its misses in the processor's cache of addresses.
+// A region's memory covers only the zones that it has reached, so that a well-used one can have
+// huge pages, which save the processor time in translating addresses.
 //
 // Stet gives a list of zeros small pages, which cost nothing until they're written, and gives huge
-// ones to room that's reserved. But a list has to be written in order to grow into that room.
+// ones to room that's reserved. But a list has to be written in order to grow into that room,
+// unused parts and all. So a region only moves to huge pages once those parts would be a small
+// share of it.
 
 part of lowfat
 
-// A region starts with small pages for its side table, for as much again, and for this many zones.
-const first_zones = (2 << 20) / zone_size
+// Blocks have been placed in the zones before `reached`, which can rise to `limit`. Of those zones'
+// bytes, skipped_size were passed over when they were first reached.
+data Growth { reached: Size, limit: Size, skipped_size: Size = 0, has_huge_pages: Bool = false }
 
-// Makes sure that the zones before `end` exist. Of those that it adds, the caller will use at most
-// this many bytes.
+const small_page_size = 4 << 10
+const huge_page_size = 2 << 20
+const zero_page = [u8(0); small_page_size]
+
+// A region starts with small pages for this many zones. The side table is at most an eighth of
+// them.
+fn first_zone_count(limit: Size) -> Size { min(limit / 8 + huge_page_size / zone_size, limit) }
+
+// Makes sure that the zones before `end` exist, for a run that will use at most this many bytes.
 fn Region.reach(edit self, end: Size, used_size: Size) {
+  if end <= @growth.reached { return }
+
+  @growth.skipped_size += max((end - @growth.reached) * zone_size - used_size, 0)
+  @growth.reached = end
   if end <= @zones.size { return }
 
-  @skipped_size += max((end - @zones.size) * zone_size - used_size, 0)
-  if @skipped_size > end * zone_size / 2 { return @spread_out() }
+  // Moving holds two copies for a moment, and those mustn't come to more than the region's size.
+  if @growth.skipped_size > end * zone_size / 4 and @zones.size <= @growth.limit / 2 {
+    return @spread_out()
+  }
 
-  if not @has_huge_pages {
+  if not @growth.has_huge_pages {
     var reserved = List<u8>()
-    reserved.reserve_exact(@zone_count * zone_size)
+    reserved.reserve_exact(@growth.limit * zone_size)
     reserved.extend(@memory)
-    (@memory, @has_huge_pages) = (reserved, true)
+    @memory = reserved
+    @growth.has_huge_pages = true
+    @zones.reserve_exact(@growth.limit - @zones.size)
   }
 
   @memory.grow_to(end * zone_size, 0)
   @zones.grow_to(end, unused_zone)
 }
 
-// Large alignments can skip most of a region. It then goes back to small pages for good, so that
-// what's skipped takes no memory.
+// Large alignments can skip most of a region. It then has small pages for good, so that what's
+// skipped takes no memory.
 fn Region.spread_out(edit self) {
-  var zeros = List.filled(@zone_count * zone_size, u8(0))
-  zeros[..@memory.size].copy_from(@memory)
-  (@memory, @has_huge_pages) = (zeros, false)
-  @zones.grow_to(@zone_count, unused_zone)
+  var spread = List.filled(@growth.limit * zone_size, u8(0))
+  for at in 0..@memory.size by small_page_size {
+    page = @memory[at..at + small_page_size]
+    is_in_use = at < @packed.end or @zones[at >> zone_bits] != unused_zone
+    if is_in_use and page != zero_page { spread[at..at + small_page_size].copy_from(page) }
+  }
+
+  @memory = spread
+  @growth.has_huge_pages = false
+  @zones.grow_to(@growth.limit, unused_zone)
 }

@@ -24,11 +24,7 @@ pub type Region {
   links: List<Links>,
   shared_classes: [SharedClass; classes.shared_count],
   packed: PackedEntries,
-
-  // memory and zones grow to this many zones. skipped_size is how much of that growth had no use.
-  zone_count: Size,
-  skipped_size: Size = 0,
-  has_huge_pages: Bool = false,
+  growth: Growth,
 } where memory.size == zones.size * zone_size
 
 // Where a live block is, and how long it is. Its slot has room for class_size bytes.
@@ -68,17 +64,17 @@ Refusal is Shown {
 pub fn Region.new(size: Size) -> Region {
   zone_count = size >> zone_bits
   table_zones = (zone_count * table_bytes_per_zone).ceil_div(zone_size)
-  reached = min(zone_count, 2 * table_zones + first_zones)
+  first_zones = first_zone_count(zone_count)
 
   Region {
-    memory: List.filled(reached * zone_size, u8(0)),
-    zones: List.filled(reached, unused_zone),
+    memory: List.filled(first_zones * zone_size, u8(0)),
+    zones: List.filled(first_zones, unused_zone),
     free_zones: FreeZones.new(table_zones, zone_count),
     runs: List.filled(zone_count, Run {}),
     links: List.filled(zone_count, Links {}),
     shared_classes: [SharedClass {}; classes.shared_count],
     packed: PackedEntries.new(zone_count),
-    zone_count,
+    growth: Growth { reached: table_zones, limit: zone_count },
   }
 }
 

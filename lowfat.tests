@@ -23,13 +23,13 @@ test "blocks keep their bytes as a region moves to huge pages, and back for a la
   var region = Region.new(17 << 20)
   name = region.allocate(6)
   region.write_string(name, "heron")
-  expect not region.has_huge_pages and region.bounds(16 << 20) is none
+  expect not region.growth.has_huge_pages and region.bounds(16 << 20) is none
 
-  buffer = region.allocate(3 << 20)
-  last = region.step(buffer, (3 << 20) - 6)
+  buffer = region.allocate(5 << 20)
+  last = region.step(buffer, (5 << 20) - 6)
   region.copy_string(to: last, from: name)
-  expect region.has_huge_pages and region.memory.size < 4 << 20
+  expect region.growth.has_huge_pages and region.memory.size < 6 << 20
 
-  expect region.allocate(1, 16 << 20) == 16 << 20 and not region.has_huge_pages
+  expect region.allocate(1, 16 << 20) == 16 << 20 and not region.growth.has_huge_pages
   expect region.read_string(name) == "heron" and region.read_string(last) == "heron"
 }
