@@ -6,10 +6,10 @@ part of lowfat
 // Moves an offset forward or back inside its block. Use this in place of +, since an offset that
 // has strayed into another block can't be told from one that was meant for it.
 pub inline fn Region.step(self, at: Int, distance: Int) -> Size fails Refusal {
-  tested claim succeeds
+  claim succeeds
     == (@bounds(at) is some(block)
       and (distance == 0 or block.start <= at + distance < block.start + block.length))
-  tested claim if succeeds { result == at + distance }
+  claim if succeeds { result == at + distance }
 
   block = @bounds(at) else fail :no_block(at)
   if not block.start - at <= distance < block.end() - at and distance != 0 {
@@ -21,20 +21,16 @@ pub inline fn Region.step(self, at: Int, distance: Int) -> Size fails Refusal {
 
 // Lends the bytes, without copying them.
 pub inline fn Region.read_bytes(self, at: Int, count: Int) -> [u8] fails Refusal {
-  tested claim succeeds == @fits(at, count)
-  tested claim if succeeds { result == @memory[at..at + count] }
+  claim succeeds == @fits(at, count)
+  claim if succeeds { result == @memory[at..at + count] }
 
   @check_range(at, count)
   @memory[at..at + count]
 }
 
 pub inline fn Region.write_bytes(edit self, at: Int, bytes: [u8]) fails Refusal {
-  tested claim succeeds == (old self).fits(at, bytes.size)
-  tested claim if succeeds {
-    @is_overwritten(old self, at, bytes)
-  } else {
-    identical(self, old self)
-  }
+  claim succeeds == (old self).fits(at, bytes.size)
+  claim if succeeds { @is_overwritten(old self, at, bytes) } else { identical(self, old self) }
 
   @check_range(at, bytes.size)
   @memory[at..at + bytes.size].copy_from(bytes)
@@ -42,8 +38,8 @@ pub inline fn Region.write_bytes(edit self, at: Int, bytes: [u8]) fails Refusal 
 
 // The two ranges may overlap, as in C's memmove.
 pub inline fn Region.copy_bytes(edit self, to: Int, from: Int, count: Int) fails Refusal {
-  tested claim succeeds == ((old self).fits(to, count) and (old self).fits(from, count))
-  tested claim if succeeds {
+  claim succeeds == ((old self).fits(to, count) and (old self).fits(from, count))
+  claim if succeeds {
     @is_overwritten(old self, to, old @memory[from..from + count])
   } else {
     identical(self, old self)
@@ -55,8 +51,8 @@ pub inline fn Region.copy_bytes(edit self, to: Int, from: Int, count: Int) fails
 }
 
 pub inline fn Region.fill_bytes(edit self, at: Int, byte: u8, count: Int) fails Refusal {
-  tested claim succeeds == (old self).fits(at, count)
-  tested claim if succeeds {
+  claim succeeds == (old self).fits(at, count)
+  claim if succeeds {
     @differs_only_in(old self, at, count) and every i in at..at + count { @memory[i] == byte }
   } else {
     identical(self, old self)

@@ -80,7 +80,7 @@ pub fn Region.new(size: Size) -> Region {
 
 // Returns the live block that has this offset, if there is one. An empty block has only its start.
 pub inline fn Region.bounds(self, at: Int) -> Block? {
-  tested claim if result is some(block) {
+  claim if result is some(block) {
     at == block.start or block.start < at < block.start + block.length
   }
 

@@ -1,6 +1,5 @@
 // Searches, copies and fills that handle a short range in a few vector instructions. A heap's
-// ranges are mostly short and of unpredictable length, so these take as few branches on it as they
-// can.
+// ranges are mostly short and of unpredictable length, so these seldom branch on it.
 
 import masks
 
@@ -71,6 +70,7 @@ pub inline fn fill(edit bytes: [u8], byte: u8) {
 // copying together saves guessing at the text's length twice.
 pub inline fn copy_short_text(edit to: [u8], text: [u8]) -> Bool {
   require to.size == text.size
+  claim if result { to == text and not text.has(0) } else { to == old to }
 
   if text.size < 16 {
     text.size >= 4 and copy_text_words(edit to, text)
@@ -160,6 +160,9 @@ inline fn copy_text_words(edit to: [u8], text: [u8]) -> Bool {
 
 // Tests four bytes. Taking 1 from each turns a top bit on only if there's a zero to borrow for.
 inline fn has_zero(bytes: [u8], at: Int) -> Bool {
+  require 0 <= at <= bytes.size - 4
+  claim result == (bytes[at] == 0 or bytes[at + 1] == 0 or bytes[at + 2] == 0 or bytes[at + 3] == 0)
+
   word = bytes.load_le32(at)
   (word -% 0x0101_0101) & ~word & 0x8080_8080 != 0
 }

@@ -5,8 +5,8 @@ part of lowfat
 
 // Counts the bytes before the string's zero.
 pub simd fn Region.string_length(self, at: Int) -> Size fails Refusal {
-  tested claim succeeds == @has_string(at)
-  tested claim if succeeds { @is_string(at, result) }
+  claim succeeds == @has_string(at)
+  claim if succeeds { @is_string(at, result) }
 
   block = @bounds(at) else fail :no_block(at)
   rows.find_zero(@memory, at, block.end()) else fail :unterminated(at)
@@ -14,8 +14,8 @@ pub simd fn Region.string_length(self, at: Int) -> Size fails Refusal {
 
 // Lends the bytes before the string's zero.
 pub fn Region.read_string(self, at: Int) -> [u8] fails Refusal {
-  tested claim succeeds == @has_string(at)
-  tested claim if succeeds {
+  claim succeeds == @has_string(at)
+  claim if succeeds {
     @is_string(at, result.size) and result == @memory[at..at + result.size]
   }
 
@@ -24,12 +24,8 @@ pub fn Region.read_string(self, at: Int) -> [u8] fails Refusal {
 
 // Writes the text, and then a zero. The text can't have one, or it would read back shorter.
 pub simd fn Region.write_string(edit self, at: Int, text: [u8]) fails Refusal {
-  tested claim succeeds == ((old self).fits(at, text.size + 1) and not text.has(0))
-  tested claim if succeeds {
-    @is_overwritten(old self, at, text + [0])
-  } else {
-    identical(self, old self)
-  }
+  claim succeeds == ((old self).fits(at, text.size + 1) and not text.has(0))
+  claim if succeeds { @is_overwritten(old self, at, text + [0]) } else { identical(self, old self) }
 
   @check_range(at, text.size + 1)
   if not rows.copy_short_text(edit @memory[at..at + text.size], text) {
@@ -42,9 +38,9 @@ pub simd fn Region.write_string(edit self, at: Int, text: [u8]) fails Refusal {
 
 // Copies a string with its zero, as C's strcpy does. The two may overlap.
 pub simd fn Region.copy_string(edit self, to: Int, from: Int) fails Refusal {
-  tested claim if fails { identical(self, old self) }
-  tested claim if succeeds { (old self).has_string(from) }
-  tested claim every length: Size {
+  claim if fails { identical(self, old self) }
+  claim if succeeds { (old self).has_string(from) }
+  claim every length: Size {
     if (old self).is_string(from, length) {
       succeeds == (old self).fits(to, length + 1)
         and if succeeds {
@@ -60,9 +56,9 @@ pub simd fn Region.copy_string(edit self, to: Int, from: Int) fails Refusal {
 
 // Adds a string to the end of another, as C's strcat does. The two may be the same.
 pub fn Region.append_string(edit self, to: Int, from: Int) fails Refusal {
-  tested claim if fails { identical(self, old self) }
-  tested claim if succeeds { (old self).has_string(to) and (old self).has_string(from) }
-  tested claim every kept: Size {
+  claim if fails { identical(self, old self) }
+  claim if succeeds { (old self).has_string(to) and (old self).has_string(from) }
+  claim every kept: Size {
     every added: Size {
       if (old self).is_string(to, kept) and (old self).is_string(from, added) {
         succeeds == (old self).fits(to + kept, added + 1)
