@@ -4,6 +4,7 @@
 - **May a step end just past a block?** C allows that, but here it's refused. A block that fills its slot ends where its neighbor starts, so that offset would resolve to the neighbor. Padding each block by a byte would allow it, but would break the rule of the smallest class.
 - **What does an empty block resolve to?** It has no offset inside it. Its start resolves to it anyway, with a length of 0, so that it can be freed and told apart from other blocks.
 - **When does a class have an alignment?** Here, when all of its slots do. A 48-byte slot that happens to lie on a multiple of 32 doesn't serve a request for that alignment.
+- **May a new version place blocks differently?** Here the offsets that `allocate` returns count as answers, and tests/placement.tests pins them. Under bench/runtime.stet, about a tenth of the memory is gaps that freed buffers leave, which another placement might shrink.
 
 ## Rules that always hold
 1. Every offset inside a live block resolves to that block's exact start and requested length, and no other offset resolves to a block, apart from an empty block's start.

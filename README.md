@@ -45,9 +45,13 @@ An offset is only a number, so two mistakes can't be caught:
 ## How it works
 The region is cut into aligned zones of 32 KiB, and a zone in use has slots of one class. The classes are 16, 32, … 128 bytes, then four to each doubling (160, 192, 224, 256, 320, …), and from 128 KiB every multiple of a zone. A request gets the smallest class that's long enough and whose size is a multiple of the alignment. For an alignment beyond 32 KiB, it gets whole zones that start at such an offset.
 
-A lookup shifts the offset to index a table of zones, and multiplies by that zone's reciprocal to get the slot's number. It then reads the slot's entry in a side table inside the region. That's two bytes, however long the block is, since it holds only what the slot has to spare.
+A lookup shifts the offset to index a table of zones, and multiplies by that zone's reciprocal to get the slot's number. It then reads the slot's entry in a side table inside the region. That's one byte in a class under 256 bytes, and otherwise two, however long the block is, since it holds only what the slot has to spare.
 
-The first 64th of the region, rounded up to a zone, has the entries for classes of 128 bytes and more. Smaller classes keep theirs after each zone's last slot. The table of zones and the allocator's records are outside the region, and add about half a percent to it.
+The first 64th of the region, rounded up to a zone, is the side table. Entries are packed together there, so that they stay in the cache. If that part fills up, each zone has a place of its own for them, which for a class under 128 bytes is two bytes a slot after its last slot. The table of zones and the allocator's records are outside the region, and add under half a percent to it. A free slot holds the number of the next one.
+
+Strings are searched 64 bytes at a time, and a copy or a fill of up to 128 bytes is four overlapping pieces. A search may look at bytes past its block, but they never change its answer.
+
+A region takes memory from the system as it's used. Once it has used an eighth of its size and 2 MiB more, one `allocate` copies that part into huge pages, and the whole side table then takes memory. If large alignments skip much of a region, it keeps to small pages or is copied back to them once. Offsets never change.
 
 ## What's proved
 These hold for every call that returns or is refused.
@@ -58,17 +62,21 @@ These hold for every call that returns or is refused.
 - If one of those is refused, it changes nothing. If it succeeds, it writes exactly the bytes that it should and no others, even when the source and the destination overlap.
 
 ## What's only tested
-Nothing is proved about the allocator, and so **that `bounds` reports the start and length that were allocated is only tested.** So is that blocks never overlap each other or a side table, that each is placed in the class that was worked out and is aligned and zeroed, that freed memory can be used again, and the order that `compare_strings` gives.
+Nothing is proved about the allocator, and so **that `bounds` reports the start and length that were allocated is only tested.** So is that blocks never overlap each other or a side table, that each is placed in the class that was worked out and is aligned and zeroed, that freed memory can be used again, that blocks keep their bytes when others are allocated or freed, and the order that `compare_strings` gives.
 
-The tests fill regions with each class up to 192 KiB, and compare random histories with a plain heap. test/large.stet tries two million blocks, and offsets beyond 4 GiB. Indexes into the region and its tables are checked at run time, where only a bug in this package could make one fail.
+The tests fill regions with each class up to 192 KiB, and compare random histories with a plain heap and a plain allocator. test/large.stet tries two million blocks, and offsets beyond 4 GiB. Indexes into the region and its tables are checked at run time, where only a bug in this package could make one fail.
 
 ## Speed
-`stet build bench/main.stet -o tmp/bench` builds a benchmark, and `tmp/bench 1000` runs it on 1,000 blocks of 16 to 255 bytes, at random offsets. These are the times for one call, on an AMD EPYC.
+These times are from a shared AMD EPYC, whose speed drifts by a fifth.
+
+`stet build bench/runtime.stet -o tmp/runtime` builds a language runtime's load, with a million live blocks in 512 MiB and 200 million mixed calls. It takes 8.4 s and 373 MB. Some two fifths of that time is the load's own choosing of calls and blocks, and much of the rest is spent waiting for memory.
+
+`stet build bench/main.stet -o tmp/bench` builds a benchmark of single calls, and `tmp/bench 1000` runs it on 1,000 blocks of 16 to 255 bytes, at random offsets.
 
 | | 1,000 blocks | 1,000,000 blocks |
 |-|-:|-:|
-| `bounds` | 2.4 ns | 5 ns |
-| A binary search of the blocks | 7 ns | 45 ns |
-| `copy_bytes` of 16 bytes | 4.1 ns | 35 ns |
-| The same copy, by references that carry their ends | 3.0 ns | 10 ns |
-| `free` and then `allocate` | 20 ns | 110 ns |
+| `bounds` | 2.4 ns | 3.9 ns |
+| A binary search of the blocks | 6.5 ns | 48 ns |
+| `copy_bytes` of 16 bytes | 4.2 ns | 32 ns |
+| The same copy, by references that carry their ends | 2.6 ns | 9 ns |
+| `free` and then `allocate` | 19 ns | 96 ns |

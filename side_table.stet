@@ -109,9 +109,7 @@ fn Region.take_packed_row(edit self, class: Int, byte_count: Size) -> Size? {
 fn Region.release_row(edit self, zone: Zone) {
   row = zone.entries_at
   if @packed.start <= row < @packed.end {
-    @memory.store_le64(
-      row,
-      u64(replace(edit @packed.free_rows[classes.number_of(zone.slot_size)], row)),
-    )
+    next = replace(edit @packed.free_rows[classes.number_of(zone.slot_size)], row)
+    @memory.store_le64(row, u64(next))
   }
 }
