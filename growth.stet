@@ -20,6 +20,14 @@ const zero_page = [u8(0); small_page_size]
 // them.
 fn first_zone_count(limit: Size) -> Size { min(limit / 8 + huge_page_size / zone_size, limit) }
 
+// Asks for the whole region at the start, so that one that's too large for the machine is found out
+// by Region.new, and not by some later `allocate`. The room costs nothing until it's written.
+fn reserve_for_growth(limit: Size) -> List<u8> {
+  var room = List<u8>()
+  if first_zone_count(limit) < limit { room.reserve_exact(limit * zone_size) }
+  room
+}
+
 // Makes sure that the zones before `end` exist, for a run that will use at most this many bytes.
 fn Region.reach(edit self, end: Size, used_size: Size) {
   if end <= @growth.reached { return }
@@ -34,10 +42,10 @@ fn Region.reach(edit self, end: Size, used_size: Size) {
   }
 
   if not @growth.has_huge_pages {
-    var reserved = List<u8>()
-    reserved.reserve_exact(@growth.limit * zone_size)
-    reserved.extend(@memory)
-    @memory = reserved
+    // This only asks for memory in a copy of a region, since a list's copy has no spare room.
+    @reserved.reserve_exact(@growth.limit * zone_size)
+    @reserved.extend(@memory)
+    @memory = replace(edit @reserved, [])
     @growth.has_huge_pages = true
     @zones.reserve_exact(@growth.limit - @zones.size)
   }
@@ -49,6 +57,7 @@ fn Region.reach(edit self, end: Size, used_size: Size) {
 // Large alignments can skip most of a region. It then has small pages for good, so that what's
 // skipped takes no memory.
 fn Region.spread_out(edit self) {
+  @reserved = []
   var spread = List.filled(@growth.limit * zone_size, u8(0))
   for at in 0..@memory.size by small_page_size {
     page = @memory[at..at + small_page_size]

@@ -25,6 +25,7 @@ pub type Region {
   shared_classes: [SharedClass; classes.shared_count],
   packed: PackedEntries,
   growth: Growth,
+  reserved: List<u8>,
 } where memory.size == zones.size * zone_size
 
 // Where a live block is, and how long it is. Its slot has room for class_size bytes.
@@ -60,7 +61,7 @@ Refusal is Shown {
 }
 
 // Makes an empty region of this many bytes, rounded down to whole zones. That includes its side
-// tables. It never grows.
+// tables. It never grows. If the system won't grant that much memory, the program stops here.
 pub fn Region.new(size: Size) -> Region {
   zone_count = size >> zone_bits
   table_zones = (zone_count * table_bytes_per_zone).ceil_div(zone_size)
@@ -75,6 +76,7 @@ pub fn Region.new(size: Size) -> Region {
     shared_classes: [SharedClass {}; classes.shared_count],
     packed: PackedEntries.new(zone_count),
     growth: Growth { reached: table_zones, limit: zone_count },
+    reserved: reserve_for_growth(zone_count),
   }
 }
 

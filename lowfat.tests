@@ -33,3 +33,12 @@ test "blocks keep their bytes as a region moves to huge pages, and back for a la
   expect region.allocate(1, 16 << 20) == 16 << 20 and not region.growth.has_huge_pages
   expect region.read_string(name) == "heron" and region.read_string(last) == "heron"
 }
+
+test "a copy of a region can move to huge pages too" {
+  var region = Region.new(17 << 20)
+  name = region.allocate(6)
+  region.write_string(name, "heron")
+  var other = copy region
+  expect other.allocate(5 << 20) == region.allocate(5 << 20)
+  expect other.growth.has_huge_pages and other.read_string(name) == "heron"
+}
