@@ -22,6 +22,13 @@ pub inline fn find_zero(bytes: [u8], at: Int, end: Int) -> Int? {
 
 // Counts the bytes from these two places that are the same, up to the limit.
 pub inline fn count_same(bytes: [u8], left: Int, right: Int, limit: Int) -> Int {
+  proved require 0 <= limit <= bytes.size,
+    0 <= left <= bytes.size - limit,
+    0 <= right <= bytes.size - limit
+  claim 0 <= result <= limit
+  claim every i in 0..result { bytes[left + i] == bytes[right + i] }
+  claim result == limit or bytes[left + result] != bytes[right + result]
+
   if 0 <= left <= bytes.size - row_size and 0 <= right <= bytes.size - row_size {
     count = masks.first_set_bit(masks.bitmask_x64(k => bytes[left + k] != bytes[right + k]))
     if min(count, limit) < row_size { return min(count, limit) }

@@ -76,10 +76,54 @@ pub fn Region.append_string(edit self, to: Int, from: Int) fails Refusal {
 // Returns -1 if the left string sorts first, 1 if the right one does, and 0 if they're equal. Bytes
 // are compared as unsigned numbers.
 pub simd fn Region.compare_strings(self, left: Int, right: Int) -> Int fails Refusal {
+  claim succeeds == (@has_string(left) and @has_string(right))
+  claim every left_length: Size {
+    every right_length: Size {
+      if succeeds and @is_string(left, left_length) and @is_string(right, right_length) {
+        result == order_of(@memory[left..left + left_length], @memory[right..right + right_length])
+      }
+    }
+  }
+
   // If one string begins the other, the bytes that are compared include the shorter one's zero.
-  same = rows.count_same(@memory, left, right, min(@string_length(left), @string_length(right)))
+  (left_size, right_size) = (@string_length(left), @string_length(right))
+  same = rows.count_same(@memory, left, right, min(left_size, right_size))
+  proof first_difference_decides(
+    @memory[left..left + left_size],
+    @memory[right..right + right_size],
+    same,
+  )
+  prove every n: Size {
+    if @is_string(left, n) { n == left_size }
+  }
+
+  prove every n: Size {
+    if @is_string(right, n) { n == right_size }
+  }
+
   (first, second) = (@memory[left + same], @memory[right + same])
   Int(first > second) - Int(first < second)
+}
+
+spec fn order_of(left: [u8], right: [u8]) -> Int {
+  opaque
+  if left < right { -1 } else if left == right { 0 } else { 1 }
+}
+
+proof fn first_difference_decides(left: [u8], right: [u8], same: Int) {
+  require 0 <= same <= min(left.size, right.size), every i in 0..same { left[i] == right[i] }
+  require same == min(left.size, right.size) or left[same] != right[same]
+  claim order_of(left, right)
+    == if same == min(left.size, right.size) {
+      (left.size - right.size).sign()
+    } else if left[same] < right[same] {
+      -1
+    } else {
+      1
+    }
+
+  unfold order_of(left, right)
+  less_past(left, right, same)
 }
 
 // Whether there's a zero between this offset and the end of its block.
