@@ -3,17 +3,30 @@
 // It's a complete binary tree over the zones, so a search takes logarithmic time however many gaps
 // it has to pass, and neighboring gaps join by themselves.
 
+part proofs/gap_tree
+
 // The lengths of the rows of free zones under one node.
 data Gaps { at_start: Size, at_end: Size, longest: Size }
 
 // Node 1 is the root, node n has children 2n and 2n + 1, and zone z is node leaf_count + z.
 pub type FreeZones { nodes: List<Gaps>, leaf_count: Size }
+  claim is_tree(@nodes, @leaf_count)
+
+// Whether this zone is free.
+pub spec fn FreeZones.has(self, zone: Int) -> Bool { is_free_leaf(@nodes, @leaf_count, zone) }
+
+// Whether the zones in first..end are all free.
+pub spec fn FreeZones.has_row(self, first: Int, end: Int) -> Bool {
+  every zone in first..end { @has(zone) }
+}
 
 // At first, the zones in first..end are free.
 pub fn FreeZones.new(first: Size, end: Size) -> FreeZones {
   require first <= end
+  claim every zone: Int { result.has(zone) == (first <= zone < end) }
 
   leaf_count = 1 << max(end - 1, 0).bit_width()
+  proof shifting_doubles(max(end - 1, 0).bit_width())
   var zones = FreeZones { nodes: List.filled(2 * leaf_count, leaf(false)), leaf_count }
   zones.mark(first, end - first, is_free: true)
   zones
@@ -23,49 +36,118 @@ pub fn FreeZones.new(first: Size, end: Size) -> FreeZones {
 // returns where it starts.
 pub fn FreeZones.acquire(edit self, count: Size, alignment: Int) -> Size? {
   require count > 0, alignment > 0
+  claim if result is some(first) {
+    first % alignment == 0 and (old self).has_row(first, first + count) and every zone: Int {
+      @has(zone) == ((old self).has(zone) and not first <= zone < first + count)
+    }
+  } else {
+    identical(self, old self)
+  }
+
+  // No row is passed over.
+  claim every other: Size {
+    if other % alignment == 0 and (old self).has_row(other, other + count) {
+      result is some(first) and first <= other
+    }
+  }
 
   var first = try @first_row(0, count)
-  while first % alignment != 0 { first = try @first_row(first.round_up(alignment), count) }
+  while first % alignment != 0 {
+    invariant @has_row(first, first + count)
+    invariant every other in 0..first {
+      other % alignment != 0 or not @has_row(other, other + count)
+    }
 
+    proof no_multiple_is_skipped(first, first.round_up(alignment), alignment)
+    first = try @first_row(first.round_up(alignment), count)
+  }
+
+  prove @has(first + count - 1)
   @mark(first, count, is_free: false)
   first
 }
 
-pub fn FreeZones.release(edit self, first: Size, count: Size) { @mark(first, count, is_free: true) }
+pub fn FreeZones.release(edit self, first: Size, count: Size) {
+  claim every zone: Int {
+    @has(zone) == ((old self).has(zone) or first <= zone < first + count)
+  }
+
+  @mark(first, count, is_free: true)
+}
 
 // Walks to the right, over the largest nodes that it can, and descends into one that has the row.
 fn FreeZones.first_row(self, from: Size, count: Size) -> Size? {
+  proved require count > 0
+  claim if result is some(first) { from <= first and @has_row(first, first + count) }
+  claim every other: Size {
+    if from <= other and @has_row(other, other + count) { result is some(first) and first <= other }
+  }
+
   var node = @leaf_count + from, width = 1, zone = from, free_before = 0
   while zone < @leaf_count {
+    invariant from <= zone and 0 <= free_before < count
+    invariant zone >= @leaf_count or spans(@leaf_count, node, zone, width)
+    invariant @is_searched(from, zone, count, free_before)
+
     gaps = @nodes[node]
+    proof gaps_are_true(self, node, zone, width)
     if free_before + gaps.at_start >= count { return zone - free_before }
 
     if gaps.longest >= count {
+      proof halves(@leaf_count, node, zone, width)
       (node, width) = (node * 2, width / 2)
       continue
     }
 
+    proof passing_a_node(self, gaps, from, zone, width, count, free_before)
+    proof neighbors(@leaf_count, node)
     free_before = if gaps.at_end == width { free_before + width } else { gaps.at_end }
     zone += width
     node += 1
-    while node % 2 == 0 { (node, width) = (node / 2, width * 2) }
+    while node % 2 == 0 {
+      invariant zone >= @leaf_count or spans(@leaf_count, node, zone, width)
+
+      (node, width) = (node / 2, width * 2)
+    }
   }
 
+  proof nothing_is_left(self, from, zone, count, free_before)
   none
 }
 
 fn FreeZones.mark(edit self, first: Size, count: Size, is_free: Bool) {
+  claim every zone: Int {
+    @has(zone) == if first <= zone < first + count { is_free } else { (old self).has(zone) }
+  }
+
   if count == 0 { return }
 
   var low = @leaf_count + first, high = low + count - 1, child_width = 1
   @nodes[low..=high].fill(leaf(is_free))
+  spec marked = @nodes
+  spec var level = @leaf_count
   while low > 1 {
+    invariant is_doubling(level) and level <= low <= high < 2 * level <= 2 * @leaf_count
+    invariant every n in level..2 * level { width_of(@leaf_count, n) == child_width }
+    invariant @nodes.size == marked.size
+    invariant every n in @leaf_count..2 * @leaf_count { @nodes[n] == marked[n] }
+    invariant every n in 1..@leaf_count {
+      low / 2 <= n <= high / 2 or is_joined(@nodes, @leaf_count, n)
+    }
+
     (low, high) = (low / 2, high / 2)
-    for node in low..=high {
+    for node in low..high + 1 {
+      invariant @nodes.size == marked.size
+      invariant every n in @leaf_count..2 * @leaf_count { @nodes[n] == marked[n] }
+      invariant every n in 1..@leaf_count {
+        low / 2 <= n <= high / 2 or node <= n <= high or is_joined(@nodes, @leaf_count, n)
+      }
+
       @nodes[node] = join(@nodes[2 * node], @nodes[2 * node + 1], child_width)
     }
 
     child_width *= 2
+    spec level = level / 2
   }
 }
 
