@@ -7,17 +7,6 @@ part of lowfat
 // first_unused on have never held a block, and end the chain in order without being written.
 data Run { slot_count: u16 = 0, live_count: u16 = 0, first_free: u16 = 0, first_unused: u16 = 0 }
 
-// The first zone is part of the side table, so it starts no run.
-const no_run = 0
-
-// The runs of a class that have a free slot are in a linked list. Nothing reads `previous` of
-// the list's first run or of no_run, which saves a test each time that a run opens or fills.
-data Links { previous: Size = no_run, next: Size = no_run }
-
-// A class keeps one empty run as a spare, so that a block that comes and goes doesn't have a run
-// laid out each time. It's given up when another class needs the room.
-data SharedClass { first_open: Size = no_run, spare: Size? = none }
-
 // Returns the start of a new block, which is all zeros. It's a multiple of the alignment and of 16,
 // and is never 0.
 pub simd fn Region.allocate(edit self, length: Int, alignment: Int = 1) -> Size fails Refusal {
@@ -48,7 +37,11 @@ pub fn Region.free(edit self, start: Int) fails Refusal {
   class = classes.number_of(zone.slot_size)
   slot = u16(zone.slot_of(start))
   zone.set_entry(edit @memory, slot, free_entry)
-  if @is_full(run) { @link(class, run) } else { @memory.store_le16(start, @runs[run].first_free) }
+  if @is_full(run) {
+    @open_runs.add(class, run)
+  } else {
+    @memory.store_le16(start, @runs[run].first_free)
+  }
 
   @runs[run].first_free = slot
   @runs[run].live_count -= 1
@@ -67,16 +60,16 @@ fn Region.take_whole_zones(edit self, size: ClassSize, length: Length, alignment
 
 inline fn Region.take_shared_slot(edit self, size: SharedSize, length: Length) -> Size {
   class = classes.number_of(size)
-  if @shared_classes[class].first_open == no_run { @open_run(class, size) }
+  if @open_runs.first(class) == no_run { @open_run(class, size) }
 
-  first = @shared_classes[class].first_open
+  first = @open_runs.first(class)
   edit run = @runs[first]
   slot = run.first_free
   start = first * zone_size + slot * size
   run.live_count += 1
   if run.live_count == run.slot_count {
     run.first_unused = run.slot_count
-    @shared_classes[class].first_open = @links[first].next
+    @open_runs.remove(class, first)
   } else if slot == run.first_unused {
     (run.first_free, run.first_unused) = (slot + 1, slot + 1)
   } else {
@@ -92,33 +85,13 @@ fn Region.is_full(self, run: Size) -> Bool { @runs[run].live_count == @runs[run]
 
 // Finds a run for a class that has no free slot.
 fn Region.open_run(edit self, class: Int, size: SharedSize) {
-  run = @shared_classes[class].spare.take() else @new_run(size)
-  @link(class, run)
+  run = @spares[class].take() else @new_run(size)
+  @open_runs.add(class, run)
 }
 
 fn Region.close_run(edit self, class: Int, run: Size) {
-  @unlink(class, run)
-  if @shared_classes[class].spare is none {
-    @shared_classes[class].spare = run
-  } else {
-    @release_run(run)
-  }
-}
-
-inline fn Region.link(edit self, class: Int, run: Size) {
-  next = replace(edit @shared_classes[class].first_open, run)
-  @links[run].next = next
-  @links[next].previous = run
-}
-
-fn Region.unlink(edit self, class: Int, run: Size) {
-  Links { previous, next } = @links[run]
-  if @shared_classes[class].first_open == run {
-    @shared_classes[class].first_open = next
-  } else {
-    @links[previous].next = next
-    @links[next].previous = previous
-  }
+  @open_runs.remove(class, run)
+  if @spares[class] is none { @spares[class] = run } else { @release_run(run) }
 }
 
 // If there's no room for a run of the usual length, a shorter one will do.
@@ -141,7 +114,7 @@ fn Region.acquire_zones(edit self, count: Size, alignment: Int) -> Size? {
   if count == 1 and @free_zones.acquire(1, alignment) is some(first) { return first }
 
   for class in 0..classes.shared_count {
-    if @shared_classes[class].spare.take() is some(run) { @release_run(run) }
+    if @spares[class].take() is some(run) { @release_run(run) }
   }
 
   @free_zones.acquire(count, alignment)

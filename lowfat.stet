@@ -11,6 +11,7 @@ part access, allocator, growth, side_table, strings
 
 import ./classes { ClassSize, Length, SharedSize, zone_bits, zone_size }
 import ./free_zones { FreeZones }
+import ./open_runs { OpenRuns, no_run }
 import ./rows
 
 pub type Region {
@@ -21,8 +22,12 @@ pub type Region {
   // Only the allocator reads these.
   free_zones: FreeZones,
   runs: List<Run>,
-  links: List<Links>,
-  shared_classes: [SharedClass; classes.shared_count],
+  open_runs: OpenRuns,
+
+  // A class keeps one empty run as a spare, so that a block that comes and goes doesn't have a run
+  // laid out each time. It's given up when another class needs the room.
+  spares: [Size?; classes.shared_count],
+
   packed: PackedEntries,
   growth: Growth,
   reserved: List<u8>,
@@ -72,8 +77,8 @@ pub fn Region.new(size: Size) -> Region {
     zones: List.filled(first_zones, unused_zone),
     free_zones: FreeZones.new(table_zones, zone_count),
     runs: List.filled(zone_count, Run {}),
-    links: List.filled(zone_count, Links {}),
-    shared_classes: [SharedClass {}; classes.shared_count],
+    open_runs: OpenRuns.new(zone_count),
+    spares: [none; classes.shared_count],
     packed: PackedEntries.new(zone_count),
     growth: Growth { reached: table_zones, limit: zone_count },
     reserved: reserve_for_growth(zone_count),
