@@ -22,10 +22,10 @@ pub inline fn Region.step(self, at: Int, distance: Int) -> Size fails Refusal {
 // Lends the bytes, without copying them.
 pub inline fn Region.read_bytes(self, at: Int, count: Int) -> [u8] fails Refusal {
   claim succeeds == @fits(at, count)
-  claim if succeeds { result == @memory[at..at + count] }
+  claim if succeeds { result == @arena.memory[at..at + count] }
 
   @check_range(at, count)
-  @memory[at..at + count]
+  @arena.memory[at..at + count]
 }
 
 pub inline fn Region.write_bytes(edit self, at: Int, bytes: [u8]) fails Refusal {
@@ -33,33 +33,33 @@ pub inline fn Region.write_bytes(edit self, at: Int, bytes: [u8]) fails Refusal 
   claim if succeeds { @is_overwritten(old self, at, bytes) } else { identical(self, old self) }
 
   @check_range(at, bytes.size)
-  @memory[at..at + bytes.size].copy_from(bytes)
+  @arena.memory[at..at + bytes.size].copy_from(bytes)
 }
 
 // The two ranges may overlap, as in C's memmove.
 pub inline fn Region.copy_bytes(edit self, to: Int, from: Int, count: Int) fails Refusal {
   claim succeeds == ((old self).fits(to, count) and (old self).fits(from, count))
   claim if succeeds {
-    @is_overwritten(old self, to, old @memory[from..from + count])
+    @is_overwritten(old self, to, old @arena.memory[from..from + count])
   } else {
     identical(self, old self)
   }
 
   @check_range(to, count)
   @check_range(from, count)
-  rows.move(edit @memory, to, from, count)
+  rows.move(edit @arena.memory, to, from, count)
 }
 
 pub inline fn Region.fill_bytes(edit self, at: Int, byte: u8, count: Int) fails Refusal {
   claim succeeds == (old self).fits(at, count)
   claim if succeeds {
-    @differs_only_in(old self, at, count) and every i in at..at + count { @memory[i] == byte }
+    @differs_only_in(old self, at, count) and every i in at..at + count { @arena.memory[i] == byte }
   } else {
     identical(self, old self)
   }
 
   @check_range(at, count)
-  rows.fill(edit @memory[at..at + count], byte)
+  rows.fill(edit @arena.memory[at..at + count], byte)
 }
 
 inline fn Region.check_range(self, at: Int, count: Int) fails Refusal {
@@ -76,11 +76,14 @@ spec fn Region.fits(self, at: Int, count: Int) -> Bool {
 }
 
 spec fn Region.is_overwritten(self, before: Region, at: Int, bytes: [u8]) -> Bool {
-  @differs_only_in(before, at, bytes.size) and every i, byte in bytes { @memory[at + i] == byte }
+  @differs_only_in(before, at, bytes.size)
+    and every i, byte in bytes { @arena.memory[at + i] == byte }
 }
 
 spec fn Region.differs_only_in(self, before: Region, at: Int, count: Int) -> Bool {
-  identical(self, Region { ..before, memory: @memory })
-    and @memory.size == before.memory.size
-    and every i in 0..@memory.size { at <= i < at + count or @memory[i] == before.memory[i] }
+  identical(self, Region { ..before, arena: Arena { ..before.arena, memory: @arena.memory } })
+    and @arena.memory.size == before.arena.memory.size
+    and every i in 0..@arena.memory.size {
+      at <= i < at + count or @arena.memory[i] == before.arena.memory[i]
+    }
 }

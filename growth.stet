@@ -29,7 +29,7 @@ fn reserve_for_growth(limit: Size) -> List<u8> {
 }
 
 // Makes sure that the zones before `end` exist, for a run that will use at most this many bytes.
-fn Region.reach(edit self, end: Size, used_size: Size) {
+fn Arena.reach(edit self, end: Size, used_size: Size) {
   if end <= @growth.reached { return }
 
   @growth.skipped_size += max((end - @growth.reached) * zone_size - used_size, 0)
@@ -56,7 +56,7 @@ fn Region.reach(edit self, end: Size, used_size: Size) {
 
 // Large alignments can skip most of a region. It then has small pages for good, so that what's
 // skipped takes no memory.
-fn Region.spread_out(edit self) {
+fn Arena.spread_out(edit self) {
   @reserved = []
   var spread = List.filled(@growth.limit * zone_size, u8(0))
   for at in 0..@memory.size by small_page_size {

@@ -7,31 +7,14 @@
 
 pub module
 
-part access, allocator, growth, side_table, strings
+part access, allocator, arena, growth, packed_entries, side_table, strings
 
 import ./classes { ClassSize, Length, SharedSize, zone_bits, zone_size }
 import ./free_zones { FreeZones }
 import ./open_runs { OpenRuns, no_run }
 import ./rows
 
-pub type Region {
-  // The first zones are a side table. Each of the rest is free, or is part of a run of slots.
-  memory: List<u8>,
-  zones: List<Zone>,
-
-  // Only the allocator reads these.
-  free_zones: FreeZones,
-  runs: List<Run>,
-  open_runs: OpenRuns,
-
-  // A class keeps one empty run as a spare, so that a block that comes and goes doesn't have a run
-  // laid out each time. It's given up when another class needs the room.
-  spares: [Size?; classes.shared_count],
-
-  packed: PackedEntries,
-  growth: Growth,
-  reserved: List<u8>,
-} where memory.size == zones.size * zone_size
+pub type Region { arena: Arena, allocator: Allocator }
 
 // Where a live block is, and how long it is. Its slot has room for class_size bytes.
 pub data Block { start: Int, length: Int, class_size: Int }
@@ -69,20 +52,7 @@ Refusal is Shown {
 // tables. It never grows. If the system won't grant that much memory, the program stops here.
 pub fn Region.new(size: Size) -> Region {
   zone_count = size >> zone_bits
-  table_zones = (zone_count * table_bytes_per_zone).ceil_div(zone_size)
-  first_zones = first_zone_count(zone_count)
-
-  Region {
-    memory: List.filled(first_zones * zone_size, u8(0)),
-    zones: List.filled(first_zones, unused_zone),
-    free_zones: FreeZones.new(table_zones, zone_count),
-    runs: List.filled(zone_count, Run {}),
-    open_runs: OpenRuns.new(zone_count),
-    spares: [none; classes.shared_count],
-    packed: PackedEntries.new(zone_count),
-    growth: Growth { reached: table_zones, limit: zone_count },
-    reserved: reserve_for_growth(zone_count),
-  }
+  Region { arena: Arena.new(zone_count), allocator: Allocator.new(zone_count) }
 }
 
 // Returns the live block that has this offset, if there is one. An empty block has only its start.
@@ -94,15 +64,41 @@ pub inline fn Region.bounds(self, at: Int) -> Block? {
   claim terminates
   claim never allocates
 
-  if not 0 <= at < @memory.size { return none }
+  if not 0 <= at < @arena.memory.size { return none }
 
-  zone = @zones[at >> zone_bits]
+  zone = @arena.zones[at >> zone_bits]
   slot = zone.slot_of(at)
-  entry = @memory.load_le16(zone.entry_at(u16(slot))) & zone.entry_mask
+  entry = @arena.memory.load_le16(zone.entry_at(u16(slot))) & zone.entry_mask
   if entry == free_entry { return none }
 
   start = zone.run_start + slot * zone.slot_size
   length = zone.slot_size + 1 - entry
   if not 0 <= at - start < length and at != start { return none }
   Block { start, length, class_size: zone.slot_size }
+}
+
+// Returns the start of a new block, which is all zeros. It's a multiple of the alignment and of 16,
+// and is never 0.
+pub simd fn Region.allocate(edit self, length: Int, alignment: Int = 1) -> Size fails Refusal {
+  if length < 0 { fail :negative_length(length) }
+  if not alignment.is_power_of_two() { fail :bad_alignment(alignment) }
+  if length > @arena.growth.limit * zone_size { fail :out_of_memory }
+
+  size = classes.class_for(length, alignment)
+  start = if classes.is_whole_zones(size) {
+    @allocator.take_whole_zones(edit @arena, size, length, alignment)
+  } else {
+    @allocator.take_shared_slot(edit @arena, size, length)
+  }
+
+  rows.fill(edit @arena.memory[start..start + length], 0)
+  start
+}
+
+// Frees the block that starts here. Its offsets resolve to nothing, until its slot is used again.
+pub fn Region.free(edit self, start: Int) fails Refusal {
+  block = @bounds(start) else fail :no_block(start)
+  if block.start != start { fail :not_a_start(start) }
+
+  @allocator.free(edit @arena, start)
 }

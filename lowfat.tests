@@ -15,7 +15,7 @@ test "runs that come and go use the same packed rows again" {
   var region = Region.new(1 << 20)
   for _ in 0..5 {
     for start in List.filled_by(100, _ => region.allocate(1024)) { region.free(start) }
-    expect region.packed.used_end - region.packed.start == 4 * row_size(1024)
+    expect region.arena.packed.used_end - region.arena.packed.start == 4 * row_size(1024)
   }
 }
 
@@ -23,14 +23,14 @@ test "blocks keep their bytes as a region moves to huge pages, and back for a la
   var region = Region.new(17 << 20)
   name = region.allocate(6)
   region.write_string(name, "heron")
-  expect not region.growth.has_huge_pages and region.bounds(16 << 20) is none
+  expect not region.arena.growth.has_huge_pages and region.bounds(16 << 20) is none
 
   buffer = region.allocate(5 << 20)
   last = region.step(buffer, (5 << 20) - 6)
   region.copy_string(to: last, from: name)
-  expect region.growth.has_huge_pages and region.memory.size < 6 << 20
+  expect region.arena.growth.has_huge_pages and region.arena.memory.size < 6 << 20
 
-  expect region.allocate(1, 16 << 20) == 16 << 20 and not region.growth.has_huge_pages
+  expect region.allocate(1, 16 << 20) == 16 << 20 and not region.arena.growth.has_huge_pages
   expect region.read_string(name) == "heron" and region.read_string(last) == "heron"
 }
 
@@ -40,5 +40,5 @@ test "a copy of a region can move to huge pages too" {
   region.write_string(name, "heron")
   var other = copy region
   expect other.allocate(5 << 20) == region.allocate(5 << 20)
-  expect other.growth.has_huge_pages and other.read_string(name) == "heron"
+  expect other.arena.growth.has_huge_pages and other.read_string(name) == "heron"
 }

@@ -12,6 +12,10 @@ part of lowfat
 const home_size = 256
 const table_bytes_per_zone = 2 * home_size
 
+fn table_zone_count(zone_count: Size) -> Size {
+  (zone_count * table_bytes_per_zone).ceil_div(zone_size)
+}
+
 // A smaller class leaves two bytes for each slot at its run's end, and that's its entries' home.
 const smallest_at_home = 128
 const tail_bytes_per_slot = 2
@@ -56,60 +60,22 @@ inline fn Zone.set_entry(self, edit memory: [u8], slot: u16, entry: u16) {
   memory[@entry_at(slot)] = u8(entry & 0xff)
 }
 
-// Rows of entries are cut from start..end, one for each run. Those that a class gives back are kept
-// for it, in a chain through their first 8 bytes that ends with 0.
-data PackedEntries {
-  start: Size,
-  used_end: Size,
-  end: Size,
-  free_rows: [Size; classes.shared_count],
-}
-
-fn PackedEntries.new(zone_count: Size) -> PackedEntries {
-  start = zone_count * home_size
-  PackedEntries { start, used_end: start, end: 2 * start, free_rows: [0; classes.shared_count] }
-}
-
-fn row_size(size: SharedSize) -> Size {
+// The bytes in a run's row of entries. A row that's given back needs 8, for its link.
+fn row_size(size: ClassSize) -> Size {
+  if classes.is_whole_zones(size) { return 8 }
   entry_count = (classes.usual_run_zones(size) * zone_size).ceil_div(size)
   max(entry_count * entry_size_of(size), 8)
 }
 
-fn slot_count_of(size: SharedSize, zone_count: Size) -> Size {
+fn slot_count_of(size: ClassSize, zone_count: Size) -> Size {
   zone_count * zone_size / if size < smallest_at_home { size + tail_bytes_per_slot } else { size }
 }
 
-// Gives a new run a row of free entries. If there's no room to pack it, it goes in the run's home.
-fn Region.enter_run(edit self, first: Size, size: SharedSize) -> Zone {
-  class = classes.number_of(size)
-  home = if size < smallest_at_home {
+// Where a run's entries go if they aren't packed.
+fn home_of(first: Size, size: ClassSize) -> Size {
+  if size < smallest_at_home {
     first * zone_size + slot_count_of(size, 1) * size
   } else {
     first * home_size
-  }
-
-  byte_count = row_size(size)
-  row = @take_packed_row(class, byte_count) else home
-  @memory[row..row + byte_count].fill(free_entry)
-  Zone.new(first, size, row)
-}
-
-fn Region.take_packed_row(edit self, class: Int, byte_count: Size) -> Size? {
-  row = @packed.free_rows[class]
-  if row != 0 {
-    @packed.free_rows[class] = Int(@memory.load_le64(row))
-    return row
-  }
-
-  if byte_count > @packed.end - @packed.used_end { return none }
-  @packed.used_end += byte_count
-  @packed.used_end - byte_count
-}
-
-fn Region.release_row(edit self, zone: Zone) {
-  row = zone.entries_at
-  if @packed.start <= row < @packed.end {
-    next = replace(edit @packed.free_rows[classes.number_of(zone.slot_size)], row)
-    @memory.store_le64(row, u64(next))
   }
 }

@@ -9,17 +9,17 @@ pub simd fn Region.string_length(self, at: Int) -> Size fails Refusal {
   claim if succeeds { @is_string(at, result) }
 
   block = @bounds(at) else fail :no_block(at)
-  rows.find_zero(@memory, at, block.end()) else fail :unterminated(at)
+  rows.find_zero(@arena.memory, at, block.end()) else fail :unterminated(at)
 }
 
 // Lends the bytes before the string's zero.
 pub fn Region.read_string(self, at: Int) -> [u8] fails Refusal {
   claim succeeds == @has_string(at)
   claim if succeeds {
-    @is_string(at, result.size) and result == @memory[at..at + result.size]
+    @is_string(at, result.size) and result == @arena.memory[at..at + result.size]
   }
 
-  @memory[at..at + @string_length(at)]
+  @arena.memory[at..at + @string_length(at)]
 }
 
 // Writes the text, and then a zero. The text can't have one, or it would read back shorter.
@@ -28,12 +28,12 @@ pub simd fn Region.write_string(edit self, at: Int, text: [u8]) fails Refusal {
   claim if succeeds { @is_overwritten(old self, at, text + [0]) } else { identical(self, old self) }
 
   @check_range(at, text.size + 1)
-  if not rows.copy_short_text(edit @memory[at..at + text.size], text) {
+  if not rows.copy_short_text(edit @arena.memory[at..at + text.size], text) {
     if text.find(0) is some(position) { fail :zero_in_text(position) }
-    @memory[at..at + text.size].copy_from(text)
+    @arena.memory[at..at + text.size].copy_from(text)
   }
 
-  @memory[at + text.size] = 0
+  @arena.memory[at + text.size] = 0
 }
 
 // Copies a string with its zero, as C's strcpy does. The two may overlap.
@@ -44,14 +44,14 @@ pub simd fn Region.copy_string(edit self, to: Int, from: Int) fails Refusal {
     if (old self).is_string(from, length) {
       succeeds == (old self).fits(to, length + 1)
         and if succeeds {
-          @is_overwritten(old self, to, old @memory[from..from + length + 1])
+          @is_overwritten(old self, to, old @arena.memory[from..from + length + 1])
         }
     }
   }
 
   count = @string_length(from) + 1
   @check_range(to, count)
-  rows.move(edit @memory, to, from, count)
+  rows.move(edit @arena.memory, to, from, count)
 }
 
 // Adds a string to the end of another, as C's strcat does. The two may be the same.
@@ -63,7 +63,7 @@ pub fn Region.append_string(edit self, to: Int, from: Int) fails Refusal {
       if (old self).is_string(to, kept) and (old self).is_string(from, added) {
         succeeds == (old self).fits(to + kept, added + 1)
           and if succeeds {
-            @is_overwritten(old self, to + kept, old @memory[from..from + added + 1])
+            @is_overwritten(old self, to + kept, old @arena.memory[from..from + added + 1])
           }
       }
     }
@@ -80,17 +80,20 @@ pub simd fn Region.compare_strings(self, left: Int, right: Int) -> Int fails Ref
   claim every left_length: Size {
     every right_length: Size {
       if succeeds and @is_string(left, left_length) and @is_string(right, right_length) {
-        result == order_of(@memory[left..left + left_length], @memory[right..right + right_length])
+        result == order_of(
+          @arena.memory[left..left + left_length],
+          @arena.memory[right..right + right_length],
+        )
       }
     }
   }
 
   // If one string begins the other, the bytes that are compared include the shorter one's zero.
   (left_size, right_size) = (@string_length(left), @string_length(right))
-  same = rows.count_same(@memory, left, right, min(left_size, right_size))
+  same = rows.count_same(@arena.memory, left, right, min(left_size, right_size))
   proof first_difference_decides(
-    @memory[left..left + left_size],
-    @memory[right..right + right_size],
+    @arena.memory[left..left + left_size],
+    @arena.memory[right..right + right_size],
     same,
   )
   prove every n: Size {
@@ -101,7 +104,7 @@ pub simd fn Region.compare_strings(self, left: Int, right: Int) -> Int fails Ref
     if @is_string(right, n) { n == right_size }
   }
 
-  (first, second) = (@memory[left + same], @memory[right + same])
+  (first, second) = (@arena.memory[left + same], @arena.memory[right + same])
   Int(first > second) - Int(first < second)
 }
 
@@ -128,11 +131,12 @@ proof fn first_difference_decides(left: [u8], right: [u8], same: Int) {
 
 // Whether there's a zero between this offset and the end of its block.
 spec fn Region.has_string(self, at: Int) -> Bool {
-  @bounds(at) is some(block) and any i in at..block.start + block.length { @memory.get(i) == 0 }
+  @bounds(at) is some(block)
+    and any i in at..block.start + block.length { @arena.memory.get(i) == 0 }
 }
 
 spec fn Region.is_string(self, at: Int, length: Int) -> Bool {
   @fits(at, length + 1)
-    and @memory.get(at + length) == 0
-    and every i in at..at + length { @memory.get(i) != 0 }
+    and @arena.memory.get(at + length) == 0
+    and every i in at..at + length { @arena.memory.get(i) != 0 }
 }
