@@ -21,6 +21,8 @@ pub fn class_for(length: Length, alignment: Int) -> ClassSize {
     if serves(other, length, alignment) { result <= other }
   } by bits
 
+  claim result - length <= zone_size by bits
+
   last = max(length, 1) - 1
 
   // An alignment beyond a zone's is met by choosing the zone, and needs no larger slot.
@@ -28,12 +30,12 @@ pub fn class_for(length: Length, alignment: Int) -> ClassSize {
   (last | (step - 1)) + 1
 }
 
-spec fn serves(size: ClassSize, length: Length, alignment: Int) -> Bool {
+pub spec fn serves(size: ClassSize, length: Length, alignment: Int) -> Bool {
   is_class(size) and size >= length and (size & (alignment - 1) == 0 or size % zone_size == 0)
 }
 
 // Four steps to a doubling are the numbers that have at most three significant bits.
-spec fn is_class(size: ClassSize) -> Bool {
+pub spec fn is_class(size: ClassSize) -> Bool {
   size % zone_size == 0 or (size <= 128 * 1024 and size % 16 == 0 and has_three_bits(size))
 }
 
@@ -63,11 +65,69 @@ pub fn number_of(size: SharedSize) -> Int {
   (bits - 4) * 4 + (last >> bits)
 }
 
+// The sizes of the shared classes, in order.
+pub spec fn size_of(number: Int) -> Int {
+  opaque
+  if 8 <= number < shared_count { (5 + number % 4) << (number / 4 + 3) } else { 16 * (number + 1) }
+}
+
+// Whether this is the size of a class whose blocks share runs.
+pub spec fn is_shared(size: ClassSize) -> Bool {
+  size % zone_size != 0
+    and size % 16 == 0
+    and size < max_shared_size
+    and 0 <= number_of(size) < shared_count
+    and size_of(number_of(size)) == size
+}
+
+pub proof fn each_class_is_whole_or_shared(size: ClassSize) {
+  require is_class(size)
+  claim is_whole_zones(size) or is_shared(size)
+
+  if not is_whole_zones(size) {
+    prove 0 <= number_of(size) < shared_count by bits
+    prove size_of(number_of(size)) == size by { cases number_of(size) }
+  }
+}
+
 // Returns the fewest zones whose slots would leave at most a sixteenth of them over.
 pub fn usual_run_zones(size: SharedSize) -> Size {
+  claim if is_shared(size) { result == usual_zones(size) }
+
   var run_size = zone_size
-  while run_size % size > run_size / 16 { run_size += zone_size }
+  while run_size % size > run_size / 16 {
+    invariant run_size % zone_size == 0 and run_size > 0
+    invariant if is_shared(size) { run_size <= usual_zones(size) * zone_size }
+
+    proof if is_shared(size) { usual_zones_are_the_fewest(size) }
+    run_size += zone_size
+  }
+
+  proof if is_shared(size) { usual_zones_are_the_fewest(size) }
   run_size / zone_size
+}
+
+spec fn wastes_little(size: SharedSize, zones: Int) -> Bool {
+  zones * zone_size % size <= zones * zone_size / 16
+}
+
+pub spec fn usual_zones(size: SharedSize) -> Int {
+  opaque
+
+  claim 1 <= result <= 7
+
+  if wastes_little(size, 1) { return 1 }
+  if wastes_little(size, 2) { return 2 }
+  if wastes_little(size, 3) { return 3 }
+  if wastes_little(size, 4) { return 4 }
+  if wastes_little(size, 5) { return 5 }
+  if wastes_little(size, 6) { 6 } else { 7 }
+}
+
+proof fn usual_zones_are_the_fewest(size: SharedSize) {
+  require is_shared(size)
+  claim wastes_little(size, usual_zones(size)) by { cases number_of(size) }
+  claim every zones in 1..usual_zones(size) { not wastes_little(size, zones) }
 }
 
 // Rounding a reciprocal up adds less than position / 2^35 to a quotient. That's under 1 / size, and

@@ -8,6 +8,7 @@
 pub module
 
 part access, allocator, arena, growth, packed_entries, side_table, strings
+part proofs/layout
 
 import ./classes { ClassSize, Length, SharedSize, zone_bits, zone_size }
 import ./free_zones { FreeZones }

@@ -56,12 +56,21 @@ fn Zone.entry_for(self, length: Length) -> u16 { u16(@slot_size - length + 1) }
 
 // In an entry of one byte, the second store replaces the first.
 inline fn Zone.set_entry(self, edit memory: [u8], slot: u16, entry: u16) {
+  proved require @has_entry_size(), slot < entry_count(@slot_size), entry <= @slot_size + 1
+  claim agree_outside(memory, old memory, @entries_at, @row_end())
+  claim every other in 0..entry_count(@slot_size) {
+    @entry_in(memory, other)
+      == if other == slot { Int(entry) } else { @entry_in(old memory, other) }
+  }
+
   memory[@entry_at(slot) + @entry_size - 1] = u8(entry >> 8)
   memory[@entry_at(slot)] = u8(entry & 0xff)
 }
 
 // The bytes in a run's row of entries. A row that's given back needs 8, for its link.
 fn row_size(size: ClassSize) -> Size {
+  claim if is_run_class(size) { result == row_bytes(size) }
+
   if classes.is_whole_zones(size) { return 8 }
   entry_count = (classes.usual_run_zones(size) * zone_size).ceil_div(size)
   max(entry_count * entry_size_of(size), 8)
