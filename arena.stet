@@ -37,7 +37,7 @@ fn Arena.new(zone_count: Size) -> Arena {
 // Cuts a row of unused zones into free slots.
 fn Arena.start_run(edit self, first: Size, zone_count: Size, size: ClassSize) {
   var row = home_of(first, size)
-  if not classes.is_whole_zones(size) and @packed.take_row(@memory, size) is some(packed) {
+  if not classes.is_whole_zones(size) and @packed.take_row(@memory, size, first) is some(packed) {
     row = packed
   }
 
