@@ -13,14 +13,8 @@ type Arena {
   packed: PackedEntries,
   growth: Growth,
   reserved: List<u8>,
+  models: ProofOnly<List<RunModel>>,
 } where memory.size == zones.size * zone_size
-
-// A run is known by its first zone. Its free slots are in a chain: each but the last begins with
-// the number of the next, which is safe since no call can reach a free slot. The slots from
-// first_unused on have never held a block, and end the chain in order without being written.
-data Run { slot_count: u16 = 0, live_count: u16 = 0, first_free: u16 = 0, first_unused: u16 = 0 }
-
-fn Run.is_full(self) -> Bool { @live_count == @slot_count }
 
 fn Arena.new(zone_count: Size) -> Arena {
   first_zones = first_zone_count(zone_count)
@@ -31,6 +25,7 @@ fn Arena.new(zone_count: Size) -> Arena {
     packed: PackedEntries.new(zone_count),
     growth: Growth { reached: table_zone_count(zone_count), limit: zone_count },
     reserved: reserve_for_growth(zone_count),
+    models: proof_only(range_list(0, zone_count).map(_ => RunModel.empty(0, zone_size))),
   }
 }
 
@@ -62,30 +57,15 @@ fn Arena.end_run(edit self, first: Size) -> Size {
 // Puts a block in a run that has a free slot, and returns its start.
 inline fn Arena.take_slot(edit self, first: Size, length: Length) -> Size {
   zone = @zones[first]
-  edit run = @runs[first]
-  slot = run.first_free
-  start = zone.run_start + slot * zone.slot_size
-  run.live_count += 1
-  if run.is_full() {
-    run.first_unused = run.slot_count
-  } else if slot == run.first_unused {
-    (run.first_free, run.first_unused) = (slot + 1, slot + 1)
-  } else {
-    run.first_free = @memory.load_le16(start)
-  }
-
-  zone.set_entry(edit @memory, slot, zone.entry_for(length))
-  start
+  @runs[first].take_slot(zone, edit @memory, length, proof_only(@model_of(first)))
 }
 
 // Frees the slot of the block that starts here.
 inline fn Arena.free_slot(edit self, first: Size, start: Length) {
   zone = @zones[start >> zone_bits]
-  edit run = @runs[first]
-  slot = u16(zone.slot_of(start))
-  zone.set_entry(edit @memory, slot, free_entry)
-  if not run.is_full() { @memory.store_le16(start, run.first_free) }
+  @runs[first].free_slot(zone, edit @memory, start, proof_only(@model_of(first)))
+}
 
-  run.first_free = slot
-  run.live_count -= 1
+spec fn Arena.model_of(self, run: Int) -> RunModel {
+  @models.get(run) else RunModel.empty(0, zone_size)
 }

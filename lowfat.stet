@@ -7,8 +7,8 @@
 
 pub module
 
-part access, allocator, arena, growth, packed_entries, side_table, strings
-part proofs/layout
+part access, allocator, arena, growth, packed_entries, run, side_table, strings
+part proofs/layout, proofs/run
 
 import ./classes { ClassSize, Length, SharedSize, zone_bits, zone_size }
 import ./free_zones { FreeZones }
@@ -22,6 +22,9 @@ pub data Block { start: Int, length: Int, class_size: Int }
 
 // Returns the offset just past the block's last byte.
 pub fn Block.end(self) -> Int { @start + @length }
+
+// Whether this offset is in the block. An empty block has only its start.
+pub spec fn Block.has(self, at: Int) -> Bool { at == @start or @start < at < @start + @length }
 
 // Why a call was refused. A call that's refused writes nothing.
 pub type Refusal =
