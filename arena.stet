@@ -17,6 +17,9 @@ type Arena {
 } where memory.size == zones.size * zone_size
 
 fn Arena.new(zone_count: Size) -> Arena {
+  claim result.is_sound() and result.growth.limit == zone_count
+  claim every zone: Int { result.run_of(zone) == no_run }
+
   first_zones = first_zone_count(zone_count)
   Arena {
     memory: List.filled(first_zones * zone_size, u8(0)),
@@ -56,16 +59,23 @@ fn Arena.end_run(edit self, first: Size) -> Size {
 
 // Puts a block in a run that has a free slot, and returns its start.
 inline fn Arena.take_slot(edit self, first: Size, length: Length) -> Size {
+  proved require @is_sound(), @has_run(first), not @record_of(first).is_full()
+  proved require length <= @zone(first).slot_size
+  claim @is_sound() and @differs_only_in_run(old self, first)
+
+  spec before = self
+  spec model = @model_of(first)
+  proof about_a_run(self, first)
   zone = @zones[first]
-  @runs[first].take_slot(zone, edit @memory, length, proof_only(@model_of(first)))
+  spec taken = model.taking(@record_of(first).first_free, zone.slot_size + 1 - length)
+  start = @runs[first].take_slot(zone, edit @memory, length, proof_only(model))
+  @models = proof_only(@models.with_item_at(first, taken))
+  proof changing_one_run(self, before, first)
+  start
 }
 
 // Frees the slot of the block that starts here.
 inline fn Arena.free_slot(edit self, first: Size, start: Length) {
   zone = @zones[start >> zone_bits]
   @runs[first].free_slot(zone, edit @memory, start, proof_only(@model_of(first)))
-}
-
-spec fn Arena.model_of(self, run: Int) -> RunModel {
-  @models.get(run) else RunModel.empty(0, zone_size)
 }
