@@ -61,21 +61,45 @@ fn Arena.end_run(edit self, first: Size) -> Size {
 inline fn Arena.take_slot(edit self, first: Size, length: Length) -> Size {
   proved require @is_sound(), @has_run(first), not @record_of(first).is_full()
   proved require length <= @zone(first).slot_size
-  claim @is_sound() and @differs_only_in_run(old self, first)
+  claim @is_sound() and @has_recounted(old self, first, 1)
+  claim @has_one_more(old self, Block { start: result, length, class_size: @zone(first).slot_size })
+  claim @record_of(first).slot_count > 1 or result == first * zone_size
 
   spec before = self
-  spec model = @model_of(first)
+  spec slot = @record_of(first).first_free
   proof about_a_run(self, first)
   zone = @zones[first]
-  spec taken = model.taking(@record_of(first).first_free, zone.slot_size + 1 - length)
-  start = @runs[first].take_slot(zone, edit @memory, length, proof_only(model))
+  spec taken = @model_of(first).taking(slot, zone.slot_size + 1 - length)
+  start = @runs[first].take_slot(zone, edit @memory, length, proof_only(@model_of(first)))
   @models = proof_only(@models.with_item_at(first, taken))
   proof changing_one_run(self, before, first)
+  proof one_slot_is_one_block(self, before, first, slot, Block {
+    start,
+    length,
+    class_size: zone.slot_size,
+  })
+
   start
 }
 
 // Frees the slot of the block that starts here.
 inline fn Arena.free_slot(edit self, first: Size, start: Length) {
+  proved require @is_sound(), first == @run_of(start / zone_size), @block_at(start)?.start == start
+  claim @is_sound() and @has_recounted(old self, first, -1)
+  claim (old self).block_at(start) is some(block) and (old self).has_one_more(self, block)
+
+  spec before = self
+  spec block = @block_at(start) else Block { start, length: 0, class_size: 0 }
+  spec slot = @zone(first).slot_with(start)
+  proof {
+    about_a_block(self, start, block)
+    about_a_zone(self, start / zone_size)
+    about_a_run(self, first)
+  }
+
   zone = @zones[start >> zone_bits]
   @runs[first].free_slot(zone, edit @memory, start, proof_only(@model_of(first)))
+  @models = proof_only(@models.with_item_at(first, @model_of(first).freeing(slot)))
+  proof changing_one_run(self, before, first)
+  proof one_slot_is_one_block(before, self, first, slot, block)
 }

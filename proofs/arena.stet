@@ -81,6 +81,15 @@ spec fn Arena.has_same_run(self, before: Arena, run: Int) -> Bool {
   @record_of(run) == before.record_of(run) and identical(@model_of(run), before.model_of(run))
 }
 
+// Whether the runs are as they were, except that this one has gained so many blocks.
+spec fn Arena.has_recounted(self, before: Arena, run: Int, gain: Int) -> Bool {
+  @zones == before.zones
+    and @growth.limit == before.growth.limit
+    and @record_of(run).slot_count == before.record_of(run).slot_count
+    and @record_of(run).live_count == before.record_of(run).live_count + gain
+    and every other: Int { other == run or @record_of(other) == before.record_of(other) }
+}
+
 proof fn about_a_run(arena: Arena, run: Int) {
   require arena.is_sound(), arena.has_run(run)
   claim arena.is_placed(run) and arena.is_sound_run(run, arena.memory)

@@ -1,0 +1,136 @@
+// Which blocks an arena holds, and what a change to one run does to them.
+
+part of lowfat
+
+// The live block that has this offset. This divides, and reads nothing from the arena's memory.
+spec fn Arena.block_at(self, at: Int) -> Block? {
+  opaque
+  run = @run_of(at / zone_size)
+  if at < 0 or run == no_run { none } else { @zone(run).block_at(@model_of(run), at) }
+}
+
+// Whether this offset is in the same block as before, if any, and then has the same byte.
+spec fn Arena.has_kept(self, before: Arena, at: Int) -> Bool {
+  @block_at(at) == before.block_at(at)
+    and (@block_at(at) is none or byte_at(@memory, at) == byte_at(before.memory, at))
+}
+
+spec fn Arena.has_blocks_of(self, before: Arena) -> Bool {
+  every at: Int { @has_kept(before, at) }
+}
+
+// Whether this arena has the other's blocks and one more, in a slot where the other has none.
+spec fn Arena.has_one_more(self, other: Arena, block: Block) -> Bool {
+  every at: Int {
+    if block.start <= at < block.start + block.class_size {
+      other.block_at(at) is none
+        and if block.has(at) { @block_at(at) == block } else { @block_at(at) is none }
+    } else {
+      @has_kept(other, at)
+    }
+  }
+}
+
+proof fn about_a_block(arena: Arena, at: Int, block: Block) {
+  require arena.is_sound(), arena.block_at(at) == block
+
+  spec run = arena.run_of(at / zone_size)
+  spec zone = arena.zone(run)
+  claim arena.has_run(run) and arena.record_of(run).live_count > 0
+  claim block.has(at) and block.class_size == zone.slot_size and 0 <= block.length <= zone.slot_size
+  claim run * zone_size <= block.start
+    and block.start + block.class_size <= arena.end_of(run) * zone_size <= arena.memory.size
+  claim block.start == zone.slot_start(zone.slot_with(at))
+    and arena.model_of(run).entry(zone.slot_with(at)) == zone.slot_size + 1 - block.length
+  claim every other: Int {
+    if block.has(other) { arena.block_at(other) == block }
+  } by {
+    unfold arena.block_at(other)
+    prove arena.run_of(other / zone_size) == run
+  }
+
+  unfold arena.block_at(at)
+  about_a_zone(arena, at / zone_size)
+  about_a_run(arena, run)
+  a_block_is_in_its_run(zone, arena.record_of(run), arena.model_of(run), arena.memory, at, block)
+  unfold zone.block_at(arena.model_of(run), at)
+}
+
+// A block has no byte of any run's row, or of another run's zones.
+proof fn a_block_is_apart(arena: Arena, run: Int, at: Int) {
+  require arena.is_sound(), arena.has_run(run), arena.block_at(at) is not none
+  claim not arena.zone(run).entries_at <= at < arena.zone(run).row_end()
+
+  own = arena.run_of(at / zone_size)
+  unfold arena.block_at(at)
+  if arena.block_at(at) is some(block) {
+    about_a_block(arena, at, block)
+    about_a_run(arena, own)
+    a_block_is_in_its_run(
+      arena.zone(own),
+      arena.record_of(own),
+      arena.model_of(own),
+      arena.memory,
+      at,
+      block,
+    )
+    a_run_owns_its_bytes(arena, own, at)
+    if arena.zone(run).entries_at <= at < arena.zone(run).row_end() {
+      a_run_owns_its_bytes(arena, run, at)
+    }
+  }
+}
+
+// If two arenas differ only in one slot and its entry, they differ only in that slot's block.
+proof fn one_slot_is_one_block(live: Arena, free: Arena, run: Int, slot: Int, block: Block) {
+  spec zone = live.zone(run)
+  spec (with_block, without) = (live.model_of(run), free.model_of(run))
+
+  require live.is_sound(), live.has_run(run), live.zones == free.zones
+  require every other in 0..live.zones.size { other == run or live.has_same_run(free, other) }
+  require 0 <= slot < live.record_of(run).slot_count, without.entry(slot) == free_entry
+  require with_block.entry(slot) == zone.slot_size + 1 - block.length
+  require every other in 0..max(without.entries.size, with_block.entries.size) {
+    other == slot or without.entry(other) == with_block.entry(other)
+  }
+
+  require block.start == zone.slot_start(slot),
+    block.class_size == zone.slot_size,
+    0 <= block.length <= zone.slot_size
+  require every at in 0..live.memory.size {
+    zone.entries_at <= at < zone.row_end()
+      or block.start <= at < block.start + block.class_size
+      or byte_at(live.memory, at) == byte_at(free.memory, at)
+  }
+
+  claim live.has_one_more(free, block)
+
+  about_a_run(live, run)
+  an_entry_is_one_block(zone, without, with_block, slot, block)
+  prove block.start + block.class_size <= live.end_of(run) * zone_size
+  prove every at: Int {
+    if block.start <= at < block.start + block.class_size {
+      free.block_at(at) is none
+        and if block.has(at) { live.block_at(at) == block } else { live.block_at(at) is none }
+    }
+  } by {
+    unfold live.block_at(at)
+    unfold free.block_at(at)
+    prove live.run_of(at / zone_size) == run
+  }
+
+  prove every at: Int {
+    if not block.start <= at < block.start + block.class_size { live.has_kept(free, at) }
+  } by {
+    about_a_zone(live, at / zone_size)
+    prove live.block_at(at) == free.block_at(at) by {
+      unfold live.block_at(at)
+      unfold free.block_at(at)
+    }
+
+    if live.block_at(at) is some(other) {
+      about_a_block(live, at, other)
+      a_block_is_apart(live, run, at)
+    }
+  }
+}
