@@ -34,18 +34,41 @@ fn Arena.new(zone_count: Size) -> Arena {
 
 // Cuts a row of unused zones into free slots.
 fn Arena.start_run(edit self, first: Size, zone_count: Size, size: ClassSize) {
+  proved require @is_sound(), is_run_length(size, zone_count)
+  proved require @packed.end <= first * zone_size, first + zone_count <= @zones.size
+  proved require every zone in first..first + zone_count { @run_of(zone) == no_run }
+  claim @is_sound() and @has_blocks_of(old self)
+  claim @has_started(old self, first, first + zone_count) and @zone(first).slot_size == size
+
+  spec before = self
+  proof rows_fit_their_homes(size)
+  proof holders_are_inside(@packed, @memory)
   var row = home_of(first, size)
   if not classes.is_whole_zones(size) and @packed.take_row(@memory, size, first) is some(packed) {
     row = packed
   }
 
   @memory[row..row + row_size(size)].fill(free_entry)
-  @zones[first..first + zone_count].fill(Zone.new(first, size, row))
+  zone = Zone.new(first, size, row)
+  @zones[first..first + zone_count].fill(zone)
   @runs[first] = Run { slot_count: u16(slot_count_of(size, zone_count)) }
+  @models = proof_only(@models.with_item_at(first, RunModel.empty(first + zone_count, size)))
+  proof {
+    a_new_run_is_laid_out(zone, first, zone_count, size, row)
+    a_new_run_is_sound(zone, @record_of(first), first + zone_count, @memory)
+    starting_a_run(self, before, first)
+  }
 }
 
 // Makes an empty run's zones unused, and returns how many it had.
 fn Arena.end_run(edit self, first: Size) -> Size {
+  proved require @is_sound(), @has_run(first), @record_of(first).live_count == 0
+  claim @is_sound() and @has_blocks_of(old self)
+  claim (old self).has_started(self, first, first + result)
+
+  spec before = self
+  proof about_a_run(self, first)
+  proof unfold @is_placed(first)
   zone = @zones[first]
   if @packed.start <= zone.entries_at < @packed.end {
     @packed.release_row(edit @memory, zone.entries_at, zone.slot_size)
@@ -53,7 +76,13 @@ fn Arena.end_run(edit self, first: Size) -> Size {
 
   count = @zones[first..].find_where(other => other.run_start != zone.run_start)
     else (@zones.size - first)
+  prove first + count == before.end_of(first) by {
+    about_a_zone(before, before.end_of(first))
+    prove before.run_of(first + count) != first
+  }
+
   @zones[first..first + count].fill(unused_zone)
+  proof ending_a_run(self, before, first)
   count
 }
 

@@ -8,7 +8,7 @@
 pub module
 
 part access, allocator, arena, growth, packed_entries, run, side_table, strings
-part proofs/arena, proofs/blocks, proofs/layout, proofs/run
+part proofs/arena, proofs/blocks, proofs/layout, proofs/other_runs, proofs/run
 
 import ./classes { ClassSize, Length, SharedSize, zone_bits, zone_size }
 import ./free_zones { FreeZones }
