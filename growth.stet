@@ -30,6 +30,10 @@ fn reserve_for_growth(limit: Size) -> List<u8> {
 
 // Makes sure that the zones before `end` exist, for a run that will use at most this many bytes.
 fn Arena.reach(edit self, end: Size, used_size: Size) {
+  proved require @is_sound(), end <= @growth.limit
+  claim @is_sound() and @has_blocks_of(old self) by { growing(self, old self) }
+  claim @has_grown_from(old self) and end <= @zones.size
+
   if end <= @growth.reached { return }
 
   @growth.skipped_size += max((end - @growth.reached) * zone_size - used_size, 0)
@@ -57,9 +61,20 @@ fn Arena.reach(edit self, end: Size, used_size: Size) {
 // Large alignments can skip most of a region. It then has small pages for good, so that what's
 // skipped takes no memory.
 fn Arena.spread_out(edit self) {
+  proved require @zones.size <= @growth.limit
+  claim @has_grown_from(old self) and @zones.size == @growth.limit
+  claim @growth.reached == old @growth.reached
+
   @reserved = []
   var spread = List.filled(@growth.limit * zone_size, u8(0))
   for at in 0..@memory.size by small_page_size {
+    invariant spread.size == @growth.limit * zone_size
+    invariant every i in 0..at {
+      not @is_in_use(i) or byte_at(spread, i) == byte_at(@memory, i)
+    }
+
+    invariant every i in at..spread.size { spread[i] == 0 }
+
     page = @memory[at..at + small_page_size]
     is_in_use = at < @packed.end or @zones[at >> zone_bits] != unused_zone
     if is_in_use and page != zero_page { spread[at..at + small_page_size].copy_from(page) }

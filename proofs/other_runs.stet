@@ -199,3 +199,41 @@ proof fn ending_a_run(now: Arena, before: Arena, run: Int) {
 
   changing_an_empty_run(now, before, run)
 }
+
+spec fn Arena.is_in_use(self, at: Int) -> Bool {
+  at < @packed.end or @run_of(at / zone_size) != no_run
+}
+
+// Whether this arena has the same runs as before, and the same bytes in them and in the side table.
+spec fn Arena.has_grown_from(self, before: Arena) -> Bool {
+  @runs == before.runs
+    and identical(@models, before.models)
+    and identical(@packed, before.packed)
+    and @growth.limit == before.growth.limit
+    and @reserved.size == 0
+    and before.zones.size <= @zones.size <= @growth.limit
+    and (every zone in 0..@zones.size { @zone(zone) == before.zone(zone) })
+    and every at in 0..before.memory.size {
+      not before.is_in_use(at) or byte_at(@memory, at) == byte_at(before.memory, at)
+    }
+}
+
+proof fn growing(now: Arena, before: Arena) {
+  require before.is_sound(), now.has_grown_from(before), now.growth.reached <= now.zones.size
+  claim now.is_sound() and now.has_blocks_of(before)
+
+  chains_are_kept(now.packed, now.memory, before.memory)
+  prove every at in 0..before.memory.size {
+    before.is_in_use(at) or before.owner_of(at) == no_run
+  } by {
+    unfold before.owner_of(at)
+  }
+
+  prove every zone in 0..now.zones.size {
+    if before.run_of(zone) == no_run { now.zone(zone) == unused_zone }
+  } by {
+    about_a_zone(before, zone)
+  }
+
+  changing_an_empty_run(now, before, no_run)
+}
