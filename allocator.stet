@@ -26,11 +26,20 @@ fn Allocator.take_whole_zones(
   length: Length,
   alignment: Int,
 ) -> Size {
+  proved require @tracks(arena, no_run), size % zone_size == 0, length <= size
+  claim @tracks(arena, no_run)
+  claim if succeeds {
+    arena.has_one_more(old arena, Block { start: result, length, class_size: size })
+  } else {
+    arena.has_blocks_of(old arena)
+  }
+
   zone_count = size >> zone_bits
   first = @acquire_zones(edit arena, zone_count, max(alignment >> zone_bits, 1))
     else fail Refusal.out_of_memory
   arena.reach(first + zone_count, used_size: length)
   arena.start_run(first, zone_count, size)
+  proof about_a_run(arena, first)
   arena.take_slot(first, length)
 }
 
@@ -40,16 +49,35 @@ inline fn Allocator.take_shared_slot(
   size: SharedSize,
   length: Length,
 ) -> Size {
+  proved require @tracks(arena, no_run), classes.is_shared(size), length <= size
+  claim @tracks(arena, no_run)
+  claim if succeeds {
+    arena.has_one_more(old arena, Block { start: result, length, class_size: size })
+  } else {
+    arena.has_blocks_of(old arena)
+  }
+
   class = classes.number_of(size)
   if @open_runs.first(class) == no_run { @open_run(edit arena, size) }
 
   run = @open_runs.first(class)
+  proof about_a_run(arena, run)
   start = arena.take_slot(run, length)
   if arena.runs[run].is_full() { @open_runs.remove(class, run) }
   start
 }
 
 inline fn Allocator.free(edit self, edit arena: Arena, start: Length) {
+  proved require @tracks(arena, no_run), arena.block_at(start)?.start == start
+  claim @tracks(arena, no_run)
+  claim (old arena).block_at(start) is some(block) and (old arena).has_one_more(arena, block)
+
+  proof if arena.block_at(start) is some(block) {
+    about_a_block(arena, start, block)
+    about_a_zone(arena, start / zone_size)
+    about_a_run(arena, arena.run_of(start / zone_size))
+  }
+
   Zone { run_start, slot_size, .. } = arena.zones[start >> zone_bits]
   run = run_start >> zone_bits
   was_full = arena.runs[run].is_full()
@@ -63,19 +91,43 @@ inline fn Allocator.free(edit self, edit arena: Arena, start: Length) {
 
 // Finds a run for a class that has no free slot.
 fn Allocator.open_run(edit self, edit arena: Arena, size: SharedSize) {
+  proved require @tracks(arena, no_run), classes.is_shared(size)
+  proved require every run: Int { @open_runs.class_of(run) != class_number(size) }
+  claim arena.has_blocks_of(old arena)
+  claim if succeeds {
+    run = @open_runs.first(class_number(size))
+    @tracks(arena, run) and arena.has_empty_run(run) and arena.zone(run).slot_size == size
+  } else {
+    @tracks(arena, no_run)
+  }
+
   class = classes.number_of(size)
   run = @spares[class].take() else @new_run(edit arena, size)
   @open_runs.add(class, run)
 }
 
 fn Allocator.close_run(edit self, edit arena: Arena, class: Int, run: Size) {
+  proved require @tracks(arena, run), arena.has_empty_run(run)
+  proved require class != unlisted, @open_runs.class_of(run) == class, arena.class_of(run) == class
+  claim @tracks(arena, no_run) and arena.has_blocks_of(old arena)
+
   @open_runs.remove(class, run)
   if @spares[class] is none { @spares[class] = run } else { @release_run(edit arena, run) }
 }
 
 // If there's no room for a run of the usual length, a shorter one will do.
 fn Allocator.new_run(edit self, edit arena: Arena, size: SharedSize) -> Size {
+  proved require @tracks(arena, no_run), classes.is_shared(size)
+  claim arena.has_blocks_of(old arena)
+  claim if succeeds {
+    @is_holding(arena, result) and arena.zone(result).slot_size == size
+  } else {
+    @tracks(arena, no_run)
+  }
+
   for zone_count in reverse size.ceil_div(zone_size)..=classes.usual_run_zones(size) {
+    invariant @tracks(arena, no_run) and arena.has_blocks_of(old arena)
+
     run = @acquire_zones(edit arena, zone_count, 1) else continue
     arena.reach(run + zone_count, used_size: zone_count * zone_size)
     arena.start_run(run, zone_count, size)
@@ -86,11 +138,21 @@ fn Allocator.new_run(edit self, edit arena: Arena, size: SharedSize) -> Size {
 }
 
 fn Allocator.acquire_zones(edit self, edit arena: Arena, count: Size, alignment: Int) -> Size? {
+  proved require @tracks(arena, no_run)
+  claim arena.has_blocks_of(old arena)
+  claim if result is some(first) {
+    @has_acquired(arena, first, first + count)
+  } else {
+    @tracks(arena, no_run)
+  }
+
   // A longer row is placed as if there were no spares, since one in the middle of the free zones
   // would push it aside, and leave them split for as long as it lives.
   if count == 1 and @free_zones.acquire(1, alignment) is some(first) { return first }
 
   for class in 0..classes.shared_count {
+    invariant @tracks(arena, no_run) and arena.has_blocks_of(old arena)
+
     if @spares[class].take() is some(run) { @release_run(edit arena, run) }
   }
 
@@ -98,5 +160,8 @@ fn Allocator.acquire_zones(edit self, edit arena: Arena, count: Size, alignment:
 }
 
 fn Allocator.release_run(edit self, edit arena: Arena, run: Size) {
+  proved require @is_holding(arena, run)
+  claim @tracks(arena, no_run) and arena.has_blocks_of(old arena)
+
   @free_zones.release(run, arena.end_run(run))
 }

@@ -8,11 +8,11 @@
 pub module
 
 part access, allocator, arena, growth, packed_entries, run, side_table, strings
-part proofs/arena, proofs/blocks, proofs/layout, proofs/other_runs, proofs/run
+part proofs/allocator, proofs/arena, proofs/blocks, proofs/layout, proofs/other_runs, proofs/run
 
 import ./classes { ClassSize, Length, SharedSize, zone_bits, zone_size }
 import ./free_zones { FreeZones }
-import ./open_runs { OpenRuns, no_run }
+import ./open_runs { OpenRuns, no_run, unlisted }
 import ./rows
 
 pub type Region { arena: Arena, allocator: Allocator }
