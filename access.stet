@@ -34,6 +34,7 @@ pub inline fn Region.write_bytes(edit self, at: Int, bytes: [u8]) fails Refusal 
 
   @check_range(at, bytes.size)
   @arena.memory[at..at + bytes.size].copy_from(bytes)
+  proof writing_in_a_block(@allocator, @arena, old @arena, at, bytes.size)
 }
 
 // The two ranges may overlap, as in C's memmove.
@@ -48,6 +49,7 @@ pub inline fn Region.copy_bytes(edit self, to: Int, from: Int, count: Int) fails
   @check_range(to, count)
   @check_range(from, count)
   rows.move(edit @arena.memory, to, from, count)
+  proof writing_in_a_block(@allocator, @arena, old @arena, to, count)
 }
 
 pub inline fn Region.fill_bytes(edit self, at: Int, byte: u8, count: Int) fails Refusal {
@@ -60,6 +62,7 @@ pub inline fn Region.fill_bytes(edit self, at: Int, byte: u8, count: Int) fails 
 
   @check_range(at, count)
   rows.fill(edit @arena.memory[at..at + count], byte)
+  proof writing_in_a_block(@allocator, @arena, old @arena, at, count)
 }
 
 inline fn Region.check_range(self, at: Int, count: Int) fails Refusal {
@@ -80,10 +83,9 @@ spec fn Region.is_overwritten(self, before: Region, at: Int, bytes: [u8]) -> Boo
     and every i, byte in bytes { @arena.memory[at + i] == byte }
 }
 
+// Whether nothing has changed but these bytes, and every offset resolves as it did.
 spec fn Region.differs_only_in(self, before: Region, at: Int, count: Int) -> Bool {
-  identical(self, Region { ..before, arena: Arena { ..before.arena, memory: @arena.memory } })
-    and @arena.memory.size == before.arena.memory.size
-    and every i in 0..@arena.memory.size {
-      at <= i < at + count or @arena.memory[i] == before.arena.memory[i]
-    }
+  identical(@allocator, before.allocator)
+    and @arena.differs_only_in(before.arena, at, count)
+    and every other: Int { @bounds(other) == before.bounds(other) }
 }

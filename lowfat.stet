@@ -16,6 +16,7 @@ import ./open_runs { OpenRuns, no_run, unlisted }
 import ./rows
 
 pub type Region { arena: Arena, allocator: Allocator }
+  claim @allocator.is_in_step(@arena)
 
 // Where a live block is, and how long it is. Its slot has room for class_size bytes.
 pub data Block { start: Int, length: Int, class_size: Int }
@@ -55,19 +56,21 @@ Refusal is Shown {
 // Makes an empty region of this many bytes, rounded down to whole zones. That includes its side
 // tables. It never grows. If the system won't grant that much memory, the program stops here.
 pub fn Region.new(size: Size) -> Region {
+  claim every at: Int { result.bounds(at) is none }
+
   zone_count = size >> zone_bits
   Region { arena: Arena.new(zone_count), allocator: Allocator.new(zone_count) }
 }
 
 // Returns the live block that has this offset, if there is one. An empty block has only its start.
 pub inline fn Region.bounds(self, at: Int) -> Block? {
-  claim if result is some(block) {
-    at == block.start or block.start < at < block.start + block.length
-  }
-
+  claim result == @arena.block_at(at)
+  claim if result is some(block) { block.has(at) }
+  claim never panics
   claim terminates
   claim never allocates
 
+  proof looking_up(@arena, at)
   if not 0 <= at < @arena.memory.size { return none }
 
   zone = @arena.zones[at >> zone_bits]
@@ -84,25 +87,69 @@ pub inline fn Region.bounds(self, at: Int) -> Block? {
 // Returns the start of a new block, which is all zeros. It's a multiple of the alignment and of 16,
 // and is never 0.
 pub simd fn Region.allocate(edit self, length: Int, alignment: Int = 1) -> Size fails Refusal {
+  // Each of the block's offsets now resolves to it. Its slot was free, and is of the smallest
+  // class.
+  claim if succeeds {
+    @has_one_more(old self, Block {
+      start: result,
+      length,
+      class_size: classes.class_for(length, alignment),
+    })
+  } else {
+    every at: Int { @has_kept(old self, at) }
+  }
+
+  claim if succeeds {
+    result > 0 and every at in result..result + length { @arena.memory[at] == 0 }
+  }
+
   if length < 0 { fail :negative_length(length) }
   if not alignment.is_power_of_two() { fail :bad_alignment(alignment) }
   if length > @arena.growth.limit * zone_size { fail :out_of_memory }
 
   size = classes.class_for(length, alignment)
+  proof classes.each_class_is_whole_or_shared(size)
   start = if classes.is_whole_zones(size) {
     @allocator.take_whole_zones(edit @arena, size, length, alignment)
   } else {
     @allocator.take_shared_slot(edit @arena, size, length)
   }
 
+  spec placed = @arena
   rows.fill(edit @arena.memory[start..start + length], 0)
+  proof writing_in_a_block(@allocator, @arena, placed, start, length)
   start
 }
 
 // Frees the block that starts here. Its offsets resolve to nothing, until its slot is used again.
 pub fn Region.free(edit self, start: Int) fails Refusal {
+  claim succeeds == ((old self).bounds(start)?.start == start)
+  claim if succeeds {
+    (old self).bounds(start) is some(block) and (old self).has_one_more(self, block)
+  } else {
+    identical(self, old self)
+  }
+
   block = @bounds(start) else fail :no_block(start)
   if block.start != start { fail :not_a_start(start) }
 
   @allocator.free(edit @arena, start)
+}
+
+// Whether this offset resolves as it did before, and has the same byte if it's in a block.
+spec fn Region.has_kept(self, before: Region, at: Int) -> Bool {
+  @bounds(at) == before.bounds(at)
+    and (@bounds(at) is none or byte_at(@arena.memory, at) == byte_at(before.arena.memory, at))
+}
+
+// Whether this region has the other's blocks and one more, in a slot where the other has none.
+spec fn Region.has_one_more(self, other: Region, block: Block) -> Bool {
+  every at: Int {
+    if block.start <= at < block.start + block.class_size {
+      other.bounds(at) is none
+        and if block.has(at) { @bounds(at) == block } else { @bounds(at) is none }
+    } else {
+      @has_kept(other, at)
+    }
+  }
 }

@@ -34,6 +34,7 @@ pub simd fn Region.write_string(edit self, at: Int, text: [u8]) fails Refusal {
   }
 
   @arena.memory[at + text.size] = 0
+  proof writing_in_a_block(@allocator, @arena, old @arena, at, text.size + 1)
 }
 
 // Copies a string with its zero, as C's strcpy does. The two may overlap.
@@ -52,6 +53,7 @@ pub simd fn Region.copy_string(edit self, to: Int, from: Int) fails Refusal {
   count = @string_length(from) + 1
   @check_range(to, count)
   rows.move(edit @arena.memory, to, from, count)
+  proof writing_in_a_block(@allocator, @arena, old @arena, to, count)
 }
 
 // Adds a string to the end of another, as C's strcat does. The two may be the same.

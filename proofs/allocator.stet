@@ -21,6 +21,15 @@ spec fn Arena.can_use(self, zone: Int) -> Bool {
 
 spec fn Arena.is_free(self, zone: Int) -> Bool { @can_use(zone) and @run_of(zone) == no_run }
 
+// What holds between a region's calls.
+spec fn Allocator.is_in_step(self, arena: Arena) -> Bool {
+  opaque
+
+  claim if result { arena.is_sound() }
+
+  @tracks(arena, no_run)
+}
+
 // Whether the allocator knows of each free zone and each free slot, and of no others. It may be
 // partway through moving one run, which is no_run if it isn't.
 spec fn Allocator.tracks(self, arena: Arena, moving: Int) -> Bool {

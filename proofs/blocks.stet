@@ -56,7 +56,7 @@ proof fn about_a_block(arena: Arena, at: Int, block: Block) {
   unfold zone.block_at(arena.model_of(run), at)
 }
 
-// A block has no byte of any run's row, or of another run's zones.
+// A block has no byte of any run's row.
 proof fn a_block_is_apart(arena: Arena, run: Int, at: Int) {
   require arena.is_sound(), arena.has_run(run), arena.block_at(at) is not none
   claim not arena.zone(run).entries_at <= at < arena.zone(run).row_end()
@@ -133,4 +133,78 @@ proof fn one_slot_is_one_block(live: Arena, free: Arena, run: Int, slot: Int, bl
       a_block_is_apart(live, run, at)
     }
   }
+}
+
+// A lookup's multiplication finds the right slot, and its load finds that slot's entry.
+proof fn looking_up(arena: Arena, at: Int) {
+  require arena.is_sound()
+
+  spec zone = arena.zone(at / zone_size)
+  spec slot = zone.slot_of(at)
+  spec place = zone.entries_at + slot * zone.entry_size
+  spec entry = Int(arena.memory.load_le16(place) & zone.entry_mask)
+  spec start = zone.run_start + slot * zone.slot_size
+  spec block = Block { start, length: zone.slot_size + 1 - entry, class_size: zone.slot_size }
+  claim if 0 <= at < arena.memory.size {
+    0 <= slot <= 0xffff
+      and 0 <= place <= arena.memory.size - 2
+      and 0 <= start <= at
+      and if entry != free_entry and block.has(at) {
+        arena.block_at(at) == block
+      } else {
+        arena.block_at(at) is none
+      }
+  } else {
+    arena.block_at(at) is none
+  }
+
+  run = arena.run_of(at / zone_size)
+  about_a_zone(arena, at / zone_size)
+  unfold arena.block_at(at)
+  if at >= 0 and run != no_run {
+    about_a_run(arena, run)
+    slot_of_divides(zone, arena.end_of(run) * zone_size, at)
+    unfold zone.is_sound(arena.record_of(run), arena.model_of(run), arena.memory)
+    unfold zone.block_at(arena.model_of(run), at)
+    prove start == zone.slot_start(slot) by { unfold zone.slot_start(slot) }
+    prove 0 <= slot < entry_count(zone.slot_size)
+    prove 0 <= place <= arena.memory.size - 2
+    prove entry == zone.entry_in(arena.memory, slot) by { unfold zone.entry_in(arena.memory, slot) }
+  }
+}
+
+spec fn Arena.differs_only_in(self, before: Arena, at: Int, count: Int) -> Bool {
+  agree_outside(@memory, before.memory, at, at + count)
+    and identical(self, Arena { ..before, memory: @memory })
+}
+
+// A write inside a block reaches no entry, and no link in a chain.
+proof fn writing_in_a_block(allocator: Allocator, now: Arena, before: Arena, at: Int, count: Int) {
+  require allocator.is_in_step(before), now.differs_only_in(before, at, count)
+  require before.block_at(at) is some(block) and at + count <= block.start + block.length
+  claim allocator.is_in_step(now)
+  claim every other: Int { now.block_at(other) == before.block_at(other) } by {
+    unfold now.block_at(other)
+    unfold before.block_at(other)
+  }
+
+  run = before.run_of(at / zone_size)
+  if before.block_at(at) is some(block) { about_a_block(before, at, block) }
+  about_a_run(before, run)
+  prove every other in at..at + count {
+    not before.zone(run).entries_at <= other < before.zone(run).row_end()
+  } by {
+    a_block_is_apart(before, run, other)
+  }
+
+  a_run_is_kept(
+    before.zone(run),
+    before.record_of(run),
+    before.model_of(run),
+    now.memory,
+    before.memory,
+  )
+  changing_one_run(now, before, run)
+  unfold allocator.is_in_step(before)
+  unfold allocator.is_in_step(now)
 }

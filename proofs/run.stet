@@ -142,17 +142,6 @@ proof fn a_new_run_is_sound(zone: Zone, run: Run, end: Int, memory: [u8]) {
   unfold zone.is_sound(run, model, memory)
 }
 
-proof fn an_empty_run_has_no_block(zone: Zone, run: Run, model: RunModel, memory: [u8]) {
-  require zone.is_sound(run, model, memory), run.live_count == 0
-  claim every at: Int { zone.block_at(model, at) is none }
-
-  prove every at: Int { zone.block_at(model, at) is none } by {
-    if zone.block_at(model, at) is some(block) {
-      a_block_is_in_its_run(zone, run, model, memory, at, block)
-    }
-  }
-}
-
 // Changing one slot's entry adds or removes the block there, and no other.
 proof fn an_entry_is_one_block(
   zone: Zone,
