@@ -34,13 +34,19 @@ fn Allocator.take_whole_zones(
     arena.has_blocks_of(old arena)
   }
 
+  claim if succeeds {
+    result % zone_size == 0 and result / zone_size % max(alignment >> zone_bits, 1) == 0
+  }
+
   zone_count = size >> zone_bits
   first = @acquire_zones(edit arena, zone_count, max(alignment >> zone_bits, 1))
     else fail Refusal.out_of_memory
   arena.reach(first + zone_count, used_size: length)
   arena.start_run(first, zone_count, size)
   proof about_a_run(arena, first)
-  arena.take_slot(first, length)
+  start = arena.take_slot(first, length)
+  prove start / zone_size == first
+  start
 }
 
 inline fn Allocator.take_shared_slot(
@@ -141,7 +147,7 @@ fn Allocator.acquire_zones(edit self, edit arena: Arena, count: Size, alignment:
   proved require @tracks(arena, no_run)
   claim arena.has_blocks_of(old arena)
   claim if result is some(first) {
-    @has_acquired(arena, first, first + count)
+    @has_acquired(arena, first, first + count) and first % alignment == 0
   } else {
     @tracks(arena, no_run)
   }

@@ -34,6 +34,13 @@ pub spec fn serves(size: ClassSize, length: Length, alignment: Int) -> Bool {
   is_class(size) and size >= length and (size & (alignment - 1) == 0 or size % zone_size == 0)
 }
 
+pub spec fn is_smallest(size: Int, length: Int, alignment: Int) -> Bool {
+  smallest_class <= size <= max_size
+    and 0 <= length <= max_size
+    and serves(size, length, alignment)
+    and every other: ClassSize { not serves(other, length, alignment) or size <= other }
+}
+
 // Four steps to a doubling are the numbers that have at most three significant bits.
 pub spec fn is_class(size: ClassSize) -> Bool {
   size % zone_size == 0 or (size <= 128 * 1024 and size % 16 == 0 and has_three_bits(size))

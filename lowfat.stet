@@ -87,8 +87,8 @@ pub inline fn Region.bounds(self, at: Int) -> Block? {
 // Returns the start of a new block, which is all zeros. It's a multiple of the alignment and of 16,
 // and is never 0.
 pub simd fn Region.allocate(edit self, length: Int, alignment: Int = 1) -> Size fails Refusal {
-  // Each of the block's offsets now resolves to it. Its slot was free, and is of the smallest
-  // class.
+  // Each of the block's offsets now resolves to it. Its slot was free, and all the other blocks
+  // keep their bounds and bytes.
   claim if succeeds {
     @has_one_more(old self, Block {
       start: result,
@@ -99,8 +99,14 @@ pub simd fn Region.allocate(edit self, length: Int, alignment: Int = 1) -> Size 
     every at: Int { @has_kept(old self, at) }
   }
 
+  // No smaller class would serve.
   claim if succeeds {
-    result > 0 and every at in result..result + length { @arena.memory[at] == 0 }
+    @bounds(result) is some(block) and classes.is_smallest(block.class_size, length, alignment)
+  }
+
+  claim if succeeds { result > 0 and result % 16 == 0 and result % alignment == 0 }
+  claim if succeeds {
+    every at in result..result + length { @arena.memory[at] == 0 }
   }
 
   if length < 0 { fail :negative_length(length) }
@@ -115,6 +121,7 @@ pub simd fn Region.allocate(edit self, length: Int, alignment: Int = 1) -> Size 
     @allocator.take_shared_slot(edit @arena, size, length)
   }
 
+  proof a_block_is_aligned(@arena, Block { start, length, class_size: size }, alignment)
   spec placed = @arena
   rows.fill(edit @arena.memory[start..start + length], 0)
   proof writing_in_a_block(@allocator, @arena, placed, start, length)

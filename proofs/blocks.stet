@@ -135,6 +135,32 @@ proof fn one_slot_is_one_block(live: Arena, free: Arena, run: Int, slot: Int, bl
   }
 }
 
+// A block of whole zones is aligned by the choice of its zone, and any other by its slot's size.
+proof fn a_block_is_aligned(arena: Arena, block: Block, alignment: Int) {
+  spec (start, size) = (block.start, block.class_size)
+
+  require arena.is_sound(), arena.block_at(start) == block, alignment.is_power_of_two()
+  require if size % zone_size == 0 {
+    start % zone_size == 0 and start / zone_size % max(alignment >> zone_bits, 1) == 0
+  } else {
+    size & (alignment - 1) == 0
+  }
+
+  claim start % 16 == 0 and start % alignment == 0
+
+  run = arena.run_of(start / zone_size)
+  about_a_block(arena, start, block)
+  about_a_run(arena, run)
+  slot = arena.zone(run).slot_with(start)
+  unfold arena.zone(run).slot_start(slot)
+  if size % zone_size == 0 {
+    a_zone_is_aligned(start / zone_size, alignment)
+  } else {
+    a_slot_is_aligned(run, slot, size, alignment)
+    a_slot_is_aligned(run, slot, size, 16)
+  }
+}
+
 // A lookup's multiplication finds the right slot, and its load finds that slot's entry.
 proof fn looking_up(arena: Arena, at: Int) {
   require arena.is_sound()

@@ -163,3 +163,24 @@ proof fn a_new_run_is_laid_out(
   unfold zone.slot_start(slot_count_of(size, zone_count))
   unfold zone.slot_start(entry_count(size))
 }
+
+proof fn a_zone_is_aligned(zone: Int, alignment: Int) {
+  require alignment.is_power_of_two(), zone >= 0, zone % max(alignment >> zone_bits, 1) == 0
+  claim zone * zone_size % alignment == 0
+
+  prove alignment == 1 << (alignment.bit_width() - 1) by bits
+
+  cases alignment.bit_width()
+}
+
+proof fn a_slot_is_aligned(run: Int, slot: Int, size: SharedSize, alignment: Int) {
+  require alignment.is_power_of_two(), size & (alignment - 1) == 0, size % zone_size != 0
+  require run >= 0, slot >= 0
+  claim (run * zone_size + slot * size) % alignment == 0
+
+  prove alignment == 1 << (alignment.bit_width() - 1) and alignment.bit_width() <= zone_bits by bits
+  prove size % alignment == 0 and zone_size % alignment == 0 by { cases alignment.bit_width() }
+
+  quotient = run * (zone_size / alignment) + slot * (size / alignment)
+  division_is_unique(run * zone_size + slot * size, alignment, quotient, 0)
+}
