@@ -38,6 +38,10 @@ fn Allocator.take_whole_zones(
     result % zone_size == 0 and result / zone_size % max(alignment >> zone_bits, 1) == 0
   }
 
+  claim if fails { not (old arena).has_room(size, alignment) } by {
+    whole_runs_are_full(old self, old arena, size)
+  }
+
   zone_count = size >> zone_bits
   first = @acquire_zones(edit arena, zone_count, max(alignment >> zone_bits, 1))
     else fail Refusal.out_of_memory
@@ -62,6 +66,8 @@ inline fn Allocator.take_shared_slot(
   } else {
     arena.has_blocks_of(old arena)
   }
+
+  claim if fails { fails :out_of_memory and not (old arena).has_room(size, 1) }
 
   class = classes.number_of(size)
   if @open_runs.first(class) == no_run { @open_run(edit arena, size) }
@@ -104,7 +110,7 @@ fn Allocator.open_run(edit self, edit arena: Arena, size: SharedSize) {
     run = @open_runs.first(class_number(size))
     @tracks(arena, run) and arena.has_empty_run(run) and arena.zone(run).slot_size == size
   } else {
-    @tracks(arena, no_run)
+    @tracks(arena, no_run) and not (old arena).has_room(size, 1)
   }
 
   class = classes.number_of(size)
@@ -128,11 +134,14 @@ fn Allocator.new_run(edit self, edit arena: Arena, size: SharedSize) -> Size {
   claim if succeeds {
     @is_holding(arena, result) and arena.zone(result).slot_size == size
   } else {
-    @tracks(arena, no_run)
+    @tracks(arena, no_run) and not (old arena).has_idle_row(size.ceil_div(zone_size), 1)
   }
 
-  for zone_count in reverse size.ceil_div(zone_size)..=classes.usual_run_zones(size) {
+  fewest = size.ceil_div(zone_size)
+  for zone_count in reverse fewest..classes.usual_run_zones(size) + 1 {
     invariant @tracks(arena, no_run) and arena.has_blocks_of(old arena)
+    invariant arena.has_idle_zones_of(old arena)
+    invariant zone_count > fewest or not (old arena).has_idle_row(fewest, 1)
 
     run = @acquire_zones(edit arena, zone_count, 1) else continue
     arena.reach(run + zone_count, used_size: zone_count * zone_size)
@@ -145,11 +154,11 @@ fn Allocator.new_run(edit self, edit arena: Arena, size: SharedSize) -> Size {
 
 fn Allocator.acquire_zones(edit self, edit arena: Arena, count: Size, alignment: Int) -> Size? {
   proved require @tracks(arena, no_run)
-  claim arena.has_blocks_of(old arena)
+  claim arena.has_blocks_of(old arena) and arena.has_idle_zones_of(old arena)
   claim if result is some(first) {
     @has_acquired(arena, first, first + count) and first % alignment == 0
   } else {
-    @tracks(arena, no_run)
+    @tracks(arena, no_run) and not (old arena).has_idle_row(count, alignment)
   }
 
   // A longer row is placed as if there were no spares, since one in the middle of the free zones
@@ -158,16 +167,22 @@ fn Allocator.acquire_zones(edit self, edit arena: Arena, count: Size, alignment:
 
   for class in 0..classes.shared_count {
     invariant @tracks(arena, no_run) and arena.has_blocks_of(old arena)
+    invariant arena.has_idle_zones_of(old arena)
+    invariant every earlier in 0..class { @spares[earlier] is none }
 
     if @spares[class].take() is some(run) { @release_run(edit arena, run) }
   }
 
+  proof idle_zones_are_free(self, arena)
   @free_zones.acquire(count, alignment)
 }
 
 fn Allocator.release_run(edit self, edit arena: Arena, run: Size) {
   proved require @is_holding(arena, run)
   claim @tracks(arena, no_run) and arena.has_blocks_of(old arena)
+  claim every zone: Int { arena.is_idle(zone) == (old arena).is_idle(zone) } by {
+    about_a_zone(arena, zone)
+  }
 
   @free_zones.release(run, arena.end_run(run))
 }

@@ -22,6 +22,7 @@ pub fn class_for(length: Length, alignment: Int) -> ClassSize {
   } by bits
 
   claim result - length <= zone_size by bits
+  claim result % zone_size == 0 or alignment < zone_size by bits
 
   last = max(length, 1) - 1
 
@@ -100,6 +101,7 @@ pub proof fn each_class_is_whole_or_shared(size: ClassSize) {
 // Returns the fewest zones whose slots would leave at most a sixteenth of them over.
 pub fn usual_run_zones(size: SharedSize) -> Size {
   claim if is_shared(size) { result == usual_zones(size) }
+  claim result * zone_size >= size
 
   var run_size = zone_size
   while run_size % size > run_size / 16 {

@@ -8,7 +8,13 @@
 pub module
 
 part access, allocator, arena, growth, packed_entries, run, side_table, strings
-part proofs/allocator, proofs/arena, proofs/blocks, proofs/layout, proofs/other_runs, proofs/run
+part proofs/allocator
+part proofs/arena
+part proofs/blocks
+part proofs/layout
+part proofs/other_runs
+part proofs/room
+part proofs/run
 
 import ./classes { ClassSize, Length, SharedSize, zone_bits, zone_size }
 import ./free_zones { FreeZones }
@@ -17,6 +23,7 @@ import ./rows
 
 pub type Region { arena: Arena, allocator: Allocator }
   claim @allocator.is_in_step(@arena)
+  claim every method { @capacity() == (old self).capacity() }
 
 // Where a live block is, and how long it is. Its slot has room for class_size bytes.
 pub data Block { start: Int, length: Int, class_size: Int }
@@ -57,6 +64,7 @@ Refusal is Shown {
 // tables. It never grows. If the system won't grant that much memory, the program stops here.
 pub fn Region.new(size: Size) -> Region {
   claim every at: Int { result.bounds(at) is none }
+  claim result.capacity() == size / zone_size * 63 / 64 * zone_size
 
   zone_count = size >> zone_bits
   Region { arena: Arena.new(zone_count), allocator: Allocator.new(zone_count) }
@@ -109,12 +117,31 @@ pub simd fn Region.allocate(edit self, length: Int, alignment: Int = 1) -> Size 
     every at in result..result + length { @arena.memory[at] == 0 }
   }
 
+  // A valid request is only refused if there's no room for it.
+  spec is_valid = length >= 0 and alignment.is_power_of_two()
+  claim if not is_valid { fails }
+  claim if is_valid and fails {
+    fails :out_of_memory
+      and (length > @capacity()
+        or not (old @arena).has_room(classes.class_for(length, alignment), alignment))
+  }
+
+  // No memory is ever lost. Once every block has been freed, one block can have all of it.
+  claim if is_valid
+      and (old self).is_empty()
+      and max(length, 1) <= @capacity()
+      and alignment <= zone_size {
+    succeeds
+  }
+
   if length < 0 { fail :negative_length(length) }
   if not alignment.is_power_of_two() { fail :bad_alignment(alignment) }
   if length > @arena.growth.limit * zone_size { fail :out_of_memory }
 
   size = classes.class_for(length, alignment)
   proof classes.each_class_is_whole_or_shared(size)
+  proof if @is_empty() { an_empty_arena_has_room(@arena, size) }
+  proof every_zone_has_a_small_alignment(@arena, size, alignment)
   start = if classes.is_whole_zones(size) {
     @allocator.take_whole_zones(edit @arena, size, length, alignment)
   } else {
@@ -141,6 +168,13 @@ pub fn Region.free(edit self, start: Int) fails Refusal {
   if block.start != start { fail :not_a_start(start) }
 
   @allocator.free(edit @arena, start)
+}
+
+// The bytes that aren't the side table's.
+spec fn Region.capacity(self) -> Int { @arena.growth.limit * 63 / 64 * zone_size }
+
+spec fn Region.is_empty(self) -> Bool {
+  every at: Int { @bounds(at) is none }
 }
 
 // Whether this offset resolves as it did before, and has the same byte if it's in a block.

@@ -16,12 +16,12 @@ spec fn Arena.has_kept(self, before: Arena, at: Int) -> Bool {
 }
 
 spec fn Arena.has_blocks_of(self, before: Arena) -> Bool {
-  every at: Int { @has_kept(before, at) }
+  @growth.limit == before.growth.limit and every at: Int { @has_kept(before, at) }
 }
 
 // Whether this arena has the other's blocks and one more, in a slot where the other has none.
 spec fn Arena.has_one_more(self, other: Arena, block: Block) -> Bool {
-  every at: Int {
+  @growth.limit == other.growth.limit and every at: Int {
     if block.start <= at < block.start + block.class_size {
       other.block_at(at) is none
         and if block.has(at) { @block_at(at) == block } else { @block_at(at) is none }
@@ -87,6 +87,7 @@ proof fn one_slot_is_one_block(live: Arena, free: Arena, run: Int, slot: Int, bl
   spec (with_block, without) = (live.model_of(run), free.model_of(run))
 
   require live.is_sound(), live.has_run(run), live.zones == free.zones
+  require live.growth.limit == free.growth.limit
   require every other in 0..live.zones.size { other == run or live.has_same_run(free, other) }
   require 0 <= slot < live.record_of(run).slot_count, without.entry(slot) == free_entry
   require with_block.entry(slot) == zone.slot_size + 1 - block.length

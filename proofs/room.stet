@@ -1,0 +1,93 @@
+// When an arena has room for a block. None of this reads the allocator's records, so a zone or a
+// slot that the allocator had lost would still count as room.
+
+part of lowfat
+
+// Whether this zone could hold blocks, and no run with a live block has it.
+spec fn Arena.is_idle(self, zone: Int) -> Bool {
+  @can_use(zone) and (@run_of(zone) == no_run or @record_of(@run_of(zone)).live_count == 0)
+}
+
+spec fn Arena.has_idle_zones_of(self, before: Arena) -> Bool {
+  every zone: Int { @is_idle(zone) == before.is_idle(zone) }
+}
+
+// Both the count and the alignment are in zones.
+spec fn Arena.has_idle_row(self, count: Int, alignment: Int) -> Bool {
+  alignment > 0 and any first: Size {
+    first % alignment == 0 and every zone in first..first + count { @is_idle(zone) }
+  }
+}
+
+spec fn Arena.has_free_slot(self, size: Int) -> Bool {
+  any run: Int {
+    @has_run(run) and @zone(run).slot_size == size and not @record_of(run).is_full()
+  }
+}
+
+// The class has a free slot, or a row of idle zones would hold one at this alignment.
+spec fn Arena.has_room(self, size: Int, alignment: Int) -> Bool {
+  opaque
+  @has_free_slot(size) or @has_idle_row(size.ceil_div(zone_size), max(alignment >> zone_bits, 1))
+}
+
+proof fn every_zone_has_a_small_alignment(arena: Arena, size: Int, alignment: Int) {
+  claim if alignment <= zone_size { arena.has_room(size, alignment) == arena.has_room(size, 1) }
+
+  unfold arena.has_room(size, alignment)
+  unfold arena.has_room(size, 1)
+}
+
+// Once the spares are given up, each idle zone is free.
+proof fn idle_zones_are_free(allocator: Allocator, arena: Arena) {
+  require allocator.tracks(arena, no_run)
+  require every class in 0..classes.shared_count { allocator.spares[class] is none }
+  claim every zone: Int { arena.is_idle(zone) == allocator.free_zones.has(zone) } by {
+    about_a_zone(arena, zone)
+  }
+}
+
+proof fn whole_runs_are_full(allocator: Allocator, arena: Arena, size: ClassSize) {
+  require allocator.tracks(arena, no_run), size % zone_size == 0
+  claim every run: Int {
+    if arena.has_run(run) and arena.zone(run).slot_size == size { arena.record_of(run).is_full() }
+  } by {
+    about_a_run(arena, run)
+  }
+}
+
+// A run's count of live blocks is only above 0 if it really has one.
+proof fn a_busy_run_has_a_block(arena: Arena, run: Int) {
+  require arena.is_sound(), arena.has_run(run), arena.record_of(run).live_count > 0
+  claim any at in run * zone_size..arena.end_of(run) * zone_size { arena.block_at(at) is not none }
+
+  (zone, model) = (arena.zone(run), arena.model_of(run))
+  about_a_run(arena, run)
+  unfold zone.is_sound(arena.record_of(run), model, arena.memory)
+  if model.entries.find_where(entry => entry != 0) is some(slot) {
+    start = zone.slot_start(slot)
+    prove zone.slot_with(start) == slot and arena.run_of(start / zone_size) == run
+    unfold arena.block_at(start)
+    unfold zone.block_at(model, start)
+  }
+}
+
+proof fn an_empty_arena_has_room(arena: Arena, size: ClassSize) {
+  spec first = arena.growth.limit.ceil_div(64)
+
+  require arena.is_sound(), every at: Int { arena.block_at(at) is none }
+
+  claim if size <= (arena.growth.limit - first) * zone_size { arena.has_room(size, 1) }
+
+  prove every zone in first..arena.growth.limit { arena.is_idle(zone) } by {
+    run = arena.run_of(zone)
+    about_a_zone(arena, zone)
+    if run != no_run and arena.record_of(run).live_count > 0 {
+      about_a_run(arena, run)
+      a_busy_run_has_a_block(arena, run)
+    }
+  }
+
+  prove first % 1 == 0
+  unfold arena.has_room(size, 1)
+}
