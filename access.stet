@@ -6,6 +6,7 @@ part of lowfat
 // Moves an offset forward or back inside its block. Use this in place of +, since an offset that
 // has strayed into another block can't be told from one that was meant for it.
 pub inline fn Region.step(self, at: Int, distance: Int) -> Size fails Refusal {
+  claim never panics
   claim succeeds
     == (@bounds(at) is some(block)
       and (distance == 0 or block.start <= at + distance < block.start + block.length))
@@ -21,6 +22,7 @@ pub inline fn Region.step(self, at: Int, distance: Int) -> Size fails Refusal {
 
 // Lends the bytes, without copying them.
 pub inline fn Region.read_bytes(self, at: Int, count: Int) -> [u8] fails Refusal {
+  claim never panics
   claim succeeds == @fits(at, count)
   claim if succeeds { result == @arena.memory[at..at + count] }
 
@@ -29,6 +31,7 @@ pub inline fn Region.read_bytes(self, at: Int, count: Int) -> [u8] fails Refusal
 }
 
 pub inline fn Region.write_bytes(edit self, at: Int, bytes: [u8]) fails Refusal {
+  claim never panics
   claim succeeds == (old self).fits(at, bytes.size)
   claim if succeeds { @is_overwritten(old self, at, bytes) } else { identical(self, old self) }
 
@@ -39,6 +42,7 @@ pub inline fn Region.write_bytes(edit self, at: Int, bytes: [u8]) fails Refusal 
 
 // The two ranges may overlap, as in C's memmove.
 pub inline fn Region.copy_bytes(edit self, to: Int, from: Int, count: Int) fails Refusal {
+  claim never panics
   claim succeeds == ((old self).fits(to, count) and (old self).fits(from, count))
   claim if succeeds {
     @is_overwritten(old self, to, old @arena.memory[from..from + count])
@@ -53,6 +57,7 @@ pub inline fn Region.copy_bytes(edit self, to: Int, from: Int, count: Int) fails
 }
 
 pub inline fn Region.fill_bytes(edit self, at: Int, byte: u8, count: Int) fails Refusal {
+  claim never panics
   claim succeeds == (old self).fits(at, count)
   claim if succeeds {
     @differs_only_in(old self, at, count) and every i in at..at + count { @arena.memory[i] == byte }

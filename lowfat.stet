@@ -73,7 +73,12 @@ pub fn Region.new(size: Size) -> Region {
 // Returns the live block that has this offset, if there is one. An empty block has only its start.
 pub inline fn Region.bounds(self, at: Int) -> Block? {
   claim result == @arena.block_at(at)
-  claim if result is some(block) { block.has(at) }
+  claim if result is some(block) {
+    block.has(at) and 0 < block.start <= block.start + block.length <= @arena.memory.size
+  } by {
+    if result is some(block) { about_a_block(@arena, at, block) }
+  }
+
   claim never panics
   claim terminates
   claim never allocates

@@ -5,6 +5,7 @@ part of lowfat
 
 // Counts the bytes before the string's zero.
 pub simd fn Region.string_length(self, at: Int) -> Size fails Refusal {
+  claim never panics
   claim succeeds == @has_string(at)
   claim if succeeds { @is_string(at, result) }
 
@@ -14,6 +15,7 @@ pub simd fn Region.string_length(self, at: Int) -> Size fails Refusal {
 
 // Lends the bytes before the string's zero.
 pub fn Region.read_string(self, at: Int) -> [u8] fails Refusal {
+  claim never panics
   claim succeeds == @has_string(at)
   claim if succeeds {
     @is_string(at, result.size) and result == @arena.memory[at..at + result.size]
@@ -24,6 +26,7 @@ pub fn Region.read_string(self, at: Int) -> [u8] fails Refusal {
 
 // Writes the text, and then a zero. The text can't have one, or it would read back shorter.
 pub simd fn Region.write_string(edit self, at: Int, text: [u8]) fails Refusal {
+  claim never panics
   claim succeeds == ((old self).fits(at, text.size + 1) and not text.has(0))
   claim if succeeds { @is_overwritten(old self, at, text + [0]) } else { identical(self, old self) }
 
@@ -39,6 +42,7 @@ pub simd fn Region.write_string(edit self, at: Int, text: [u8]) fails Refusal {
 
 // Copies a string with its zero, as C's strcpy does. The two may overlap.
 pub simd fn Region.copy_string(edit self, to: Int, from: Int) fails Refusal {
+  claim never panics
   claim if fails { identical(self, old self) }
   claim if succeeds { (old self).has_string(from) }
   claim every length: Size {
@@ -58,6 +62,7 @@ pub simd fn Region.copy_string(edit self, to: Int, from: Int) fails Refusal {
 
 // Adds a string to the end of another, as C's strcat does. The two may be the same.
 pub fn Region.append_string(edit self, to: Int, from: Int) fails Refusal {
+  claim never panics
   claim if fails { identical(self, old self) }
   claim if succeeds { (old self).has_string(to) and (old self).has_string(from) }
   claim every kept: Size {
@@ -78,6 +83,7 @@ pub fn Region.append_string(edit self, to: Int, from: Int) fails Refusal {
 // Returns -1 if the left string sorts first, 1 if the right one does, and 0 if they're equal. Bytes
 // are compared as unsigned numbers.
 pub simd fn Region.compare_strings(self, left: Int, right: Int) -> Int fails Refusal {
+  claim never panics
   claim succeeds == (@has_string(left) and @has_string(right))
   claim every left_length: Size {
     every right_length: Size {
