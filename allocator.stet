@@ -26,7 +26,8 @@ fn Allocator.take_whole_zones(
   length: Length,
   alignment: Int,
 ) -> Size {
-  proved require @tracks(arena, no_run), size % zone_size == 0, length <= size
+  proved require @tracks(arena, no_run), size % zone_size == 0, length <= size <= length + zone_size
+  claim never panics
   claim @tracks(arena, no_run)
   claim if succeeds {
     arena.has_one_more(old arena, Block { start: result, length, class_size: size })
@@ -59,7 +60,10 @@ inline fn Allocator.take_shared_slot(
   size: SharedSize,
   length: Length,
 ) -> Size {
-  proved require @tracks(arena, no_run), classes.is_shared(size), length <= size
+  proved require @tracks(arena, no_run),
+    classes.is_shared(size),
+    length <= size <= length + zone_size
+  claim never panics
   claim @tracks(arena, no_run)
   claim if succeeds {
     arena.has_one_more(old arena, Block { start: result, length, class_size: size })
@@ -81,6 +85,7 @@ inline fn Allocator.take_shared_slot(
 
 inline fn Allocator.free(edit self, edit arena: Arena, start: Length) {
   proved require @tracks(arena, no_run), arena.block_at(start)?.start == start
+  claim never panics
   claim @tracks(arena, no_run)
   claim (old arena).block_at(start) is some(block) and (old arena).has_one_more(arena, block)
 
@@ -105,6 +110,7 @@ inline fn Allocator.free(edit self, edit arena: Arena, start: Length) {
 fn Allocator.open_run(edit self, edit arena: Arena, size: SharedSize) {
   proved require @tracks(arena, no_run), classes.is_shared(size)
   proved require every run: Int { @open_runs.class_of(run) != class_number(size) }
+  claim never panics
   claim arena.has_blocks_of(old arena)
   claim if succeeds {
     run = @open_runs.first(class_number(size))
@@ -121,6 +127,7 @@ fn Allocator.open_run(edit self, edit arena: Arena, size: SharedSize) {
 fn Allocator.close_run(edit self, edit arena: Arena, class: Int, run: Size) {
   proved require @tracks(arena, run), arena.has_empty_run(run)
   proved require class != unlisted, @open_runs.class_of(run) == class, arena.class_of(run) == class
+  claim never panics
   claim @tracks(arena, no_run) and arena.has_blocks_of(old arena)
 
   @open_runs.remove(class, run)
@@ -130,6 +137,7 @@ fn Allocator.close_run(edit self, edit arena: Arena, class: Int, run: Size) {
 // If there's no room for a run of the usual length, a shorter one will do.
 fn Allocator.new_run(edit self, edit arena: Arena, size: SharedSize) -> Size {
   proved require @tracks(arena, no_run), classes.is_shared(size)
+  claim never panics
   claim arena.has_blocks_of(old arena)
   claim if succeeds {
     @is_holding(arena, result) and arena.zone(result).slot_size == size
@@ -153,7 +161,8 @@ fn Allocator.new_run(edit self, edit arena: Arena, size: SharedSize) -> Size {
 }
 
 fn Allocator.acquire_zones(edit self, edit arena: Arena, count: Size, alignment: Int) -> Size? {
-  proved require @tracks(arena, no_run)
+  proved require @tracks(arena, no_run), count > 0, 0 < alignment <= classes.max_size
+  claim never panics
   claim arena.has_blocks_of(old arena) and arena.has_idle_zones_of(old arena)
   claim if result is some(first) {
     @has_acquired(arena, first, first + count) and first % alignment == 0
@@ -179,6 +188,7 @@ fn Allocator.acquire_zones(edit self, edit arena: Arena, count: Size, alignment:
 
 fn Allocator.release_run(edit self, edit arena: Arena, run: Size) {
   proved require @is_holding(arena, run)
+  claim never panics
   claim @tracks(arena, no_run) and arena.has_blocks_of(old arena)
   claim every zone: Int { arena.is_idle(zone) == (old arena).is_idle(zone) } by {
     about_a_zone(arena, zone)

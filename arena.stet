@@ -39,6 +39,7 @@ fn Arena.start_run(edit self, first: Size, zone_count: Size, size: ClassSize) {
   proved require every zone in first..first + zone_count { @run_of(zone) == no_run }
   claim @is_sound() and @has_blocks_of(old self)
   claim @has_started(old self, first, first + zone_count) and @zone(first).slot_size == size
+  claim never panics
 
   spec before = self
   proof rows_fit_their_homes(size)
@@ -65,6 +66,7 @@ fn Arena.end_run(edit self, first: Size) -> Size {
   proved require @is_sound(), @has_run(first), @record_of(first).live_count == 0
   claim @is_sound() and @has_blocks_of(old self)
   claim (old self).has_started(self, first, first + result)
+  claim never panics
 
   spec before = self
   proof about_a_run(self, first)
@@ -89,10 +91,11 @@ fn Arena.end_run(edit self, first: Size) -> Size {
 // Puts a block in a run that has a free slot, and returns its start.
 inline fn Arena.take_slot(edit self, first: Size, length: Length) -> Size {
   proved require @is_sound(), @has_run(first), not @record_of(first).is_full()
-  proved require length <= @zone(first).slot_size
+  proved require length <= @zone(first).slot_size <= length + zone_size
   claim @is_sound() and @has_recounted(old self, first, 1)
   claim @has_one_more(old self, Block { start: result, length, class_size: @zone(first).slot_size })
   claim @record_of(first).slot_count > 1 or result == first * zone_size
+  claim never panics
 
   spec before = self
   spec slot = @record_of(first).first_free
@@ -116,6 +119,7 @@ inline fn Arena.free_slot(edit self, first: Size, start: Length) {
   proved require @is_sound(), first == @run_of(start / zone_size), @block_at(start)?.start == start
   claim @is_sound() and @has_recounted(old self, first, -1)
   claim (old self).block_at(start) is some(block) and (old self).has_one_more(self, block)
+  claim never panics
 
   spec before = self
   spec block = @block_at(start) else Block { start, length: 0, class_size: 0 }

@@ -9,8 +9,8 @@ part proofs/gap_tree
 data Gaps { at_start: Size, at_end: Size, longest: Size }
 
 // Node 1 is the root, node n has children 2n and 2n + 1, and zone z is node leaf_count + z.
-pub type FreeZones { nodes: List<Gaps>, leaf_count: Size }
-  claim is_tree(@nodes, @leaf_count)
+pub type FreeZones { nodes: List<Gaps>, pub readonly leaf_count: Size }
+  claim is_tree(@nodes, @leaf_count) and has_short_gaps(@nodes, @leaf_count)
 
 // Whether this zone is free.
 pub spec fn FreeZones.has(self, zone: Int) -> Bool { is_free_leaf(@nodes, @leaf_count, zone) }
@@ -23,6 +23,7 @@ pub spec fn FreeZones.has_row(self, first: Int, end: Int) -> Bool {
 // At first, the zones in first..end are free.
 pub fn FreeZones.new(first: Size, end: Size) -> FreeZones {
   require first <= end
+  claim result.leaf_count >= end
   claim every zone: Int { result.has(zone) == (first <= zone < end) }
 
   leaf_count = 1 << max(end - 1, 0).bit_width()
@@ -36,6 +37,8 @@ pub fn FreeZones.new(first: Size, end: Size) -> FreeZones {
 // returns where it starts.
 pub fn FreeZones.acquire(edit self, count: Size, alignment: Int) -> Size? {
   require count > 0, alignment > 0
+  proved require alignment <= 1 << 48
+  claim never panics
   claim if result is some(first) {
     first % alignment == 0 and (old self).has_row(first, first + count) and every zone: Int {
       @has(zone) == ((old self).has(zone) and not first <= zone < first + count)
@@ -68,6 +71,7 @@ pub fn FreeZones.acquire(edit self, count: Size, alignment: Int) -> Size? {
 }
 
 pub fn FreeZones.release(edit self, first: Size, count: Size) {
+  proved require first + count <= @leaf_count
   claim every zone: Int {
     @has(zone) == ((old self).has(zone) or first <= zone < first + count)
   }
@@ -78,6 +82,7 @@ pub fn FreeZones.release(edit self, first: Size, count: Size) {
 // Walks to the right, over the largest nodes that it can, and descends into one that has the row.
 fn FreeZones.first_row(self, from: Size, count: Size) -> Size? {
   proved require count > 0
+  claim never panics
   claim if result is some(first) { from <= first and @has_row(first, first + count) }
   claim every other: Size {
     if from <= other and @has_row(other, other + count) { result is some(first) and first <= other }
@@ -86,6 +91,7 @@ fn FreeZones.first_row(self, from: Size, count: Size) -> Size? {
   var node = @leaf_count + from, width = 1, zone = from, free_before = 0
   while zone < @leaf_count {
     invariant from <= zone and 0 <= free_before < count
+    invariant node >= 1 and width >= 1 and node * width == @leaf_count + zone
     invariant zone >= @leaf_count or spans(@leaf_count, node, zone, width)
     invariant @is_searched(from, zone, count, free_before)
 
@@ -105,6 +111,7 @@ fn FreeZones.first_row(self, from: Size, count: Size) -> Size? {
     zone += width
     node += 1
     while node % 2 == 0 {
+      invariant node >= 1 and width >= 1 and node * width == @leaf_count + zone
       invariant zone >= @leaf_count or spans(@leaf_count, node, zone, width)
 
       (node, width) = (node / 2, width * 2)
@@ -116,6 +123,8 @@ fn FreeZones.first_row(self, from: Size, count: Size) -> Size? {
 }
 
 fn FreeZones.mark(edit self, first: Size, count: Size, is_free: Bool) {
+  proved require first + count <= @leaf_count
+  claim never panics
   claim every zone: Int {
     @has(zone) == if first <= zone < first + count { is_free } else { (old self).has(zone) }
   }
@@ -127,6 +136,7 @@ fn FreeZones.mark(edit self, first: Size, count: Size, is_free: Bool) {
   spec marked = @nodes
   spec var level = @leaf_count
   while low > 1 {
+    invariant level * child_width == @leaf_count and has_short_gaps(@nodes, @leaf_count)
     invariant is_doubling(level) and level <= low <= high < 2 * level <= 2 * @leaf_count
     invariant every n in level..2 * level { width_of(@leaf_count, n) == child_width }
     invariant @nodes.size == marked.size
@@ -137,6 +147,7 @@ fn FreeZones.mark(edit self, first: Size, count: Size, is_free: Bool) {
 
     (low, high) = (low / 2, high / 2)
     for node in low..high + 1 {
+      invariant has_short_gaps(@nodes, @leaf_count)
       invariant @nodes.size == marked.size
       invariant every n in @leaf_count..2 * @leaf_count { @nodes[n] == marked[n] }
       invariant every n in 1..@leaf_count {

@@ -8,9 +8,16 @@
 
 part of lowfat
 
+type ZoneCount = Int where 0 <= it <= classes.max_size / zone_size
+
 // Blocks have been placed in the zones before `reached`, which can rise to `limit`. Of those zones'
 // bytes, skipped_size were passed over when they were first reached.
-data Growth { reached: Size, limit: Size, skipped_size: Size = 0, has_huge_pages: Bool = false }
+data Growth {
+  reached: Size,
+  limit: ZoneCount,
+  skipped_size: Size = 0,
+  has_huge_pages: Bool = false,
+}
 
 const small_page_size = 4 << 10
 const huge_page_size = 2 << 20
@@ -33,6 +40,7 @@ fn Arena.reach(edit self, end: Size, used_size: Size) {
   proved require @is_sound(), end <= @growth.limit
   claim @is_sound() and @has_blocks_of(old self) by { growing(self, old self) }
   claim @has_grown_from(old self) and end <= @zones.size
+  claim never panics
 
   if end <= @growth.reached { return }
 
@@ -63,7 +71,8 @@ fn Arena.reach(edit self, end: Size, used_size: Size) {
 fn Arena.spread_out(edit self) {
   proved require @zones.size <= @growth.limit
   claim @has_grown_from(old self) and @zones.size == @growth.limit
-  claim @growth.reached == old @growth.reached
+  claim @growth.reached == old @growth.reached and @growth.skipped_size == old @growth.skipped_size
+  claim never panics
 
   @reserved = []
   var spread = List.filled(@growth.limit * zone_size, u8(0))

@@ -139,6 +139,8 @@ pub simd fn Region.allocate(edit self, length: Int, alignment: Int = 1) -> Size 
     succeeds
   }
 
+  claim never panics
+
   if length < 0 { fail :negative_length(length) }
   if not alignment.is_power_of_two() { fail :bad_alignment(alignment) }
   if length > @arena.growth.limit * zone_size { fail :out_of_memory }
@@ -153,7 +155,9 @@ pub simd fn Region.allocate(edit self, length: Int, alignment: Int = 1) -> Size 
     @allocator.take_shared_slot(edit @arena, size, length)
   }
 
-  proof a_block_is_aligned(@arena, Block { start, length, class_size: size }, alignment)
+  spec block = Block { start, length, class_size: size }
+  proof about_a_block(@arena, start, block)
+  proof a_block_is_aligned(@arena, block, alignment)
   spec placed = @arena
   rows.fill(edit @arena.memory[start..start + length], 0)
   proof writing_in_a_block(@allocator, @arena, placed, start, length)
@@ -168,6 +172,8 @@ pub fn Region.free(edit self, start: Int) fails Refusal {
   } else {
     identical(self, old self)
   }
+
+  claim never panics
 
   block = @bounds(start) else fail :no_block(start)
   if block.start != start { fail :not_a_start(start) }

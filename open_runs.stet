@@ -30,6 +30,8 @@ pub type OpenRuns {
     every other in 0..@links.size { @is_in_order(run, other) }
   }
 
+pub spec fn OpenRuns.zone_count(self) -> Int { @links.size }
+
 // The class whose list has this run.
 pub spec fn OpenRuns.class_of(self, run: Int) -> Int {
   if 0 <= run < @listings.size { @listings[run].class } else { unlisted }
@@ -71,6 +73,7 @@ spec fn OpenRuns.is_in_order(self, run: Int, other: Int) -> Bool {
 }
 
 pub fn OpenRuns.new(zone_count: Size) -> OpenRuns {
+  claim result.zone_count() == zone_count
   claim every run: Int { result.class_of(run) == unlisted }
 
   OpenRuns {
@@ -95,6 +98,7 @@ pub inline fn OpenRuns.first(self, class: Int) -> Size {
 // Puts a run at the front of a class's list.
 pub inline fn OpenRuns.add(edit self, class: Int, run: Size) {
   proved require run != no_run, @class_of(run) == unlisted
+  claim @zone_count() == (old self).zone_count()
   claim every other: Int {
     @class_of(other) == if other == run { class } else { (old self).class_of(other) }
   }
@@ -108,6 +112,7 @@ pub inline fn OpenRuns.add(edit self, class: Int, run: Size) {
 
 pub inline fn OpenRuns.remove(edit self, class: Int, run: Size) {
   proved require class != unlisted, @class_of(run) == class
+  claim @zone_count() == (old self).zone_count()
   claim every other: Int {
     @class_of(other) == if other == run { unlisted } else { (old self).class_of(other) }
   }

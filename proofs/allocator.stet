@@ -49,6 +49,8 @@ spec fn Allocator.has_acquired(self, arena: Arena, first: Int, end: Int) -> Bool
 
 spec fn Allocator.tracks_runs(self, arena: Arena, moving: Int) -> Bool {
   arena.is_sound()
+    and @open_runs.zone_count() == arena.growth.limit
+    and @free_zones.leaf_count >= arena.growth.limit
     and (every run: Int { arena.has_run(run) or @open_runs.class_of(run) == unlisted })
     and (every run: Int {
       run == moving or not arena.has_run(run) or @has_filed(arena, run)

@@ -21,6 +21,12 @@ spec fn is_joined(nodes: [Gaps], leaf_count: Int, node: Int) -> Bool {
     and gaps.longest == max(max(left.longest, right.longest), left.at_end + right.at_start)
 }
 
+spec fn has_short_gaps(nodes: [Gaps], leaf_count: Int) -> Bool {
+  every n in 1..nodes.size {
+    max(nodes[n].at_start, nodes[n].at_end) <= width_of(leaf_count, n)
+  }
+}
+
 spec fn is_free_leaf(nodes: [Gaps], leaf_count: Int, zone: Int) -> Bool {
   opaque
   0 <= zone < leaf_count and leaf_count + zone < nodes.size and nodes[leaf_count + zone].longest > 0
