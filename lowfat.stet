@@ -13,6 +13,7 @@ part proofs/arena
 part proofs/blocks
 part proofs/layout
 part proofs/other_runs
+part proofs/packed_rows
 part proofs/room
 part proofs/run
 
