@@ -49,9 +49,7 @@ fn Allocator.take_whole_zones(
   arena.reach(first + zone_count, used_size: length)
   arena.start_run(first, zone_count, size)
   proof about_a_run(arena, first)
-  start = arena.take_slot(first, length)
-  prove start / zone_size == first
-  start
+  arena.take_slot(first, length)
 }
 
 inline fn Allocator.take_shared_slot(
@@ -147,7 +145,6 @@ fn Allocator.new_run(edit self, edit arena: Arena, size: SharedSize) -> Size {
 
   fewest = size.ceil_div(zone_size)
   for zone_count in reverse fewest..classes.usual_run_zones(size) + 1 {
-    invariant @tracks(arena, no_run) and arena.has_blocks_of(old arena)
     invariant arena.has_idle_zones_of(old arena)
     invariant zone_count > fewest or not (old arena).has_idle_row(fewest, 1)
 
@@ -176,7 +173,6 @@ fn Allocator.acquire_zones(edit self, edit arena: Arena, count: Size, alignment:
 
   for class in 0..classes.shared_count {
     invariant @tracks(arena, no_run) and arena.has_blocks_of(old arena)
-    invariant arena.has_idle_zones_of(old arena)
     invariant every earlier in 0..class { @spares[earlier] is none }
 
     if @spares[class].take() is some(run) { @release_run(edit arena, run) }
@@ -190,9 +186,7 @@ fn Allocator.release_run(edit self, edit arena: Arena, run: Size) {
   proved require @is_holding(arena, run)
   claim never panics
   claim @tracks(arena, no_run) and arena.has_blocks_of(old arena)
-  claim every zone: Int { arena.is_idle(zone) == (old arena).is_idle(zone) } by {
-    about_a_zone(arena, zone)
-  }
+  claim every zone: Int { arena.is_idle(zone) == (old arena).is_idle(zone) }
 
   @free_zones.release(run, arena.end_run(run))
 }

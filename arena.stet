@@ -70,7 +70,6 @@ fn Arena.end_run(edit self, first: Size) -> Size {
 
   spec before = self
   proof about_a_run(self, first)
-  proof unfold @is_placed(first)
   zone = @zones[first]
   if @packed.start <= zone.entries_at < @packed.end {
     @packed.release_row(edit @memory, zone.entries_at, zone.slot_size)
@@ -78,10 +77,7 @@ fn Arena.end_run(edit self, first: Size) -> Size {
 
   count = @zones[first..].find_where(other => other.run_start != zone.run_start)
     else (@zones.size - first)
-  prove first + count == before.end_of(first) by {
-    about_a_zone(before, before.end_of(first))
-    prove before.run_of(first + count) != first
-  }
+  prove first + count == before.end_of(first) by { about_a_zone(before, before.end_of(first)) }
 
   @zones[first..first + count].fill(unused_zone)
   proof ending_a_run(self, before, first)

@@ -92,10 +92,7 @@ pub proof fn each_class_is_whole_or_shared(size: ClassSize) {
   require is_class(size)
   claim is_whole_zones(size) or is_shared(size)
 
-  if not is_whole_zones(size) {
-    prove 0 <= number_of(size) < shared_count by bits
-    prove size_of(number_of(size)) == size by { cases number_of(size) }
-  }
+  if not is_whole_zones(size) { prove 0 <= number_of(size) < shared_count by bits }
 }
 
 // Returns the fewest zones whose slots would leave at most a sixteenth of them over.
@@ -112,7 +109,6 @@ pub fn usual_run_zones(size: SharedSize) -> Size {
     run_size += zone_size
   }
 
-  proof if is_shared(size) { usual_zones_are_the_fewest(size) }
   run_size / zone_size
 }
 

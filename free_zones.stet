@@ -56,16 +56,13 @@ pub fn FreeZones.acquire(edit self, count: Size, alignment: Int) -> Size? {
 
   var first = try @first_row(0, count)
   while first % alignment != 0 {
-    invariant @has_row(first, first + count)
     invariant every other in 0..first {
       other % alignment != 0 or not @has_row(other, other + count)
     }
 
-    proof no_multiple_is_skipped(first, first.round_up(alignment), alignment)
     first = try @first_row(first.round_up(alignment), count)
   }
 
-  prove @has(first + count - 1)
   @mark(first, count, is_free: false)
   first
 }
@@ -93,6 +90,8 @@ fn FreeZones.first_row(self, from: Size, count: Size) -> Size? {
     invariant from <= zone and 0 <= free_before < count
     invariant node >= 1 and width >= 1 and node * width == @leaf_count + zone
     invariant zone >= @leaf_count or spans(@leaf_count, node, zone, width)
+
+    // This is why the row that's found is the first.
     invariant @is_searched(from, zone, count, free_before)
 
     gaps = @nodes[node]
@@ -118,7 +117,6 @@ fn FreeZones.first_row(self, from: Size, count: Size) -> Size? {
     }
   }
 
-  proof nothing_is_left(self, from, zone, count, free_before)
   none
 }
 
@@ -139,7 +137,6 @@ fn FreeZones.mark(edit self, first: Size, count: Size, is_free: Bool) {
     invariant level * child_width == @leaf_count and has_short_gaps(@nodes, @leaf_count)
     invariant is_doubling(level) and level <= low <= high < 2 * level <= 2 * @leaf_count
     invariant every n in level..2 * level { width_of(@leaf_count, n) == child_width }
-    invariant @nodes.size == marked.size
     invariant every n in @leaf_count..2 * @leaf_count { @nodes[n] == marked[n] }
     invariant every n in 1..@leaf_count {
       low / 2 <= n <= high / 2 or is_joined(@nodes, @leaf_count, n)
@@ -148,7 +145,6 @@ fn FreeZones.mark(edit self, first: Size, count: Size, is_free: Bool) {
     (low, high) = (low / 2, high / 2)
     for node in low..high + 1 {
       invariant has_short_gaps(@nodes, @leaf_count)
-      invariant @nodes.size == marked.size
       invariant every n in @leaf_count..2 * @leaf_count { @nodes[n] == marked[n] }
       invariant every n in 1..@leaf_count {
         low / 2 <= n <= high / 2 or node <= n <= high or is_joined(@nodes, @leaf_count, n)

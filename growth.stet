@@ -77,7 +77,6 @@ fn Arena.spread_out(edit self) {
   @reserved = []
   var spread = List.filled(@growth.limit * zone_size, u8(0))
   for at in 0..@memory.size by small_page_size {
-    invariant spread.size == @growth.limit * zone_size
     invariant every i in 0..at {
       not @is_in_use(i) or byte_at(spread, i) == byte_at(@memory, i)
     }

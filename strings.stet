@@ -104,13 +104,6 @@ pub simd fn Region.compare_strings(self, left: Int, right: Int) -> Int fails Ref
     @arena.memory[right..right + right_size],
     same,
   )
-  prove every n: Size {
-    if @is_string(left, n) { n == left_size }
-  }
-
-  prove every n: Size {
-    if @is_string(right, n) { n == right_size }
-  }
 
   (first, second) = (@arena.memory[left + same], @arena.memory[right + same])
   Int(first > second) - Int(first < second)
@@ -132,9 +125,6 @@ proof fn first_difference_decides(left: [u8], right: [u8], same: Int) {
     } else {
       1
     }
-
-  unfold order_of(left, right)
-  less_past(left, right, same)
 }
 
 // Whether there's a zero between this offset and the end of its block.

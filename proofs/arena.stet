@@ -97,9 +97,6 @@ proof fn about_a_run(arena: Arena, run: Int) {
   claim arena.packed.end <= arena.zone(run).run_start == run * zone_size
   claim 0 < run < arena.end_of(run) <= arena.zones.size
   claim every zone in run..arena.end_of(run) { arena.zone(zone) == arena.zone(run) }
-
-  unfold arena.is_sound()
-  unfold arena.is_placed(run)
 }
 
 proof fn about_a_zone(arena: Arena, zone: Int) {
@@ -111,9 +108,6 @@ proof fn about_a_zone(arena: Arena, zone: Int) {
   } else {
     arena.has_run(run) and run <= zone < arena.end_of(run) and arena.zone(zone) == arena.zone(run)
   }
-
-  unfold arena.is_sound()
-  unfold arena.is_mapped(zone)
 }
 
 proof fn a_run_owns_its_bytes(arena: Arena, run: Int, at: Int) {
@@ -122,11 +116,6 @@ proof fn a_run_owns_its_bytes(arena: Arena, run: Int, at: Int) {
     or run * zone_size <= at < arena.end_of(run) * zone_size
   claim arena.owner_of(at) == run and 0 <= at < arena.memory.size
   claim arena.packed.holder(at) is not :chain(_, _)
-
-  about_a_run(arena, run)
-  holders_are_inside(arena.packed, arena.memory)
-  unfold arena.is_placed(run)
-  unfold arena.owner_of(at)
 }
 
 proof fn a_run_needs_only_its_bytes(arena: Arena, run: Int, memory: [u8]) {
@@ -139,16 +128,9 @@ proof fn a_run_needs_only_its_bytes(arena: Arena, run: Int, memory: [u8]) {
 
   about_a_run(arena, run)
   zone = arena.zone(run)
-  prove every at in zone.entries_at..zone.row_end() {
-    byte_at(memory, at) == byte_at(arena.memory, at)
-  } by {
-    a_run_owns_its_bytes(arena, run, at)
-  }
 
   prove every at in run * zone_size..arena.end_of(run) * zone_size {
     byte_at(memory, at) == byte_at(arena.memory, at)
-  } by {
-    a_run_owns_its_bytes(arena, run, at)
   }
 
   a_run_is_kept(zone, arena.record_of(run), arena.model_of(run), memory, arena.memory)
@@ -181,19 +163,12 @@ proof fn changing_one_run(now: Arena, before: Arena, run: Int) {
   }
 
   chains_are_kept(now.packed, now.memory, before.memory)
-  prove every zone in 0..now.zones.size { now.is_mapped(zone) } by {
-    about_a_zone(before, zone)
-    unfold now.is_mapped(zone)
-  }
+  prove every zone in 0..now.zones.size { now.is_mapped(zone) }
 
   prove every other in 0..now.zones.size {
     if now.has_run(other) { now.is_placed(other) and now.is_sound_run(other, now.memory) }
   } by {
     about_a_run(before, other)
-    unfold before.is_placed(other)
-    unfold now.is_placed(other)
     if other != run { a_run_needs_only_its_bytes(before, other, now.memory) }
   }
-
-  unfold now.is_sound()
 }

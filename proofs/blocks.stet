@@ -44,16 +44,10 @@ proof fn about_a_block(arena: Arena, at: Int, block: Block) {
     and arena.model_of(run).entry(zone.slot_with(at)) == zone.slot_size + 1 - block.length
   claim every other: Int {
     if block.has(other) { arena.block_at(other) == block }
-  } by {
-    unfold arena.block_at(other)
-    prove arena.run_of(other / zone_size) == run
   }
 
-  unfold arena.block_at(at)
-  about_a_zone(arena, at / zone_size)
   about_a_run(arena, run)
   a_block_is_in_its_run(zone, arena.record_of(run), arena.model_of(run), arena.memory, at, block)
-  unfold zone.block_at(arena.model_of(run), at)
 }
 
 // A block has no byte of any run's row.
@@ -62,19 +56,9 @@ proof fn a_block_is_apart(arena: Arena, run: Int, at: Int) {
   claim not arena.zone(run).entries_at <= at < arena.zone(run).row_end()
 
   own = arena.run_of(at / zone_size)
-  unfold arena.block_at(at)
   if arena.block_at(at) is some(block) {
     about_a_block(arena, at, block)
     about_a_run(arena, own)
-    a_block_is_in_its_run(
-      arena.zone(own),
-      arena.record_of(own),
-      arena.model_of(own),
-      arena.memory,
-      at,
-      block,
-    )
-    a_run_owns_its_bytes(arena, own, at)
     if arena.zone(run).entries_at <= at < arena.zone(run).row_end() {
       a_run_owns_its_bytes(arena, run, at)
     }
@@ -107,32 +91,13 @@ proof fn one_slot_is_one_block(live: Arena, free: Arena, run: Int, slot: Int, bl
   claim live.has_one_more(free, block)
 
   about_a_run(live, run)
-  an_entry_is_one_block(zone, without, with_block, slot, block)
-  prove block.start + block.class_size <= live.end_of(run) * zone_size
-  prove every at: Int {
-    if block.start <= at < block.start + block.class_size {
-      free.block_at(at) is none
-        and if block.has(at) { live.block_at(at) == block } else { live.block_at(at) is none }
-    }
-  } by {
-    unfold live.block_at(at)
-    unfold free.block_at(at)
-    prove live.run_of(at / zone_size) == run
-  }
 
   prove every at: Int {
     if not block.start <= at < block.start + block.class_size { live.has_kept(free, at) }
   } by {
     about_a_zone(live, at / zone_size)
-    prove live.block_at(at) == free.block_at(at) by {
-      unfold live.block_at(at)
-      unfold free.block_at(at)
-    }
 
-    if live.block_at(at) is some(other) {
-      about_a_block(live, at, other)
-      a_block_is_apart(live, run, at)
-    }
+    if live.block_at(at) is some(other) { a_block_is_apart(live, run, at) }
   }
 }
 
@@ -153,12 +118,10 @@ proof fn a_block_is_aligned(arena: Arena, block: Block, alignment: Int) {
   about_a_block(arena, start, block)
   about_a_run(arena, run)
   slot = arena.zone(run).slot_with(start)
-  unfold arena.zone(run).slot_start(slot)
   if size % zone_size == 0 {
     a_zone_is_aligned(start / zone_size, alignment)
   } else {
     a_slot_is_aligned(run, slot, size, alignment)
-    a_slot_is_aligned(run, slot, size, 16)
   }
 }
 
@@ -187,16 +150,12 @@ proof fn looking_up(arena: Arena, at: Int) {
 
   run = arena.run_of(at / zone_size)
   about_a_zone(arena, at / zone_size)
-  unfold arena.block_at(at)
   if at >= 0 and run != no_run {
     about_a_run(arena, run)
     slot_of_divides(zone, arena.end_of(run) * zone_size, at)
     unfold zone.is_sound(arena.record_of(run), arena.model_of(run), arena.memory)
-    unfold zone.block_at(arena.model_of(run), at)
-    prove start == zone.slot_start(slot) by { unfold zone.slot_start(slot) }
     prove 0 <= slot < entry_count(zone.slot_size)
-    prove 0 <= place <= arena.memory.size - 2
-    prove entry == zone.entry_in(arena.memory, slot) by { unfold zone.entry_in(arena.memory, slot) }
+    prove entry == zone.entry_in(arena.memory, slot)
   }
 }
 
@@ -210,14 +169,12 @@ proof fn writing_in_a_block(allocator: Allocator, now: Arena, before: Arena, at:
   require allocator.is_in_step(before), now.differs_only_in(before, at, count)
   require before.block_at(at) is some(block) and at + count <= block.start + block.length
   claim allocator.is_in_step(now)
-  claim every other: Int { now.block_at(other) == before.block_at(other) } by {
-    unfold now.block_at(other)
-    unfold before.block_at(other)
-  }
+  claim every other: Int { now.block_at(other) == before.block_at(other) }
 
   run = before.run_of(at / zone_size)
   if before.block_at(at) is some(block) { about_a_block(before, at, block) }
-  about_a_run(before, run)
+
+  // The run's row may be in the same zone as the block, but never in the block.
   prove every other in at..at + count {
     not before.zone(run).entries_at <= other < before.zone(run).row_end()
   } by {
@@ -233,5 +190,4 @@ proof fn writing_in_a_block(allocator: Allocator, now: Arena, before: Arena, at:
   )
   changing_one_run(now, before, run)
   unfold allocator.is_in_step(before)
-  unfold allocator.is_in_step(now)
 }

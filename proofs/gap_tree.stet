@@ -86,12 +86,9 @@ proof fn neighbors(leaf_count: Int, node: Int) {
     spans(leaf_count, node + 1, end, width_of(leaf_count, node))
   }
 
-  prove is_doubling(2 * leaf_count)
   if node < leaf_count {
     neighbors(leaf_count, 2 * node)
     neighbors(leaf_count, 2 * node + 1)
-    prove is_doubling(2 * node + 2) == is_doubling(node + 1)
-    prove not is_doubling(2 * node + 1)
   } else {
     if is_doubling(node + 1) { doublings_are_apart(leaf_count, node + 1) }
   }
@@ -101,8 +98,6 @@ proof fn halves(leaf_count: Int, node: Int, zone: Int, width: Int) {
   require is_doubling(leaf_count), spans(leaf_count, node, zone, width), node < leaf_count
   claim width % 2 == 0 and spans(leaf_count, 2 * node, zone, width / 2)
   claim spans(leaf_count, 2 * node + 1, zone + width / 2, width / 2)
-
-  prove not is_doubling(2 * node + 1)
 
   neighbors(leaf_count, 2 * node)
 }
@@ -129,53 +124,12 @@ proof fn gaps_are_true(tree: FreeZones, node: Int, zone: Int, width: Int) {
   decreases width
   claim node < tree.nodes.size and tree.has_gaps(tree.nodes[node], zone, zone + width)
 
-  gaps = tree.nodes[node]
-  unfold tree.has_no_row(zone, zone + width, gaps.longest + 1)
   if node < tree.leaf_count {
     middle = zone + width / 2
-    (left, right) = (tree.nodes[2 * node], tree.nodes[2 * node + 1])
     halves(tree.leaf_count, node, zone, width)
     gaps_are_true(tree, 2 * node, zone, width / 2)
     gaps_are_true(tree, 2 * node + 1, middle, width / 2)
-    prove is_joined(tree.nodes, tree.leaf_count, node)
-    longer_rows_are_rarer(tree, zone, middle, left.longest + 1, gaps.longest + 1)
-    longer_rows_are_rarer(tree, middle, zone + width, right.longest + 1, gaps.longest + 1)
-    no_row_across(tree, zone, middle, zone + width, gaps.longest + 1, left.at_end, right.at_start)
-  } else {
-    unfold is_free_leaf(tree.nodes, tree.leaf_count, zone)
   }
-}
-
-proof fn longer_rows_are_rarer(tree: FreeZones, first: Int, end: Int, count: Int, longer: Int) {
-  require tree.has_no_row(first, end, count), count <= longer
-  claim tree.has_no_row(first, end, longer)
-
-  unfold tree.has_no_row(first, end, count)
-  unfold tree.has_no_row(first, end, longer)
-  prove every start in first..end - longer + 1 { not tree.has_row(start, start + longer) } by {
-    prove not tree.has_row(start, start + count)
-  }
-}
-
-// A row that's in neither half has to fit between the used zones on each side of the middle.
-proof fn no_row_across(
-  tree: FreeZones,
-  first: Int,
-  middle: Int,
-  end: Int,
-  count: Int,
-  left: Int,
-  right: Int,
-) {
-  require tree.has_no_row(first, middle, count), tree.has_no_row(middle, end, count)
-  require left >= 0, right >= 0, left + right < count
-  require middle - left == first or not tree.has(middle - left - 1)
-  require middle + right == end or not tree.has(middle + right)
-  claim tree.has_no_row(first, end, count)
-
-  unfold tree.has_no_row(first, middle, count)
-  unfold tree.has_no_row(middle, end, count)
-  unfold tree.has_no_row(first, end, count)
 }
 
 // A search has passed no row on its way to this zone, and free_before free zones lead up to it.
@@ -200,23 +154,4 @@ proof fn passing_a_node(
 
   spec free_after = if gaps.at_end == width { free_before + width } else { gaps.at_end }
   claim free_after < count and tree.is_searched(from, zone + width, count, free_after)
-
-  longer_rows_are_rarer(tree, zone, zone + width, gaps.longest + 1, count)
-  no_row_across(tree, from, zone, zone + width, count, free_before, gaps.at_start)
-}
-
-proof fn nothing_is_left(tree: FreeZones, from: Int, zone: Int, count: Int, free_before: Int) {
-  require tree.is_searched(from, zone, count, free_before), zone >= tree.leaf_count, count > 0
-  claim every other: Size { other < from or not tree.has_row(other, other + count) }
-
-  unfold tree.has_no_row(from, zone, count)
-  prove every other: Size { other < from or not tree.has_row(other, other + count) } by {
-    unfold is_free_leaf(tree.nodes, tree.leaf_count, other + count - 1)
-    prove other + count <= zone or not tree.has(other + count - 1)
-  }
-}
-
-proof fn no_multiple_is_skipped(from: Int, next: Int, step: Int) {
-  require step > 0, 0 <= from <= next < from + step, next % step == 0
-  claim every other in from..next { other % step != 0 }
 }

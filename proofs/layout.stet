@@ -79,9 +79,6 @@ proof fn slots_are_apart(zone: Zone, slot: Int, later: Int) {
   require slot < later
 
   claim zone.slot_start(slot) + zone.slot_size <= zone.slot_start(later)
-
-  unfold zone.slot_start(slot)
-  unfold zone.slot_start(later)
 }
 
 // Whether this record suits a run of this many slots, which ends at this offset. Its slots fit in
@@ -110,8 +107,6 @@ proof fn slot_of_divides(zone: Zone, end: Int, at: Length) {
   require zone.divides_up_to(end), zone.run_start <= at < end
   claim zone.slot_of(at) == zone.slot_with(at)
 
-  unfold zone.divides_up_to(end)
-  unfold zone.slot_with(at)
   if classes.is_shared(zone.slot_size) {
     classes.multiplying_divides(at - zone.run_start, zone.slot_size)
   }
@@ -139,7 +134,6 @@ proof fn rows_fit_their_homes(size: ClassSize) {
   }
 
   unfold entry_count(size)
-  if classes.is_shared(size) { cases classes.number_of(size) }
 }
 
 proof fn a_new_run_is_laid_out(
@@ -158,10 +152,6 @@ proof fn a_new_run_is_laid_out(
   claim zone.is_laid_out((first + zone_count) * zone_size, slot_count_of(size, zone_count))
 
   rows_fit_their_homes(size)
-  unfold entry_count(size)
-  unfold zone.divides_up_to((first + zone_count) * zone_size)
-  unfold zone.slot_start(slot_count_of(size, zone_count))
-  unfold zone.slot_start(entry_count(size))
 }
 
 proof fn a_zone_is_aligned(zone: Int, alignment: Int) {
@@ -169,8 +159,6 @@ proof fn a_zone_is_aligned(zone: Int, alignment: Int) {
   claim zone * zone_size % alignment == 0
 
   prove alignment == 1 << (alignment.bit_width() - 1) by bits
-
-  cases alignment.bit_width()
 }
 
 proof fn a_slot_is_aligned(run: Int, slot: Int, size: SharedSize, alignment: Int) {
@@ -178,9 +166,5 @@ proof fn a_slot_is_aligned(run: Int, slot: Int, size: SharedSize, alignment: Int
   require run >= 0, slot >= 0
   claim (run * zone_size + slot * size) % alignment == 0
 
-  prove alignment == 1 << (alignment.bit_width() - 1) and alignment.bit_width() <= zone_bits by bits
-  prove size % alignment == 0 and zone_size % alignment == 0 by { cases alignment.bit_width() }
-
-  quotient = run * (zone_size / alignment) + slot * (size / alignment)
-  division_is_unique(run * zone_size + slot * size, alignment, quotient, 0)
+  prove size % alignment == 0 and zone_size % alignment == 0
 }

@@ -27,18 +27,9 @@ proof fn another_run_stays(now: Arena, before: Arena, changed: Int, run: Int) {
     before.has_run(run),
     run != changed
   claim now.is_placed(run) and now.is_sound_run(run, now.memory)
-  claim every zone in run..before.end_of(run) { now.is_mapped(zone) } by {
-    unfold now.is_mapped(zone)
-  }
+  claim every zone in run..before.end_of(run) { now.is_mapped(zone) }
 
-  claim every at in run * zone_size..before.end_of(run) * zone_size {
-    now.has_kept(before, at)
-  } by {
-    a_run_owns_its_bytes(before, run, at)
-    prove before.run_of(at / zone_size) == run
-    unfold now.block_at(at)
-    unfold before.block_at(at)
-  }
+  claim every at in run * zone_size..before.end_of(run) * zone_size { now.has_kept(before, at) }
 
   about_a_run(before, run)
   a_run_needs_only_its_bytes(before, run, now.memory)
@@ -47,9 +38,6 @@ proof fn another_run_stays(now: Arena, before: Arena, changed: Int, run: Int) {
   } by {
     a_run_owns_its_bytes(before, run, at)
   }
-
-  unfold before.is_placed(run)
-  unfold now.is_placed(run)
 }
 
 proof fn no_block_is_in_an_idle_zone(arena: Arena, at: Int) {
@@ -58,8 +46,6 @@ proof fn no_block_is_in_an_idle_zone(arena: Arena, at: Int) {
   require arena.is_sound(), at < 0 or run == no_run or arena.record_of(run).live_count == 0
 
   claim arena.block_at(at) is none
-
-  if arena.block_at(at) is some(block) { about_a_block(arena, at, block) }
 }
 
 // An empty run has come or gone. If it's no_run, the arena has only grown.
@@ -79,14 +65,7 @@ proof fn changing_an_empty_run(now: Arena, before: Arena, run: Int) {
 
   claim now.is_sound() and now.has_blocks_of(before)
 
-  prove every zone in 0..now.zones.size { now.is_mapped(zone) } by {
-    about_a_zone(before, zone)
-    if before.run_of(zone) == no_run or before.run_of(zone) == run {
-      unfold now.is_mapped(zone)
-    } else {
-      another_run_stays(now, before, run, before.run_of(zone))
-    }
-  }
+  prove every zone in 0..now.zones.size { now.is_mapped(zone) } by { about_a_zone(before, zone) }
 
   prove every other in 0..now.zones.size {
     if now.has_run(other) and other != run {
@@ -96,16 +75,10 @@ proof fn changing_an_empty_run(now: Arena, before: Arena, run: Int) {
     another_run_stays(now, before, run, other)
   }
 
-  prove now.is_sound() by { unfold now.is_sound() }
+  prove now.is_sound()
   prove every at: Int { now.has_kept(before, at) } by {
     owner = before.run_of(at / zone_size)
-    about_a_zone(before, at / zone_size)
-    if at < 0 or owner == no_run or owner == run {
-      no_block_is_in_an_idle_zone(before, at)
-      no_block_is_in_an_idle_zone(now, at)
-    } else {
-      another_run_stays(now, before, run, owner)
-    }
+    if at < 0 or owner == no_run or owner == run { no_block_is_in_an_idle_zone(before, at) }
   }
 }
 
@@ -157,21 +130,12 @@ proof fn starting_a_run(now: Arena, before: Arena, run: Int) {
     and now.has_blocks_of(before)
     and now.has_started(before, run, now.end_of(run))
 
-  unfold now.is_placed(run)
-  holders_are_inside(now.packed, before.memory)
-  chains_are_kept(now.packed, now.memory, before.memory)
+  // Clearing the new row wrote no byte of another run.
   prove every at in zone.entries_at..zone.row_end() {
     before.owner_of(at) == no_run or before.owner_of(at) == run
-  } by {
-    unfold before.owner_of(at)
   }
 
-  prove every each in 0..before.zones.size {
-    before.run_of(each) != run
-      and (before.run_of(each) != no_run or before.zone(each) == unused_zone)
-  } by {
-    about_a_zone(before, each)
-  }
+  chains_are_kept(now.packed, now.memory, before.memory)
 
   changing_an_empty_run(now, before, run)
 }
@@ -185,17 +149,6 @@ proof fn ending_a_run(now: Arena, before: Arena, run: Int) {
     and before.has_started(now, run, before.end_of(run))
 
   about_a_run(before, run)
-  prove every at in before.zone(run).entries_at..before.zone(run).row_end() {
-    before.owner_of(at) == run
-  } by {
-    a_run_owns_its_bytes(before, run, at)
-  }
-
-  prove every zone in 0..before.zones.size {
-    if before.run_of(zone) == no_run or before.run_of(zone) == run { now.zone(zone) == unused_zone }
-  } by {
-    about_a_zone(before, zone)
-  }
 
   changing_an_empty_run(now, before, run)
 }
@@ -224,17 +177,6 @@ proof fn growing(now: Arena, before: Arena) {
   claim now.is_sound() and now.has_blocks_of(before)
 
   chains_are_kept(now.packed, now.memory, before.memory)
-  prove every at in 0..before.memory.size {
-    before.is_in_use(at) or before.owner_of(at) == no_run
-  } by {
-    unfold before.owner_of(at)
-  }
-
-  prove every zone in 0..now.zones.size {
-    if before.run_of(zone) == no_run { now.zone(zone) == unused_zone }
-  } by {
-    about_a_zone(before, zone)
-  }
 
   changing_an_empty_run(now, before, no_run)
 }

@@ -84,9 +84,6 @@ proof fn a_link_is_kept(memory: [u8], before: [u8], at: Int) {
   require 0 <= at, at + 8 <= min(memory.size, before.size), agree_in(memory, before, at, at + 8)
 
   claim link_at(memory, at) == link_at(before, at)
-
-  unfold link_at(memory, at)
-  unfold link_at(before, at)
 }
 
 // The chains only depend on the rows that are in them.
@@ -97,9 +94,6 @@ proof fn chains_are_kept(packed: PackedEntries, memory: [u8], before: [u8]) {
   }
 
   claim packed.is_sound(memory)
-
-  unfold packed.is_sound(before)
-  unfold packed.is_sound(memory)
 }
 
 proof fn holders_are_inside(packed: PackedEntries, memory: [u8]) {
@@ -107,6 +101,4 @@ proof fn holders_are_inside(packed: PackedEntries, memory: [u8]) {
   claim every at: Int {
     packed.start <= at < packed.end or packed.holder(at) == :nobody
   }
-
-  unfold packed.is_sound(memory)
 }

@@ -33,26 +33,19 @@ spec fn Arena.has_room(self, size: Int, alignment: Int) -> Bool {
 
 proof fn every_zone_has_a_small_alignment(arena: Arena, size: Int, alignment: Int) {
   claim if alignment <= zone_size { arena.has_room(size, alignment) == arena.has_room(size, 1) }
-
-  unfold arena.has_room(size, alignment)
-  unfold arena.has_room(size, 1)
 }
 
 // Once the spares are given up, each idle zone is free.
 proof fn idle_zones_are_free(allocator: Allocator, arena: Arena) {
   require allocator.tracks(arena, no_run)
   require every class in 0..classes.shared_count { allocator.spares[class] is none }
-  claim every zone: Int { arena.is_idle(zone) == allocator.free_zones.has(zone) } by {
-    about_a_zone(arena, zone)
-  }
+  claim every zone: Int { arena.is_idle(zone) == allocator.free_zones.has(zone) }
 }
 
 proof fn whole_runs_are_full(allocator: Allocator, arena: Arena, size: ClassSize) {
   require allocator.tracks(arena, no_run), size % zone_size == 0
   claim every run: Int {
     if arena.has_run(run) and arena.zone(run).slot_size == size { arena.record_of(run).is_full() }
-  } by {
-    about_a_run(arena, run)
   }
 }
 
@@ -62,13 +55,9 @@ proof fn a_busy_run_has_a_block(arena: Arena, run: Int) {
   claim any at in run * zone_size..arena.end_of(run) * zone_size { arena.block_at(at) is not none }
 
   (zone, model) = (arena.zone(run), arena.model_of(run))
-  about_a_run(arena, run)
-  unfold zone.is_sound(arena.record_of(run), model, arena.memory)
   if model.entries.find_where(entry => entry != 0) is some(slot) {
     start = zone.slot_start(slot)
-    prove zone.slot_with(start) == slot and arena.run_of(start / zone_size) == run
     unfold arena.block_at(start)
-    unfold zone.block_at(model, start)
   }
 }
 
@@ -81,13 +70,6 @@ proof fn an_empty_arena_has_room(arena: Arena, size: ClassSize) {
 
   prove every zone in first..arena.growth.limit { arena.is_idle(zone) } by {
     run = arena.run_of(zone)
-    about_a_zone(arena, zone)
-    if run != no_run and arena.record_of(run).live_count > 0 {
-      about_a_run(arena, run)
-      a_busy_run_has_a_block(arena, run)
-    }
+    if run != no_run and arena.record_of(run).live_count > 0 { a_busy_run_has_a_block(arena, run) }
   }
-
-  prove first % 1 == 0
-  unfold arena.has_room(size, 1)
 }

@@ -99,13 +99,6 @@ proof fn a_block_is_in_its_run(
   }
 
   unfold zone.is_sound(run, model, memory)
-  unfold zone.block_at(model, at)
-  prove every other in 0..=classes.max_size {
-    if block.has(other) { zone.block_at(model, other) == block }
-  } by {
-    unfold zone.block_at(model, other)
-    prove zone.slot_with(other) == slot
-  }
 }
 
 // A run only depends on its row, and on its free slots.
@@ -118,10 +111,6 @@ proof fn a_run_is_kept(zone: Zone, run: Run, model: RunModel, memory: [u8], befo
   }
 
   claim zone.is_sound(run, model, memory)
-
-  unfold zone.is_sound(run, model, before)
-  unfold zone.is_sound(run, model, memory)
-  entries_are_kept(zone, memory, before)
 }
 
 proof fn entries_are_kept(zone: Zone, memory: [u8], before: [u8]) {
@@ -138,44 +127,4 @@ proof fn a_new_run_is_sound(zone: Zone, run: Run, end: Int, memory: [u8]) {
 
   spec model = RunModel.empty(end, zone.slot_size)
   claim zone.is_sound(run, model, memory)
-
-  unfold zone.is_sound(run, model, memory)
-}
-
-// Changing one slot's entry adds or removes the block there, and no other.
-proof fn an_entry_is_one_block(
-  zone: Zone,
-  free: RunModel,
-  live: RunModel,
-  slot: Int,
-  block: Block,
-) {
-  require slot >= 0,
-    free.entry(slot) == free_entry,
-    live.entry(slot) == zone.slot_size + 1 - block.length
-  require every other in 0..max(free.entries.size, live.entries.size) {
-    other == slot or free.entry(other) == live.entry(other)
-  }
-
-  require block.start == zone.slot_start(slot),
-    block.class_size == zone.slot_size,
-    0 <= block.length <= zone.slot_size
-  claim every at in 0..=classes.max_size {
-    if block.has(at) {
-      zone.block_at(live, at) == block
-    } else {
-      zone.block_at(live, at) == zone.block_at(free, at)
-    }
-  } by {
-    unfold zone.block_at(live, at)
-    unfold zone.block_at(free, at)
-    cases zone.slot_with(at) == slot
-  }
-
-  claim every at: Int {
-    if block.start <= at < block.start + zone.slot_size { zone.block_at(free, at) is none }
-  } by {
-    unfold zone.block_at(free, at)
-    prove zone.slot_with(at) == slot
-  }
 }
