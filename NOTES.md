@@ -5,6 +5,7 @@
 - **What does an empty block resolve to?** It has no offset inside it. Its start resolves to it anyway, with a length of 0, so that it can be freed and told apart from other blocks.
 - **When does a class have an alignment?** Here, when all of its slots do. A 48-byte slot that happens to lie on a multiple of 32 doesn't serve a request for that alignment.
 - **May a new version place blocks differently?** Here the offsets that `allocate` returns count as answers, and tests/placement.tests pins them. Under bench/runtime.stet, about a tenth of the memory is gaps that freed buffers leave, which another placement might shrink.
+- **May a region be larger than the system will grant, if little of it is used?** Here it may not. Stet can't catch a lack of memory, so such a region stops the program in `Region.new`, and not in some later `allocate`.
 
 ## Rules that always hold
 1. Every offset inside a live block resolves to that block's exact start and requested length, and no other offset resolves to a block, apart from an empty block's start.
@@ -14,6 +15,7 @@
 5. A step never takes me out of the block that I started in.
 6. A bounds lookup takes constant time, and doesn't divide.
 7. Memory that I free can be used again, for blocks of any size.
+8. No offset, count, length or alignment that I pass to a region makes it panic.
 
 ## Other rules
 - A region's size is rounded down to whole zones.

@@ -36,7 +36,9 @@ demo/main.stet is a longer example, with blocks that refer to each other. `stet 
 | `read_string(at)`, `write_string(at, text)` | Lend or write a string that ends at a zero byte. |
 | `string_length(at)`, `copy_string(to, from)`, `append_string(to, from)`, `compare_strings(left, right)` | C's `strlen`, `strcpy`, `strcat` and `strcmp`. |
 
-A call that can't be done fails with a `Refusal` that says why, and writes nothing. Offsets and counts may be any Int.
+A call on a region that can't be done fails with a `Refusal` that says why, and changes no block. Offsets and counts may be any Int.
+
+Running out of the machine's memory isn't a refusal, and stops the program. `Region.new` asks the system for the whole size, so a region that the system won't grant stops it there. The system only supplies pages as they're written, though, and a region asks again if it's a copy or if large alignments move it to small pages. So a machine that's short of memory by then can still stop a later call.
 
 An offset is only a number, so two mistakes can't be caught:
 - **An offset that `+` has carried into another live block** is checked against that block. Move offsets with `step`, which refuses to leave the block, even for the offset just past its end.
@@ -54,17 +56,23 @@ Strings are searched 64 bytes at a time, and a copy or a fill of up to 128 bytes
 A region takes memory from the system as it's used. Once it has used an eighth of its size and 2 MiB more, one `allocate` copies that part into huge pages, and the whole side table then takes memory. If large alignments skip much of a region, it keeps to small pages or is copied back to them once. Offsets never change.
 
 ## What's proved
-These hold for every call that returns or is refused.
-- The class that's worked out for a length and an alignment holds that length with that alignment, and no smaller class does.
-- Multiplying by a class's reciprocal gives the same slot as dividing would, for every class up to 128 KiB and every position in 256 KiB of slots. Larger classes have one slot to a run of zones, and need no quotient.
-- A block that `bounds` returns has the offset that was asked about. A lookup ends, and allocates nothing.
-- A step, a read, a write, a copy or a fill succeeds exactly when it stays in the blocks that `bounds` reports. So does measuring, reading, writing, copying or appending a string, given that it has its zero there and no other.
-- If one of those is refused, it changes nothing. If it succeeds, it writes exactly the bytes that it should and no others, even when the source and the destination overlap.
+These hold after any sequence of calls. Their claims are in lowfat.stet, access.stet and strings.stet, and proofs/ has the reasons.
+- **Every offset in a live block resolves to the start and length that were allocated, and no other offset resolves,** apart from an empty block's start. A new region has no blocks, `allocate` adds exactly one in a slot that had none, and `free` removes exactly one. `free` succeeds just when it's given a live block's start.
+- A new block is all zeros, has its alignment, and is in the smallest class that holds it with that alignment.
+- Allocating or freeing leaves every other block's bounds and bytes as they were, even if the call is refused or the region's memory moves.
+- A step, a read, a write, a copy or a fill succeeds exactly when it stays in its blocks. So does measuring, reading, writing, copying, appending or comparing strings, given that each has a zero in its block and a text to write has none.
+- If one of those is refused, it changes nothing. If it succeeds, it writes exactly the bytes that it should and no others, even when the source and the destination overlap, and every offset resolves as it did before.
+- `compare_strings` gives the dictionary order of its two strings, whatever bytes follow them.
+- A valid request is only refused if its class has no free slot, and no row of zones would hold one at that alignment without touching a run that has a live block. So no memory is lost: once every block is freed, one block can have all but the side table.
+- No call on a region panics, whatever its arguments. A lookup also ends, and allocates nothing.
 
 ## What's only tested
-Nothing is proved about the allocator, and so **that `bounds` reports the start and length that were allocated is only tested.** So is that blocks never overlap each other or a side table, that each is placed in the class that was worked out and is aligned and zeroed, that freed memory can be used again, that blocks keep their bytes when others are allocated or freed, and the order that `compare_strings` gives.
+- **That a lookup takes constant time and doesn't divide.** test/lookup_code.sh reads its optimized machine code, on the machine that runs the tests, and fails if that has a division, a loop or a call.
+- Which `Refusal` a call gives, apart from `:out_of_memory` for a valid request, and that calls other than a lookup end.
+- Which free slot a block gets, and that a run is cut into as many slots as it should be.
+- That a region the system won't grant stops in `Region.new`, which test/oversize.sh tries. No proof covers running out of the machine's memory, and the sizes that `Region.new` works out are checked at run time.
 
-The tests fill regions with each class up to 192 KiB, and compare random histories with a plain heap and a plain allocator. test/large.stet tries two million blocks, and offsets beyond 4 GiB. Indexes into the region and its tables are checked at run time, where only a bug in this package could make one fail.
+The tests fill regions with each class up to 192 KiB, and compare random histories with a plain heap and a plain allocator. test/large.stet tries two million blocks, and offsets beyond 4 GiB. Times and memory use are only measured by hand.
 
 ## Speed
 These times are from a shared AMD EPYC, whose speed drifts by a fifth.
