@@ -4,7 +4,9 @@ import lowfat { Region }
 import runtime
 import ./helpers { zone }
 
-fn steps_so_far() -> Int { runtime.read(:test_steps) else panic("a test counts its steps") }
+fn steps_so_far() -> Int {
+  runtime.read(:test_steps) else panic("a test counts its steps")
+}
 
 test "an aligned block costs no more for the aligned blocks before it" {
   var region = Region.new(4096 * zone), steps = List<Int>()
@@ -15,4 +17,30 @@ test "an aligned block costs no more for the aligned blocks before it" {
   }
 
   expect 0 < steps[999] <= 2 * steps[9]
+}
+
+// Gives each of the first zones a block, and then frees those that the pattern's bits pick.
+fn region_with_gaps(zone_count: Int, pattern: u8) -> Region {
+  var region = Region.new(2048 * zone)
+  for start in List.filled_by(zone_count, _ => region.allocate(0, zone)) {
+    if (pattern >> (start / zone % 8)) & 1 == 1 { region.free(start) }
+  }
+
+  region
+}
+
+fn steps_to_come_and_go(edit region: Region, length: Int, alignment: Int) -> Int {
+  before = steps_so_far()
+  region.free(region.allocate(length, alignment))
+  steps_so_far() - before
+}
+
+test "no request costs more for the blocks and gaps that it has to pass" (pattern: u8, extra: u16) {
+  var few = region_with_gaps(32, pattern), many = region_with_gaps(1024, pattern)
+  for length in [0, Int(extra), 2 * zone + Int(extra)] {
+    for bits in [0, 12, 15, 16, 17, 18, 20] {
+      limit = 2 * steps_to_come_and_go(edit few, length, 1 << bits)
+      expect 0 < steps_to_come_and_go(edit many, length, 1 << bits) <= limit
+    }
+  }
 }
