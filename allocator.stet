@@ -27,6 +27,7 @@ fn Allocator.take_whole_zones(
   alignment: Int,
 ) -> Size {
   proved require @tracks(arena, no_run), size % zone_size == 0, length <= size <= length + zone_size
+  proved require alignment.is_power_of_two()
   claim never panics
   claim @tracks(arena, no_run)
   claim if succeeds {
@@ -158,7 +159,8 @@ fn Allocator.new_run(edit self, edit arena: Arena, size: SharedSize) -> Size {
 }
 
 fn Allocator.acquire_zones(edit self, edit arena: Arena, count: Size, alignment: Int) -> Size? {
-  proved require @tracks(arena, no_run), count > 0, 0 < alignment <= classes.max_size
+  proved require @tracks(arena, no_run), count > 0
+  proved require alignment.is_power_of_two(), alignment <= classes.max_size
   claim never panics
   claim arena.has_blocks_of(old arena) and arena.has_idle_zones_of(old arena)
   claim if result is some(first) {

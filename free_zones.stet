@@ -1,16 +1,27 @@
 // Keeps track of which zones are free, and finds the first row of them that's long enough.
 //
 // It's a complete binary tree over the zones, so a search takes logarithmic time however many gaps
-// it has to pass, and neighboring gaps join by themselves.
+// it has to pass, at any alignment, and neighboring gaps join by themselves.
 
 part proofs/gap_tree
 
-// The lengths of the rows of free zones under one node.
-data Gaps { at_start: Size, at_end: Size, longest: Size }
+// The lengths of the rows of free zones at the two ends of one node.
+data Gaps { at_start: Size, at_end: Size }
+
+// For each node that's wider than the alignment, the length of the longest row of free zones under
+// it that starts at a multiple of the alignment.
+data LongestRows { alignment: Size, lengths: List<Size> }
 
 // Node 1 is the root, node n has children 2n and 2n + 1, and zone z is node leaf_count + z.
-pub type FreeZones { nodes: List<Gaps>, pub readonly leaf_count: Size }
+pub type FreeZones {
+  nodes: List<Gaps>,
+
+  // Each of these slows every change a little, so an alignment only gets one when it's first used.
+  longest: List<LongestRows> = [],
+  pub readonly leaf_count: Size,
+}
   claim is_tree(@nodes, @leaf_count) and has_short_gaps(@nodes, @leaf_count)
+  claim every rows in @longest { rows.covers(@leaf_count) and rows.agrees_with(@nodes) }
 
 // Whether this zone is free.
 pub spec fn FreeZones.has(self, zone: Int) -> Bool { is_free_leaf(@nodes, @leaf_count, zone) }
@@ -36,15 +47,15 @@ pub fn FreeZones.new(first: Size, end: Size) -> FreeZones {
 // Takes the first row of this many free zones that starts at a multiple of the alignment, and
 // returns where it starts.
 pub fn FreeZones.acquire(edit self, count: Size, alignment: Int) -> Size? {
-  require count > 0, alignment > 0
-  proved require alignment <= 1 << 48
+  require count > 0
+  proved require alignment.is_power_of_two(), alignment <= 1 << 48
   claim never panics
   claim if result is some(first) {
     first % alignment == 0 and (old self).has_row(first, first + count) and every zone: Int {
       @has(zone) == ((old self).has(zone) and not first <= zone < first + count)
     }
   } else {
-    identical(self, old self)
+    every zone: Int { @has(zone) == (old self).has(zone) }
   }
 
   // No row is passed over.
@@ -54,15 +65,12 @@ pub fn FreeZones.acquire(edit self, count: Size, alignment: Int) -> Size? {
     }
   }
 
-  var first = try @first_row(0, count)
-  while first % alignment != 0 {
-    invariant every other in 0..first {
-      other % alignment != 0 or not @has_row(other, other + count)
-    }
-
-    first = try @first_row(first.round_up(alignment), count)
+  index = @longest.find_where(rows => rows.alignment == alignment) else @longest.size
+  if index == @longest.size {
+    @longest.push(LongestRows.new(@nodes, @leaf_count, alignment))
   }
 
+  first = try @first_row(@longest[index], count)
   @mark(first, count, is_free: false)
   first
 }
@@ -76,48 +84,45 @@ pub fn FreeZones.release(edit self, first: Size, count: Size) {
   @mark(first, count, is_free: true)
 }
 
-// Walks to the right, over the largest nodes that it can, and descends into one that has the row.
-fn FreeZones.first_row(self, from: Size, count: Size) -> Size? {
-  proved require count > 0
+// Descends from the root. The first row under a node is in its left half, or crosses its middle, or
+// is in its right half.
+fn FreeZones.first_row(self, rows: LongestRows, count: Size) -> Size? {
+  proved require count > 0, rows.covers(@leaf_count), rows.agrees_with(@nodes)
   claim never panics
-  claim if result is some(first) { from <= first and @has_row(first, first + count) }
-  claim every other: Size {
-    if from <= other and @has_row(other, other + count) { result is some(first) and first <= other }
+  claim if result is some(first) {
+    first % rows.alignment == 0 and @has_row(first, first + count)
   }
 
-  var node = @leaf_count + from, width = 1, zone = from, free_before = 0
-  while zone < @leaf_count {
-    invariant from <= zone and 0 <= free_before < count
-    invariant node >= 1 and width >= 1 and node * width == @leaf_count + zone
-    invariant zone >= @leaf_count or spans(@leaf_count, node, zone, width)
+  claim @starts_no_row(0, result else @leaf_count, count, rows.alignment)
+
+  proof about_a_node(@leaf_count, 1)
+  proof longest_is_true(self, rows, 1, 0, @leaf_count, count)
+  if rows.under(@nodes, 1) < count { return none }
+
+  var node = 1, zone = 0, width = @leaf_count
+  while width > rows.alignment {
+    invariant spans(@leaf_count, node, zone, width) and zone % rows.alignment == 0
+    invariant 0 <= zone and zone + width <= @leaf_count
+    invariant rows.under(@nodes, node) >= count
 
     // This is why the row that's found is the first.
-    invariant @is_searched(from, zone, count, free_before)
+    invariant @starts_no_row(0, zone, count, rows.alignment)
 
-    gaps = @nodes[node]
-    proof gaps_are_true(self, node, zone, width)
-    if free_before + gaps.at_start >= count { return zone - free_before }
-
-    if gaps.longest >= count {
-      proof halves(@leaf_count, node, zone, width)
-      (node, width) = (node * 2, width / 2)
-      continue
-    }
-
-    proof passing_a_node(self, gaps, from, zone, width, count, free_before)
-    proof neighbors(@leaf_count, node)
-    free_before = if gaps.at_end == width { free_before + width } else { gaps.at_end }
-    zone += width
-    node += 1
-    while node % 2 == 0 {
-      invariant node >= 1 and width >= 1 and node * width == @leaf_count + zone
-      invariant zone >= @leaf_count or spans(@leaf_count, node, zone, width)
-
-      (node, width) = (node / 2, width * 2)
+    proof descending(self, rows, node, zone, width, count)
+    (left, right) = (2 * node, 2 * node + 1)
+    width /= 2
+    if rows.under(@nodes, left) >= count {
+      node = left
+    } else if rows.at_end(@nodes[left]) + @nodes[right].at_start >= count {
+      return zone + width - rows.at_end(@nodes[left])
+    } else {
+      (node, zone) = (right, zone + width)
     }
   }
 
-  none
+  proof wide_nodes_are_covered(rows, @leaf_count, node)
+  proof gaps_are_true(self, node, zone, width)
+  zone
 }
 
 fn FreeZones.mark(edit self, first: Size, count: Size, is_free: Bool) {
@@ -142,6 +147,12 @@ fn FreeZones.mark(edit self, first: Size, count: Size, is_free: Bool) {
       low / 2 <= n <= high / 2 or is_joined(@nodes, @leaf_count, n)
     }
 
+    invariant every rows in @longest {
+      rows.covers(@leaf_count) and every n in 1..rows.lengths.size {
+        low / 2 <= n <= high / 2 or rows.is_joined(@nodes, n)
+      }
+    }
+
     (low, high) = (low / 2, high / 2)
     for node in low..high + 1 {
       invariant has_short_gaps(@nodes, @leaf_count)
@@ -150,7 +161,26 @@ fn FreeZones.mark(edit self, first: Size, count: Size, is_free: Bool) {
         low / 2 <= n <= high / 2 or node <= n <= high or is_joined(@nodes, @leaf_count, n)
       }
 
+      invariant every rows in @longest {
+        rows.covers(@leaf_count) and every n in 1..rows.lengths.size {
+          low / 2 <= n <= high / 2 or node <= n <= high or rows.is_joined(@nodes, n)
+        }
+      }
+
       @nodes[node] = join(@nodes[2 * node], @nodes[2 * node + 1], child_width)
+      prove @nodes[2 * node].at_end + @nodes[2 * node + 1].at_start <= 2 * @leaf_count
+      for index, edit rows in @longest {
+        invariant every i, each in @longest {
+          each.covers(@leaf_count) and every n in 1..each.lengths.size {
+            low / 2 <= n <= high / 2
+              or node < n <= high
+              or (n == node and i >= index)
+              or each.is_joined(@nodes, n)
+          }
+        }
+
+        rows.update(@nodes, node)
+      }
     }
 
     child_width *= 2
@@ -160,7 +190,7 @@ fn FreeZones.mark(edit self, first: Size, count: Size, is_free: Bool) {
 
 fn leaf(is_free: Bool) -> Gaps {
   length = Int(is_free)
-  Gaps { at_start: length, at_end: length, longest: length }
+  Gaps { at_start: length, at_end: length }
 }
 
 // Each of the two sides is this many zones wide.
@@ -168,6 +198,46 @@ fn join(left: Gaps, right: Gaps, width: Size) -> Gaps {
   Gaps {
     at_start: if left.at_start == width { width + right.at_start } else { left.at_start },
     at_end: if right.at_end == width { width + left.at_end } else { right.at_end },
-    longest: max(max(left.longest, right.longest), left.at_end + right.at_start),
   }
 }
+
+fn LongestRows.new(nodes: [Gaps], leaf_count: Size, alignment: Size) -> LongestRows {
+  proved require is_tree(nodes, leaf_count), has_short_gaps(nodes, leaf_count)
+  proved require alignment.is_power_of_two()
+  claim never panics
+  claim result.alignment == alignment and result.covers(leaf_count) and result.agrees_with(nodes)
+
+  var rows = LongestRows { alignment, lengths: List.filled(leaf_count / alignment, 0) }
+  for node in reverse 1..rows.lengths.size {
+    invariant rows.covers(leaf_count)
+    invariant every n in node..rows.lengths.size { rows.is_joined(nodes, n) }
+
+    proof about_a_node(leaf_count, 2 * node)
+    proof about_a_node(leaf_count, 2 * node + 1)
+    rows.update(nodes, node)
+  }
+
+  rows
+}
+
+fn LongestRows.update(edit self, nodes: [Gaps], node: Int) {
+  proved require @alignment.is_power_of_two(), node >= 1
+  claim @alignment == old @alignment and @lengths.size == old @lengths.size
+  claim every n in 1..@lengths.size {
+    if n == node or (n != node / 2 and (old self).is_joined(nodes, n)) { @is_joined(nodes, n) }
+  }
+
+  if node >= @lengths.size { return }
+
+  (left, right) = (2 * node, 2 * node + 1)
+  across = @at_end(nodes[left]) + nodes[right].at_start
+  @lengths[node] = max(max(@under(nodes, left), @under(nodes, right)), across)
+}
+
+// In a node that's no wider than the alignment, a row can only start at the first zone.
+fn LongestRows.under(self, nodes: [Gaps], node: Int) -> Size {
+  if node < @lengths.size { @lengths[node] } else { nodes[node].at_start }
+}
+
+// The longest aligned row at the end of a node that's at least as wide as the alignment.
+fn LongestRows.at_end(self, gaps: Gaps) -> Int { gaps.at_end & ~(@alignment - 1) }

@@ -16,6 +16,16 @@ test "an aligned row leaves the zones before it free" {
   expect zones.acquire(7, 1) == 1
 }
 
+test "a gap that's long enough is passed over if it's too short from its aligned zone" {
+  var zones = FreeZones.new(0, 32)
+  expect zones.acquire(32, 64) == 0
+  zones.release(1, 5)
+  zones.release(11, 6)
+  expect zones.acquire(6, 4) is none
+  expect zones.acquire(5, 4) == 12
+  expect zones.acquire(4, 2) == 2
+}
+
 test "with no zones, there's nothing to take" {
   end = each(0..3)
   var zones = FreeZones.new(end, end)

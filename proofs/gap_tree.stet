@@ -18,7 +18,6 @@ spec fn is_joined(nodes: [Gaps], leaf_count: Int, node: Int) -> Bool {
   half = width_of(leaf_count, 2 * node)
   gaps.at_start == (if left.at_start == half { half + right.at_start } else { left.at_start })
     and gaps.at_end == (if right.at_end == half { half + left.at_end } else { right.at_end })
-    and gaps.longest == max(max(left.longest, right.longest), left.at_end + right.at_start)
 }
 
 spec fn has_short_gaps(nodes: [Gaps], leaf_count: Int) -> Bool {
@@ -29,7 +28,9 @@ spec fn has_short_gaps(nodes: [Gaps], leaf_count: Int) -> Bool {
 
 spec fn is_free_leaf(nodes: [Gaps], leaf_count: Int, zone: Int) -> Bool {
   opaque
-  0 <= zone < leaf_count and leaf_count + zone < nodes.size and nodes[leaf_count + zone].longest > 0
+  0 <= zone < leaf_count
+    and leaf_count + zone < nodes.size
+    and nodes[leaf_count + zone].at_start > 0
 }
 
 // Whether this is a power of two.
@@ -102,21 +103,13 @@ proof fn halves(leaf_count: Int, node: Int, zone: Int, width: Int) {
   neighbors(leaf_count, 2 * node)
 }
 
-// What a node's three numbers mean, if it's over the zones in first..end.
+// What a node's two numbers mean, if it's over the zones in first..end.
 spec fn FreeZones.has_gaps(self, gaps: Gaps, first: Int, end: Int) -> Bool {
-  gaps.at_start <= gaps.longest <= end - first
-    and gaps.at_end <= gaps.longest
+  max(gaps.at_start, gaps.at_end) <= end - first
     and @has_row(first, first + gaps.at_start)
     and (first + gaps.at_start == end or not @has(first + gaps.at_start))
     and @has_row(end - gaps.at_end, end)
     and (end - gaps.at_end == first or not @has(end - gaps.at_end - 1))
-    and @has_no_row(first, end, gaps.longest + 1)
-}
-
-// Whether no row of this many free zones lies in first..end.
-spec fn FreeZones.has_no_row(self, first: Int, end: Int, count: Int) -> Bool {
-  opaque
-  every start in first..end - count + 1 { not @has_row(start, start + count) }
 }
 
 proof fn gaps_are_true(tree: FreeZones, node: Int, zone: Int, width: Int) {
@@ -132,26 +125,160 @@ proof fn gaps_are_true(tree: FreeZones, node: Int, zone: Int, width: Int) {
   }
 }
 
-// A search has passed no row on its way to this zone, and free_before free zones lead up to it.
-spec fn FreeZones.is_searched(self, from: Int, zone: Int, count: Int, free_before: Int) -> Bool {
-  from <= zone - free_before
-    and @has_row(zone - free_before, zone)
-    and (zone - free_before == from or not @has(zone - free_before - 1))
-    and @has_no_row(from, zone, count)
+// Whether there's a length for just the nodes that are wider than the alignment.
+spec fn LongestRows.covers(self, leaf_count: Int) -> Bool {
+  @alignment.is_power_of_two() and @lengths.size == leaf_count / @alignment <= leaf_count
 }
 
-proof fn passing_a_node(
+spec fn LongestRows.agrees_with(self, nodes: [Gaps]) -> Bool {
+  every n in 1..@lengths.size { @is_joined(nodes, n) }
+}
+
+spec fn LongestRows.is_joined(self, nodes: [Gaps], node: Int) -> Bool {
+  (left, right) = (2 * node, 2 * node + 1)
+  if not 1 <= node < @lengths.size or right >= nodes.size { return false }
+
+  across = @aligned_part(nodes[left].at_end) + nodes[right].at_start
+  @lengths[node] == max(max(@length_of(nodes, left), @length_of(nodes, right)), across)
+}
+
+spec fn LongestRows.length_of(self, nodes: [Gaps], node: Int) -> Int {
+  @lengths.get(node) else nodes.get(node)?.at_start else 0
+}
+
+spec fn LongestRows.aligned_part(self, length: Int) -> Int {
+  if @alignment > 0 { length - length % @alignment } else { 0 }
+}
+
+// Whether no aligned row of this many free zones starts in first..end.
+spec fn FreeZones.starts_no_row(self, first: Int, end: Int, count: Int, alignment: Int) -> Bool {
+  alignment > 0
+    and every start in first..end { start % alignment != 0 or not @has_row(start, start + count) }
+}
+
+proof fn doublings_divide(a: Int, b: Int) {
+  require is_doubling(a), is_doubling(b), a <= b
+  claim b % a == 0
+
+  if a < b {
+    doublings_are_apart(a, b)
+    doublings_divide(a, b / 2)
+  }
+}
+
+// A node's number, times its width, is the number of its first leaf.
+proof fn about_a_node(leaf_count: Int, node: Int) {
+  require is_doubling(leaf_count), 1 <= node < 2 * leaf_count
+  decreases max(leaf_count - node, 0)
+
+  spec (zone, width) = (start_of(leaf_count, node), width_of(leaf_count, node))
+  claim is_doubling(width) and node * width == leaf_count + zone
+  claim 0 <= zone and zone + width <= leaf_count
+
+  if node < leaf_count {
+    halves(leaf_count, node, zone, width)
+    about_a_node(leaf_count, 2 * node)
+    about_a_node(leaf_count, 2 * node + 1)
+  }
+}
+
+// A node has a length if it's wider than the alignment, and then its halves are aligned too.
+proof fn wide_nodes_are_covered(rows: LongestRows, leaf_count: Int, node: Int) {
+  require is_doubling(leaf_count), rows.covers(leaf_count), 1 <= node < 2 * leaf_count
+
+  spec (width, alignment) = (width_of(leaf_count, node), rows.alignment)
+  claim (node < rows.lengths.size) == (width > alignment)
+  claim if width > alignment { width / 2 % alignment == 0 }
+
+  about_a_node(leaf_count, node)
+  shifting_doubles(alignment.trailing_zeros())
+  quotient_bound(leaf_count, alignment, node + 1)
+  if width > alignment {
+    doublings_are_apart(alignment, width)
+    doublings_divide(alignment, width / 2)
+    mul_monotonic(2 * alignment, width, node + 1)
+  } else {
+    mul_monotonic(width, alignment, node)
+  }
+}
+
+// Only an aligned part of the gap that ends at `middle` can be in an aligned row.
+proof fn crossing(tree: FreeZones, rows: LongestRows, gaps: Gaps, zone: Int, middle: Int) {
+  spec (alignment, first) = (rows.alignment, middle - rows.aligned_part(gaps.at_end))
+
+  require alignment.is_power_of_two(), zone >= 0, middle % alignment == 0
+  require tree.has_gaps(gaps, zone, middle)
+
+  claim zone <= first <= middle and first % alignment == 0 and tree.has_row(first, middle)
+  claim every start in zone..first { start % alignment != 0 or start < middle - gaps.at_end }
+}
+
+// No aligned row under a node is longer than its length says.
+proof fn longest_is_true(
   tree: FreeZones,
-  gaps: Gaps,
-  from: Int,
+  rows: LongestRows,
+  node: Int,
   zone: Int,
   width: Int,
   count: Int,
-  free_before: Int,
 ) {
-  require tree.is_searched(from, zone, count, free_before), tree.has_gaps(gaps, zone, zone + width)
-  require free_before >= 0, free_before + gaps.at_start < count, gaps.longest < count
+  require rows.covers(tree.leaf_count), rows.agrees_with(tree.nodes)
+  require spans(tree.leaf_count, node, zone, width), zone >= 0, zone % rows.alignment == 0
+  decreases width
+  claim rows.length_of(tree.nodes, node) <= width
+  claim if rows.length_of(tree.nodes, node) < count {
+    tree.starts_no_row(zone, zone + width - count + 1, count, rows.alignment)
+  }
 
-  spec free_after = if gaps.at_end == width { free_before + width } else { gaps.at_end }
-  claim free_after < count and tree.is_searched(from, zone + width, count, free_after)
+  wide_nodes_are_covered(rows, tree.leaf_count, node)
+  if width > rows.alignment {
+    middle = zone + width / 2
+    halves(tree.leaf_count, node, zone, width)
+    prove rows.is_joined(tree.nodes, node)
+    gaps_are_true(tree, 2 * node, zone, width / 2)
+    gaps_are_true(tree, 2 * node + 1, middle, width / 2)
+    crossing(tree, rows, tree.nodes[2 * node], zone, middle)
+    longest_is_true(tree, rows, 2 * node, zone, width / 2, count)
+    longest_is_true(tree, rows, 2 * node + 1, middle, width / 2, count)
+  } else {
+    gaps_are_true(tree, node, zone, width)
+    prove every start in zone + 1..zone + width { start % rows.alignment != 0 }
+  }
+}
+
+// A search that doesn't go into a node's left half passes no row.
+proof fn descending(
+  tree: FreeZones,
+  rows: LongestRows,
+  node: Int,
+  zone: Int,
+  width: Int,
+  count: Int,
+) {
+  require rows.covers(tree.leaf_count), rows.agrees_with(tree.nodes), width > rows.alignment
+  require spans(tree.leaf_count, node, zone, width), zone >= 0, zone % rows.alignment == 0
+
+  spec (left, right, middle) = (2 * node, 2 * node + 1, zone + width / 2)
+  claim spans(tree.leaf_count, left, zone, width / 2)
+    and spans(tree.leaf_count, right, middle, width / 2)
+  claim rows.is_joined(tree.nodes, node) and middle % rows.alignment == 0
+  claim if rows.length_of(tree.nodes, left) < count <= rows.length_of(tree.nodes, node) {
+    first = middle - rows.aligned_part(tree.nodes[left].at_end)
+    if first + count <= middle + tree.nodes[right].at_start {
+      first % rows.alignment == 0
+        and tree.has_row(first, first + count)
+        and tree.starts_no_row(zone, first, count, rows.alignment)
+    } else {
+      tree.starts_no_row(zone, middle, count, rows.alignment)
+    }
+  }
+
+  wide_nodes_are_covered(rows, tree.leaf_count, node)
+  halves(tree.leaf_count, node, zone, width)
+  prove rows.is_joined(tree.nodes, node)
+  gaps_are_true(tree, left, zone, width / 2)
+  gaps_are_true(tree, right, middle, width / 2)
+  crossing(tree, rows, tree.nodes[left], zone, middle)
+  longest_is_true(tree, rows, left, zone, width / 2, count)
+  longest_is_true(tree, rows, right, middle, width / 2, count)
 }
