@@ -15,7 +15,7 @@
 5. A step never takes me out of the block that I started in.
 6. A bounds lookup takes constant time, and doesn't divide.
 7. Memory that I free can be used again, for blocks of any size.
-8. No offset, count, length or alignment that I pass to a region makes it panic.
+8. No offset, count, length or alignment that I pass to a region makes it panic or hang.
 
 ## Other rules
 - A region's size is rounded down to whole zones.

@@ -7,6 +7,7 @@ part of lowfat
 // has strayed into another block can't be told from one that was meant for it.
 pub inline fn Region.step(self, at: Int, distance: Int) -> Size fails Refusal {
   claim never panics
+  claim terminates
   claim succeeds
     == (@bounds(at) is some(block)
       and (distance == 0 or block.start <= at + distance < block.start + block.length))
@@ -23,6 +24,7 @@ pub inline fn Region.step(self, at: Int, distance: Int) -> Size fails Refusal {
 // Lends the bytes, without copying them.
 pub inline fn Region.read_bytes(self, at: Int, count: Int) -> [u8] fails Refusal {
   claim never panics
+  claim terminates
   claim succeeds == @fits(at, count)
   claim if succeeds { result == @arena.memory[at..at + count] }
 
@@ -32,6 +34,7 @@ pub inline fn Region.read_bytes(self, at: Int, count: Int) -> [u8] fails Refusal
 
 pub inline fn Region.write_bytes(edit self, at: Int, bytes: [u8]) fails Refusal {
   claim never panics
+  claim terminates
   claim succeeds == (old self).fits(at, bytes.size)
   claim if succeeds { @is_overwritten(old self, at, bytes) } else { identical(self, old self) }
 
@@ -43,6 +46,7 @@ pub inline fn Region.write_bytes(edit self, at: Int, bytes: [u8]) fails Refusal 
 // The two ranges may overlap, as in C's memmove.
 pub inline fn Region.copy_bytes(edit self, to: Int, from: Int, count: Int) fails Refusal {
   claim never panics
+  claim terminates
   claim succeeds == ((old self).fits(to, count) and (old self).fits(from, count))
   claim if succeeds {
     @is_overwritten(old self, to, old @arena.memory[from..from + count])
@@ -58,6 +62,7 @@ pub inline fn Region.copy_bytes(edit self, to: Int, from: Int, count: Int) fails
 
 pub inline fn Region.fill_bytes(edit self, at: Int, byte: u8, count: Int) fails Refusal {
   claim never panics
+  claim terminates
   claim succeeds == (old self).fits(at, count)
   claim if succeeds {
     @differs_only_in(old self, at, count) and every i in at..at + count { @arena.memory[i] == byte }

@@ -66,6 +66,7 @@ Refusal is Shown {
 pub fn Region.new(size: Size) -> Region {
   claim every at: Int { result.bounds(at) is none }
   claim result.capacity() == size / zone_size * 63 / 64 * zone_size
+  claim terminates
 
   zone_count = size >> zone_bits
   Region { arena: Arena.new(zone_count), allocator: Allocator.new(zone_count) }
@@ -141,6 +142,7 @@ pub simd fn Region.allocate(edit self, length: Int, alignment: Int = 1) -> Size 
   }
 
   claim never panics
+  claim terminates
 
   if length < 0 { fail :negative_length(length) }
   if not alignment.is_power_of_two() { fail :bad_alignment(alignment) }
@@ -175,6 +177,7 @@ pub fn Region.free(edit self, start: Int) fails Refusal {
   }
 
   claim never panics
+  claim terminates
 
   block = @bounds(start) else fail :no_block(start)
   if block.start != start { fail :not_a_start(start) }

@@ -6,6 +6,7 @@ part of lowfat
 // Counts the bytes before the string's zero.
 pub simd fn Region.string_length(self, at: Int) -> Size fails Refusal {
   claim never panics
+  claim terminates
   claim succeeds == @has_string(at)
   claim if succeeds { @is_string(at, result) }
 
@@ -16,6 +17,7 @@ pub simd fn Region.string_length(self, at: Int) -> Size fails Refusal {
 // Lends the bytes before the string's zero.
 pub fn Region.read_string(self, at: Int) -> [u8] fails Refusal {
   claim never panics
+  claim terminates
   claim succeeds == @has_string(at)
   claim if succeeds {
     @is_string(at, result.size) and result == @arena.memory[at..at + result.size]
@@ -27,6 +29,7 @@ pub fn Region.read_string(self, at: Int) -> [u8] fails Refusal {
 // Writes the text, and then a zero. The text can't have one, or it would read back shorter.
 pub simd fn Region.write_string(edit self, at: Int, text: [u8]) fails Refusal {
   claim never panics
+  claim terminates
   claim succeeds == ((old self).fits(at, text.size + 1) and not text.has(0))
   claim if succeeds { @is_overwritten(old self, at, text + [0]) } else { identical(self, old self) }
 
@@ -43,6 +46,7 @@ pub simd fn Region.write_string(edit self, at: Int, text: [u8]) fails Refusal {
 // Copies a string with its zero, as C's strcpy does. The two may overlap.
 pub simd fn Region.copy_string(edit self, to: Int, from: Int) fails Refusal {
   claim never panics
+  claim terminates
   claim if fails { identical(self, old self) }
   claim if succeeds { (old self).has_string(from) }
   claim every length: Size {
@@ -63,6 +67,7 @@ pub simd fn Region.copy_string(edit self, to: Int, from: Int) fails Refusal {
 // Adds a string to the end of another, as C's strcat does. The two may be the same.
 pub fn Region.append_string(edit self, to: Int, from: Int) fails Refusal {
   claim never panics
+  claim terminates
   claim if fails { identical(self, old self) }
   claim if succeeds { (old self).has_string(to) and (old self).has_string(from) }
   claim every kept: Size {
@@ -84,6 +89,7 @@ pub fn Region.append_string(edit self, to: Int, from: Int) fails Refusal {
 // are compared as unsigned numbers.
 pub simd fn Region.compare_strings(self, left: Int, right: Int) -> Int fails Refusal {
   claim never panics
+  claim terminates
   claim succeeds == (@has_string(left) and @has_string(right))
   claim every left_length: Size {
     every right_length: Size {
