@@ -64,11 +64,12 @@ These hold after any sequence of calls. Their claims are in lowfat.stet, access.
 - If one of those is refused, it changes nothing. If it succeeds, it writes exactly the bytes that it should and no others, even when the source and the destination overlap, and every offset resolves as it did before.
 - `compare_strings` gives the dictionary order of its two strings, whatever bytes follow them.
 - A valid request is only refused if its class has no free slot, and no row of zones would hold one at that alignment without touching a run that has a live block. So no memory is lost: once every block is freed, one block can have all but the side table.
+- Any other `Refusal` names a fault that the call really has, with the offset, count or other number that's at fault.
 - Every call on a region ends without a panic, whatever its arguments. A lookup also allocates nothing.
 
 ## What's only tested
 - **That a lookup takes constant time and doesn't divide.** test/lookup_code.sh reads its optimized machine code, on the machine that runs the tests, and fails if that has a division, a loop or a call.
-- Which `Refusal` a call gives, apart from `:out_of_memory` for a valid request.
+- Which `Refusal` a call gives if it has several faults.
 - That `allocate` and `free` do no more work for the blocks and gaps that they have to pass, at any alignment. tests/work.tests counts their steps.
 - Which free slot a block gets, and that a run is cut into as many slots as it should be.
 - That a region the system won't grant stops in `Region.new`, which test/oversize.sh tries. No proof covers running out of the machine's memory, and the sizes that `Region.new` works out are checked at run time.

@@ -12,6 +12,9 @@ pub inline fn Region.step(self, at: Int, distance: Int) -> Size fails Refusal {
     == (@bounds(at) is some(block)
       and (distance == 0 or block.start <= at + distance < block.start + block.length))
   claim if succeeds { result == at + distance }
+  claim if fails {
+    if @bounds(at) is none { fails :no_block(at) } else { fails :out_of_bounds(at, distance) }
+  }
 
   block = @bounds(at) else fail :no_block(at)
   if not block.start - at <= distance < block.end() - at and distance != 0 {
@@ -26,6 +29,7 @@ pub inline fn Region.read_bytes(self, at: Int, count: Int) -> [u8] fails Refusal
   claim never panics
   claim terminates
   claim succeeds == @fits(at, count)
+  claim if fails refusal { @refuses_range(at, count, refusal) }
   claim if succeeds { result == @arena.memory[at..at + count] }
 
   @check_range(at, count)
@@ -36,6 +40,7 @@ pub inline fn Region.write_bytes(edit self, at: Int, bytes: [u8]) fails Refusal 
   claim never panics
   claim terminates
   claim succeeds == (old self).fits(at, bytes.size)
+  claim if fails refusal { @refuses_range(at, bytes.size, refusal) }
   claim if succeeds { @is_overwritten(old self, at, bytes) } else { identical(self, old self) }
 
   @check_range(at, bytes.size)
@@ -48,6 +53,10 @@ pub inline fn Region.copy_bytes(edit self, to: Int, from: Int, count: Int) fails
   claim never panics
   claim terminates
   claim succeeds == ((old self).fits(to, count) and (old self).fits(from, count))
+  claim if fails refusal {
+    @refuses_range(to, count, refusal) or @refuses_range(from, count, refusal)
+  }
+
   claim if succeeds {
     @is_overwritten(old self, to, old @arena.memory[from..from + count])
   } else {
@@ -64,6 +73,7 @@ pub inline fn Region.fill_bytes(edit self, at: Int, byte: u8, count: Int) fails 
   claim never panics
   claim terminates
   claim succeeds == (old self).fits(at, count)
+  claim if fails refusal { @refuses_range(at, count, refusal) }
   claim if succeeds {
     @differs_only_in(old self, at, count) and every i in at..at + count { @arena.memory[i] == byte }
   } else {
@@ -86,6 +96,16 @@ spec fn Region.fits(self, at: Int, count: Int) -> Bool {
     and count >= 0
     and block.start <= at
     and at + count <= block.start + block.length
+}
+
+// Whether the refusal truly says what's wrong with these bytes.
+spec fn Region.refuses_range(self, at: Int, count: Int, refusal: Refusal) -> Bool {
+  match refusal {
+    :no_block(offset) => offset == at and @bounds(at) is none
+    :out_of_bounds(offset, distance) =>
+      offset == at and distance == count and @bounds(at) is not none and not @fits(at, count)
+    else => false
+  }
 }
 
 spec fn Region.is_overwritten(self, before: Region, at: Int, bytes: [u8]) -> Bool {

@@ -126,7 +126,11 @@ pub simd fn Region.allocate(edit self, length: Int, alignment: Int = 1) -> Size 
 
   // A valid request is only refused if there's no room for it.
   spec is_valid = length >= 0 and alignment.is_power_of_two()
-  claim if not is_valid { fails }
+  claim if not is_valid {
+    (length < 0 and fails :negative_length(length))
+      or (not alignment.is_power_of_two() and fails :bad_alignment(alignment))
+  }
+
   claim if is_valid and fails {
     fails :out_of_memory
       and (length > @capacity()
@@ -174,6 +178,10 @@ pub fn Region.free(edit self, start: Int) fails Refusal {
     (old self).bounds(start) is some(block) and (old self).has_one_more(self, block)
   } else {
     identical(self, old self)
+  }
+
+  claim if fails {
+    if @bounds(start) is none { fails :no_block(start) } else { fails :not_a_start(start) }
   }
 
   claim never panics

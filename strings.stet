@@ -8,6 +8,7 @@ pub simd fn Region.string_length(self, at: Int) -> Size fails Refusal {
   claim never panics
   claim terminates
   claim succeeds == @has_string(at)
+  claim if fails refusal { @refuses_string(at, refusal) }
   claim if succeeds { @is_string(at, result) }
 
   block = @bounds(at) else fail :no_block(at)
@@ -19,6 +20,7 @@ pub fn Region.read_string(self, at: Int) -> [u8] fails Refusal {
   claim never panics
   claim terminates
   claim succeeds == @has_string(at)
+  claim if fails refusal { @refuses_string(at, refusal) }
   claim if succeeds {
     @is_string(at, result.size) and result == @arena.memory[at..at + result.size]
   }
@@ -31,6 +33,11 @@ pub simd fn Region.write_string(edit self, at: Int, text: [u8]) fails Refusal {
   claim never panics
   claim terminates
   claim succeeds == ((old self).fits(at, text.size + 1) and not text.has(0))
+  claim if fails refusal {
+    @refuses_range(at, text.size + 1, refusal)
+      or (refusal is :zero_in_text(position) and text.get(position) == 0)
+  }
+
   claim if succeeds { @is_overwritten(old self, at, text + [0]) } else { identical(self, old self) }
 
   @check_range(at, text.size + 1)
@@ -48,12 +55,14 @@ pub simd fn Region.copy_string(edit self, to: Int, from: Int) fails Refusal {
   claim never panics
   claim terminates
   claim if fails { identical(self, old self) }
-  claim if succeeds { (old self).has_string(from) }
+  claim if not (old self).has_string(from) { fails refusal and @refuses_string(from, refusal) }
   claim every length: Size {
     if (old self).is_string(from, length) {
       succeeds == (old self).fits(to, length + 1)
         and if succeeds {
           @is_overwritten(old self, to, old @arena.memory[from..from + length + 1])
+        } else {
+          fails refusal and @refuses_range(to, length + 1, refusal)
         }
     }
   }
@@ -69,13 +78,18 @@ pub fn Region.append_string(edit self, to: Int, from: Int) fails Refusal {
   claim never panics
   claim terminates
   claim if fails { identical(self, old self) }
-  claim if succeeds { (old self).has_string(to) and (old self).has_string(from) }
+  claim if not ((old self).has_string(to) and (old self).has_string(from)) {
+    fails refusal and (@refuses_string(to, refusal) or @refuses_string(from, refusal))
+  }
+
   claim every kept: Size {
     every added: Size {
       if (old self).is_string(to, kept) and (old self).is_string(from, added) {
         succeeds == (old self).fits(to + kept, added + 1)
           and if succeeds {
             @is_overwritten(old self, to + kept, old @arena.memory[from..from + added + 1])
+          } else {
+            fails refusal and @refuses_range(to + kept, added + 1, refusal)
           }
       }
     }
@@ -91,6 +105,10 @@ pub simd fn Region.compare_strings(self, left: Int, right: Int) -> Int fails Ref
   claim never panics
   claim terminates
   claim succeeds == (@has_string(left) and @has_string(right))
+  claim if fails refusal {
+    @refuses_string(left, refusal) or @refuses_string(right, refusal)
+  }
+
   claim every left_length: Size {
     every right_length: Size {
       if succeeds and @is_string(left, left_length) and @is_string(right, right_length) {
@@ -143,4 +161,13 @@ spec fn Region.is_string(self, at: Int, length: Int) -> Bool {
   @fits(at, length + 1)
     and @arena.memory.get(at + length) == 0
     and every i in at..at + length { @arena.memory.get(i) != 0 }
+}
+
+// Whether the refusal truly says why there's no string here.
+spec fn Region.refuses_string(self, at: Int, refusal: Refusal) -> Bool {
+  match refusal {
+    :no_block(offset) => offset == at and @bounds(at) is none
+    :unterminated(offset) => offset == at and @bounds(at) is not none and not @has_string(at)
+    else => false
+  }
 }
