@@ -63,7 +63,7 @@ These hold after any sequence of calls. Their claims are in lowfat.stet, access.
 - A step, a read, a write, a copy or a fill succeeds exactly when it stays in its blocks. So does measuring, reading, writing, copying, appending or comparing strings, given that each has a zero in its block and a text to write has none.
 - If one of those is refused, it changes nothing. If it succeeds, it writes exactly the bytes that it should and no others, even when the source and the destination overlap, and every offset resolves as it did before.
 - `compare_strings` gives the dictionary order of its two strings, whatever bytes follow them.
-- A valid request is only refused if its class has no free slot, and no row of zones would hold one at that alignment without touching a run that has a live block. So no memory is lost: once every block is freed, one block can have all but the side table.
+- A valid request is only refused if its class has no free slot, and no row of zones would hold one at that alignment without touching a run that has a live block. Each run has as many slots as fit in it, at two bytes more for each in a class under 128 bytes. So no memory is lost: once every block is freed, one block can have all but the side table.
 - Any other `Refusal` names a fault that the call really has, with the offset, count or other number that's at fault.
 - Every call on a region ends without a panic, whatever its arguments. A lookup also allocates nothing.
 
@@ -71,7 +71,7 @@ These hold after any sequence of calls. Their claims are in lowfat.stet, access.
 - **That a lookup takes constant time and doesn't divide.** test/lookup_code.sh reads its optimized machine code, on the machine that runs the tests, and fails if that has a division, a loop or a call.
 - Which `Refusal` a call gives if it has several faults.
 - That `allocate` and `free` do no more work for the blocks and gaps that they have to pass, at any alignment. tests/work.tests counts their steps.
-- Which free slot a block gets, and that a run is cut into as many slots as it should be.
+- Which free slot a block gets.
 - That a region the system won't grant stops in `Region.new`, which test/oversize.sh tries. No proof covers running out of the machine's memory, and the sizes that `Region.new` works out are checked at run time.
 
 The tests fill regions with each class up to 192 KiB, and compare random histories with a plain heap and a plain allocator. test/large.stet tries two million blocks, and offsets beyond 4 GiB. Times and memory use are only measured by hand.

@@ -81,14 +81,22 @@ proof fn slots_are_apart(zone: Zone, slot: Int, later: Int) {
   claim zone.slot_start(slot) + zone.slot_size <= zone.slot_start(later)
 }
 
-// Whether this record suits a run of this many slots, which ends at this offset. Its slots fit in
-// it, its entries cover all of it, and its row isn't in any slot.
+// Whether a run this long has no room for one more slot, with two bytes more for each in a class
+// under 128 bytes. Otherwise a request could be refused while its class's runs had room.
+spec fn is_used_up(run_size: Int, size: Int, slot_count: Int) -> Bool {
+  opaque
+  run_size < (slot_count + 1) * if size < 128 { size + 2 } else { size }
+}
+
+// Whether this record suits a run of this many slots, which ends at this offset. It has as many
+// slots as fit, its entries cover all of it, and its row isn't in any slot.
 spec fn Zone.is_laid_out(self, end: Int, slot_count: Int) -> Bool {
   is_run_class(@slot_size)
     and @has_entry_size()
     and @divides_up_to(end)
     and 1 <= slot_count <= entry_count(@slot_size) <= 0xffff
     and (classes.is_shared(@slot_size) or slot_count == 1)
+    and is_used_up(end - @run_start, @slot_size, slot_count)
     and @slot_start(slot_count) <= end <= @slot_start(entry_count(@slot_size))
     and (@row_end() <= @run_start or (@slot_start(slot_count) <= @entries_at and @row_end() < end))
 }

@@ -21,7 +21,9 @@ spec fn Arena.has_idle_row(self, count: Int, alignment: Int) -> Bool {
 
 spec fn Arena.has_free_slot(self, size: Int) -> Bool {
   any run: Int {
-    @has_run(run) and @zone(run).slot_size == size and not @record_of(run).is_full()
+    @has_run(run)
+      and @zone(run).slot_size == size
+      and @record_of(run).live_count < @record_of(run).slot_count
   }
 }
 
