@@ -43,7 +43,6 @@ fn Arena.start_run(edit self, first: Size, zone_count: Size, size: ClassSize) {
 
   spec before = self
   proof rows_fit_their_homes(size)
-  proof holders_are_inside(@packed, @memory)
   var row = home_of(first, size)
   if not classes.is_whole_zones(size) and @packed.take_row(@memory, size, first) is some(packed) {
     row = packed

@@ -209,7 +209,7 @@ fn LongestRows.new(nodes: [Gaps], leaf_count: Size, alignment: Size) -> LongestR
 
   var rows = LongestRows { alignment, lengths: List.filled(leaf_count / alignment, 0) }
   for node in reverse 1..rows.lengths.size {
-    invariant rows.covers(leaf_count)
+    // A node's halves have higher numbers, so they're done before it.
     invariant every n in node..rows.lengths.size { rows.is_joined(nodes, n) }
 
     proof about_a_node(leaf_count, 2 * node)

@@ -168,7 +168,6 @@ proof fn changing_one_run(now: Arena, before: Arena, run: Int) {
   prove every other in 0..now.zones.size {
     if now.has_run(other) { now.is_placed(other) and now.is_sound_run(other, now.memory) }
   } by {
-    about_a_run(before, other)
     if other != run { a_run_needs_only_its_bytes(before, other, now.memory) }
   }
 }

@@ -117,11 +117,11 @@ proof fn a_block_is_aligned(arena: Arena, block: Block, alignment: Int) {
   run = arena.run_of(start / zone_size)
   about_a_block(arena, start, block)
   about_a_run(arena, run)
-  slot = arena.zone(run).slot_with(start)
   if size % zone_size == 0 {
     a_zone_is_aligned(start / zone_size, alignment)
   } else {
-    a_slot_is_aligned(run, slot, size, alignment)
+    // The alignment divides both the run's start and the slot's size.
+    a_slot_is_aligned(run, arena.zone(run).slot_with(start), size, alignment)
   }
 }
 
@@ -189,5 +189,4 @@ proof fn writing_in_a_block(allocator: Allocator, now: Arena, before: Arena, at:
     before.memory,
   )
   changing_one_run(now, before, run)
-  unfold allocator.is_in_step(before)
 }

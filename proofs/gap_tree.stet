@@ -156,16 +156,6 @@ spec fn FreeZones.starts_no_row(self, first: Int, end: Int, count: Int, alignmen
     and every start in first..end { start % alignment != 0 or not @has_row(start, start + count) }
 }
 
-proof fn doublings_divide(a: Int, b: Int) {
-  require is_doubling(a), is_doubling(b), a <= b
-  claim b % a == 0
-
-  if a < b {
-    doublings_are_apart(a, b)
-    doublings_divide(a, b / 2)
-  }
-}
-
 // A node's number, times its width, is the number of its first leaf.
 proof fn about_a_node(leaf_count: Int, node: Int) {
   require is_doubling(leaf_count), 1 <= node < 2 * leaf_count
@@ -193,13 +183,7 @@ proof fn wide_nodes_are_covered(rows: LongestRows, leaf_count: Int, node: Int) {
   about_a_node(leaf_count, node)
   shifting_doubles(alignment.trailing_zeros())
   quotient_bound(leaf_count, alignment, node + 1)
-  if width > alignment {
-    doublings_are_apart(alignment, width)
-    doublings_divide(alignment, width / 2)
-    mul_monotonic(2 * alignment, width, node + 1)
-  } else {
-    mul_monotonic(width, alignment, node)
-  }
+  if width > alignment { doublings_are_apart(alignment, width) }
 }
 
 // Only an aligned part of the gap that ends at `middle` can be in an aligned row.
@@ -234,7 +218,8 @@ proof fn longest_is_true(
   if width > rows.alignment {
     middle = zone + width / 2
     halves(tree.leaf_count, node, zone, width)
-    prove rows.is_joined(tree.nodes, node)
+
+    // A row crosses the middle, in the gaps that meet there, or else it's in one half.
     gaps_are_true(tree, 2 * node, zone, width / 2)
     gaps_are_true(tree, 2 * node + 1, middle, width / 2)
     crossing(tree, rows, tree.nodes[2 * node], zone, middle)
@@ -242,7 +227,6 @@ proof fn longest_is_true(
     longest_is_true(tree, rows, 2 * node + 1, middle, width / 2, count)
   } else {
     gaps_are_true(tree, node, zone, width)
-    prove every start in zone + 1..zone + width { start % rows.alignment != 0 }
   }
 }
 
@@ -275,8 +259,6 @@ proof fn descending(
 
   wide_nodes_are_covered(rows, tree.leaf_count, node)
   halves(tree.leaf_count, node, zone, width)
-  prove rows.is_joined(tree.nodes, node)
-  gaps_are_true(tree, left, zone, width / 2)
   gaps_are_true(tree, right, middle, width / 2)
   crossing(tree, rows, tree.nodes[left], zone, middle)
   longest_is_true(tree, rows, left, zone, width / 2, count)

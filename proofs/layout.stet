@@ -140,8 +140,6 @@ proof fn rows_fit_their_homes(size: ClassSize) {
   } else {
     row_bytes(size) <= home_size
   }
-
-  unfold entry_count(size)
 }
 
 proof fn a_new_run_is_laid_out(

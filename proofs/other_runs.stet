@@ -65,7 +65,7 @@ proof fn changing_an_empty_run(now: Arena, before: Arena, run: Int) {
 
   claim now.is_sound() and now.has_blocks_of(before)
 
-  prove every zone in 0..now.zones.size { now.is_mapped(zone) } by { about_a_zone(before, zone) }
+  prove every zone in 0..now.zones.size { now.is_mapped(zone) }
 
   prove every other in 0..now.zones.size {
     if now.has_run(other) and other != run {

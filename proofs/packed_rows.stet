@@ -95,10 +95,3 @@ proof fn chains_are_kept(packed: PackedEntries, memory: [u8], before: [u8]) {
 
   claim packed.is_sound(memory)
 }
-
-proof fn holders_are_inside(packed: PackedEntries, memory: [u8]) {
-  require packed.is_sound(memory)
-  claim every at: Int {
-    packed.start <= at < packed.end or packed.holder(at) == :nobody
-  }
-}
