@@ -40,6 +40,8 @@ A call on a region that can't be done fails with a `Refusal` that says why, and 
 
 Running out of the machine's memory isn't a refusal, and stops the program. `Region.new` asks the system for the whole size, so a region that the system won't grant stops it there. The system only supplies pages as they're written, though, and a region asks again if it's a copy or if large alignments move it to small pages. So a machine that's short of memory by then can still stop a later call.
 
+Pass a region with `edit`, and avoid copying one. A copy takes memory for at least an eighth of the region's size, however little is in use, and for all of it if large alignments have moved it to small pages. As a copy grows, it may ask the system for up to twice its size.
+
 An offset is only a number, so two mistakes can't be caught:
 - **An offset that `+` has carried into another live block** is checked against that block. Move offsets with `step`, which refuses to leave the block, even for the offset just past its end.
 - **An offset into a freed block** is refused only until that memory is allocated again.
@@ -53,7 +55,7 @@ The first 64th of the region, rounded up to a zone, is the side table. Entries a
 
 Strings are searched 64 bytes at a time, and a copy or a fill of up to 128 bytes is four overlapping pieces. A search may look at bytes past its block, but they never change its answer.
 
-A region takes memory from the system as it's used. Once it has used an eighth of its size and 2 MiB more, one `allocate` copies that part into huge pages, and the whole side table then takes memory. If large alignments skip much of a region, it keeps to small pages or is copied back to them once. Offsets never change.
+A region takes memory from the system as it's used, and freeing a block gives none back. Once it has used an eighth of its size and 2 MiB more, one `allocate` copies that part into huge pages, and the whole side table then takes memory. If alignments of 32 KiB or more skip much of a region before half of it is in use, it keeps to small pages or is copied back to them once. Offsets never change.
 
 ## What's proved
 These hold after any sequence of calls. Their claims are in lowfat.stet, access.stet and strings.stet, and proofs/ has the reasons.
@@ -70,7 +72,7 @@ These hold after any sequence of calls. Their claims are in lowfat.stet, access.
 ## What's only tested
 - **That a lookup takes constant time and doesn't divide.** test/lookup_code.sh reads its optimized machine code, on the machine that runs the tests, and fails if that has a division, a loop or a call.
 - Which `Refusal` a call gives if it has several faults.
-- That `allocate` and `free` do no more work for the blocks and gaps that they have to pass, at any alignment. tests/work.tests counts their steps.
+- That `allocate` and `free` do no more work for the blocks and gaps that they have to pass, even at a large alignment. tests/work.tests counts their steps.
 - Which free slot a block gets.
 - That a region the system won't grant stops in `Region.new`, which test/oversize.sh tries. No proof covers running out of the machine's memory, and the sizes that `Region.new` works out are checked at run time.
 
