@@ -19,6 +19,22 @@ fn Allocator.new(zone_count: Size) -> Allocator {
   }
 }
 
+// Places a block in a free slot of this class, and returns its start. Its bytes aren't cleared.
+inline fn Allocator.take_slot(
+  edit self,
+  edit arena: Arena,
+  size: ClassSize,
+  length: Length,
+  alignment: Int,
+) -> Size {
+  proof classes.each_class_is_whole_or_shared(size)
+  if classes.is_whole_zones(size) {
+    @take_whole_zones(edit arena, size, length, alignment)
+  } else {
+    @take_shared_slot(edit arena, size, length)
+  }
+}
+
 fn Allocator.take_whole_zones(
   edit self,
   edit arena: Arena,

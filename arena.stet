@@ -131,3 +131,9 @@ inline fn Arena.free_slot(edit self, first: Size, start: Length) {
   proof changing_one_run(self, before, first)
   proof one_slot_is_one_block(before, self, first, slot, block)
 }
+
+// Gives the block that starts here another length that its slot holds.
+fn Arena.set_length(edit self, start: Length, length: Length) {
+  zone = @zones[start >> zone_bits]
+  zone.set_entry(edit @memory, u16(zone.slot_of(start)), zone.entry_for(length))
+}

@@ -7,7 +7,7 @@
 
 pub module
 
-part access, allocator, arena, growth, packed_entries, run, side_table, strings
+part access, allocator, arena, growth, packed_entries, resize, run, side_table, strings
 part proofs/allocator
 part proofs/arena
 part proofs/blocks
@@ -148,19 +148,11 @@ pub simd fn Region.allocate(edit self, length: Int, alignment: Int = 1) -> Size 
   claim never panics
   claim terminates
 
-  if length < 0 { fail :negative_length(length) }
-  if not alignment.is_power_of_two() { fail :bad_alignment(alignment) }
-  if length > @arena.growth.limit * zone_size { fail :out_of_memory }
-
+  @check_request(length, alignment)
   size = classes.class_for(length, alignment)
-  proof classes.each_class_is_whole_or_shared(size)
   proof if @is_empty() { an_empty_arena_has_room(@arena, size) }
   proof every_zone_has_a_small_alignment(@arena, size, alignment)
-  start = if classes.is_whole_zones(size) {
-    @allocator.take_whole_zones(edit @arena, size, length, alignment)
-  } else {
-    @allocator.take_shared_slot(edit @arena, size, length)
-  }
+  start = @allocator.take_slot(edit @arena, size, length, alignment)
 
   spec block = Block { start, length, class_size: size }
   proof about_a_block(@arena, start, block)
@@ -187,10 +179,20 @@ pub fn Region.free(edit self, start: Int) fails Refusal {
   claim never panics
   claim terminates
 
+  _ = @block_starting_at(start)
+  @allocator.free(edit @arena, start)
+}
+
+inline fn Region.check_request(self, length: Int, alignment: Int) fails Refusal {
+  if length < 0 { fail :negative_length(length) }
+  if not alignment.is_power_of_two() { fail :bad_alignment(alignment) }
+  if length > @arena.growth.limit * zone_size { fail :out_of_memory }
+}
+
+inline fn Region.block_starting_at(self, start: Int) -> Block fails Refusal {
   block = @bounds(start) else fail :no_block(start)
   if block.start != start { fail :not_a_start(start) }
-
-  @allocator.free(edit @arena, start)
+  block
 }
 
 // The bytes that aren't the side table's.

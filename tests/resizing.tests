@@ -1,0 +1,95 @@
+import lowfat { Block, Region }
+import ./helpers { block_of, zone }
+
+fn repeated(byte: u8, count: Int) -> List<u8> { List.filled(count, byte) }
+
+// Bytes that show it if they're shifted, or if a zero takes the place of one.
+fn pattern(count: Int) -> List<u8> { List.filled_by(count, i => u8(1 + i % 251)) }
+
+// Checks the block's bounds from both of its ends, and all of its bytes.
+fn expect_block(region: Region, start: Int, class_size: Int, bytes: [u8]) {
+  block = Block { start, length: bytes.size, class_size }
+  expect region.bounds(start) == block and region.bounds(max(block.end() - 1, start)) == block
+  expect region.read_bytes(start, bytes.size) == bytes
+}
+
+test "a block stays in its slot, and the bytes that it lost come back as zeros" {
+  var region = Region.new(1 << 20)
+  start = block_of(edit region, repeated(7, 20))
+
+  expect region.resize(start, 17) == start
+  expect region.bounds(start + 17) is none
+  expect region.fill_bytes(start, 1, 18) fails :out_of_bounds(_, 18)
+
+  expect region.resize(start, 32) == start
+  expect_block(region, start, 32, repeated(7, 17) + repeated(0, 15))
+}
+
+test "a string grows in its slot, and then moves to a larger class" {
+  var region = Region.new(1 << 20)
+  first = block_of(edit region, "heron\0")
+  second = block_of(edit region, "egret\0")
+  expect region.append_string(to: first, from: second) fails :out_of_bounds(_, _)
+
+  expect region.resize(first, 11) == first
+  region.append_string(to: first, from: second)
+  expect region.read_string(first) == "heronegret"
+
+  moved = region.resize(first, 100)
+  expect moved != first and region.bounds(first) is none
+  expect_block(region, moved, 112, concat(["heronegret", repeated(0, 90)]))
+  expect region.read_string(second) == "egret"
+}
+
+test "a block doesn't remember its alignment, and a length of 0 doesn't free it" {
+  var region = Region.new(1 << 20)
+  var start = region.allocate(40, 64)
+  region.fill_bytes(start, 1, 40)
+
+  start = region.resize(start, 70, 64)
+  expect start % 64 == 0
+  expect_block(region, start, 128, repeated(1, 40) + repeated(0, 30))
+
+  start = region.resize(start, 70)
+  expect_block(region, start, 80, repeated(1, 40) + repeated(0, 30))
+
+  start = region.resize(start, 0)
+  expect_block(region, start, 16, [])
+  region.free(start)
+}
+
+test "a block moves within its class if its start lacks the alignment" {
+  var region = Region.new(1 << 20)
+  start = block_of(edit region, pattern(zone))
+  expect region.resize(start, zone, 4 * zone) == 4 * zone
+  expect_block(region, 4 * zone, zone, pattern(zone))
+  expect region.bounds(start) is none
+}
+
+test "a block that moves shows none of the bytes that its new slot had" {
+  var region = Region.new(1 << 20)
+  length = each(100, 5000, 200_000)
+  start = block_of(edit region, pattern(10))
+  used = block_of(edit region, repeated(9, length))
+  region.free(used)
+
+  expect region.resize(start, length) == used
+  expect region.read_bytes(used, length) == pattern(10) + repeated(0, length - 10)
+}
+
+test "a resize is refused for the same faults as freeing and allocating" {
+  var region = Region.new(1 << 20)
+  start = block_of(edit region, pattern(10))
+  match each(0..6) {
+    0 => expect region.resize(start + 1, 10) fails :not_a_start(_)
+    1 => expect region.resize(start, -1) fails :negative_length(-1)
+    2 => expect region.resize(start, 10, 3) fails :bad_alignment(3)
+    3 => expect region.resize(start, Int.max_value()) fails :out_of_memory
+    4 => expect region.resize(start, 10, 1 << 62) fails :out_of_memory
+    else => expect region.resize(each(-1, 0, Int.max_value()), 10) fails :no_block(_)
+  }
+
+  expect_block(region, start, 16, pattern(10))
+  region.free(start)
+  expect region.resize(start, 10) fails :no_block(_)
+}
