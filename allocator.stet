@@ -189,6 +189,11 @@ fn Allocator.acquire_zones(edit self, edit arena: Arena, count: Size, alignment:
   // would push it aside, and leave them split for as long as it lives.
   if count == 1 and @free_zones.acquire(1, alignment) is some(first) { return first }
 
+  @release_spares(edit arena)
+  @free_zones.acquire(count, alignment)
+}
+
+fn Allocator.release_spares(edit self, edit arena: Arena) {
   for class in 0..classes.shared_count {
     invariant @tracks(arena, no_run) and arena.has_blocks_of(old arena)
     invariant every earlier in 0..class { @spares[earlier] is none }
@@ -197,7 +202,6 @@ fn Allocator.acquire_zones(edit self, edit arena: Arena, count: Size, alignment:
   }
 
   proof idle_zones_are_free(self, arena)
-  @free_zones.acquire(count, alignment)
 }
 
 fn Allocator.release_run(edit self, edit arena: Arena, run: Size) {

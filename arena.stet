@@ -137,3 +137,18 @@ fn Arena.set_length(edit self, start: Length, length: Length) {
   zone = @zones[start >> zone_bits]
   zone.set_entry(edit @memory, u16(zone.slot_of(start)), zone.entry_for(length))
 }
+
+// Moves the end of a run of whole zones, and gives its block a length in its new last zone.
+fn Arena.resize_run(edit self, first: Size, size: ClassSize, length: Length) {
+  old_end = first + (@zones[first].slot_size >> zone_bits)
+  end = first + (size >> zone_bits)
+  zone = Zone { ..@zones[first], slot_size: size }
+  @zones[first] = zone
+  if end > old_end {
+    @zones[old_end..end].fill(zone)
+  } else {
+    @zones[end..old_end].fill(unused_zone)
+  }
+
+  zone.set_entry(edit @memory, 0, zone.entry_for(length))
+}

@@ -75,6 +75,17 @@ pub fn FreeZones.acquire(edit self, count: Size, alignment: Int) -> Size? {
   first
 }
 
+// Takes this very row if all of it is free, and returns whether it did.
+pub fn FreeZones.acquire_at(edit self, first: Size, count: Size) -> Bool {
+  if first + count > @leaf_count { return false }
+  for zone in first..first + count {
+    if @nodes[@leaf_count + zone] == leaf(false) { return false }
+  }
+
+  @mark(first, count, is_free: false)
+  true
+}
+
 pub fn FreeZones.release(edit self, first: Size, count: Size) {
   proved require first + count <= @leaf_count
   claim every zone: Int {

@@ -26,6 +26,13 @@ test "a gap that's long enough is passed over if it's too short from its aligned
   expect zones.acquire(4, 2) == 2
 }
 
+test "a given row is only taken if all of it is free" {
+  var zones = FreeZones.new(1, 8)
+  expect zones.acquire_at(3, 2)
+  expect not zones.acquire_at(1, 3) and not zones.acquire_at(4, 2) and not zones.acquire_at(5, 4)
+  expect zones.acquire(3, 1) == 5 and zones.acquire(2, 1) == 1
+}
+
 test "with no zones, there's nothing to take" {
   end = each(0..3)
   var zones = FreeZones.new(end, end)

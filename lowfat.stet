@@ -93,10 +93,11 @@ pub inline fn Region.bounds(self, at: Int) -> Block? {
   entry = @arena.memory.load_le16(zone.entry_at(u16(slot))) & zone.entry_mask
   if entry == free_entry { return none }
 
-  start = zone.run_start + slot * zone.slot_size
-  length = zone.slot_size + 1 - entry
-  if not 0 <= at - start < length and at != start { return none }
-  Block { start, length, class_size: zone.slot_size }
+  class_size = @arena.zones[zone.run_start >> zone_bits].slot_size
+  start = zone.run_start + slot * class_size
+  length = class_size + 1 - entry
+  if at - start >= length and at != start { return none }
+  Block { start, length, class_size }
 }
 
 // Returns the start of a new block, which is all zeros. It's a multiple of the alignment and of 16,

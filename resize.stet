@@ -9,16 +9,47 @@ pub fn Region.resize(edit self, start: Int, length: Int, alignment: Int = 1) -> 
   @check_request(length, alignment)
   size = classes.class_for(length, alignment)
 
-  var new_start = start
-  if start & (alignment - 1) == 0 and size == block.class_size {
-    @arena.set_length(start, length)
+  is_aligned = start & (alignment - 1) == 0
+  new_start = if is_aligned and @allocator.resize_in_place(edit @arena, block, size, length) {
+    start
   } else {
-    new_start = @allocator.move_block(edit @arena, block, size, length, alignment)
+    @allocator.move_block(edit @arena, block, size, length, alignment)
   }
 
   kept = min(block.length, length)
   rows.fill(edit @arena.memory[new_start + kept..new_start + length], 0)
   new_start
+}
+
+// Returns whether the block could be resized where it is. Any bytes that it gains aren't cleared.
+fn Allocator.resize_in_place(
+  edit self,
+  edit arena: Arena,
+  block: Block,
+  size: ClassSize,
+  length: Length,
+) -> Bool {
+  if size == block.class_size {
+    arena.set_length(block.start, length)
+    return true
+  }
+
+  if not (classes.is_whole_zones(size) and classes.is_whole_zones(block.class_size)) {
+    return false
+  }
+
+  run = block.start >> zone_bits
+  (old_end, end) = (run + (block.class_size >> zone_bits), run + (size >> zone_bits))
+  if end < old_end {
+    @free_zones.release(end, old_end - end)
+  } else {
+    @release_spares(edit arena)
+    if not @free_zones.acquire_at(old_end, end - old_end) { return false }
+    arena.reach(end, used_size: length)
+  }
+
+  arena.resize_run(run, size, length)
+  true
 }
 
 // Moves a block, with the bytes that fit its new length, and returns its new start.

@@ -24,6 +24,9 @@ const free_entry = 0
 
 // All that a lookup needs to know about a run. Each of the run's zones has a copy. A lookup loads
 // two bytes and masks them, so that it takes no branch on the entry's size.
+//
+// A run of whole zones can be resized without visiting the zones that it keeps, so only its first
+// zone is sure to have the right slot_size.
 data Zone {
   run_start: Length,
   slot_size: ClassSize,

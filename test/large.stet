@@ -1,4 +1,5 @@
-// Tries what's too large for the other tests: millions of blocks, and offsets beyond 32 bits.
+// Tries what's too large for the other tests: millions of blocks, offsets beyond 32 bits, and a
+// buffer that grows to 256 MiB.
 
 import lowfat { Block, Region }
 
@@ -46,7 +47,24 @@ fn try_high_offsets() {
   check(region.read_string(high + 299_996) == "far", "the copied string")
 }
 
+fn try_a_growing_buffer() {
+  var region = Region.new(1 << 30)
+  var start = region.allocate(0)
+  for length in 4096..=256 << 20 by 4096 {
+    resized = region.resize(start, length)
+    check(resized == start or length <= 128 << 10, "a long buffer's start")
+    start = resized
+    region.write_bytes(start + length - 1, [1])
+  }
+
+  page = List.filled(4095, u8(0)) + [1]
+  for at in start..start + (256 << 20) by 4096 {
+    check(region.read_bytes(at, 4096) == page, "the grown buffer's bytes")
+  }
+}
+
 fn main() {
   try_many_blocks()
   try_high_offsets()
+  try_a_growing_buffer()
 }

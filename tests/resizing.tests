@@ -93,3 +93,44 @@ test "a resize is refused for the same faults as freeing and allocating" {
   region.free(start)
   expect region.resize(start, 10) fails :no_block(_)
 }
+
+test "a block of whole zones grows and shrinks where it is" {
+  var region = Region.new(1 << 20)
+  start = block_of(edit region, repeated(9, 600_000))
+
+  expect region.resize(start, 1_015_808) == start
+  expect region.resize(start, 1_015_809) fails :out_of_memory
+  expect_block(region, start, 1_015_808, repeated(9, 600_000) + repeated(0, 415_808))
+
+  expect region.resize(start, 200_000) == start
+  expect_block(region, start, 229_376, repeated(9, 200_000))
+  expect region.bounds(start + each(200_000, 229_376, 1_015_807)) is none
+  expect region.allocate(786_432) == start + 229_376
+}
+
+test "each zone of a resized block resolves to its latest length" {
+  var region = Region.new(1 << 20)
+  start = block_of(edit region, pattern(5 * zone))
+  for length in [7 * zone - 1, 20 * zone, 6 * zone + 1, zone, 9 * zone] {
+    expect region.resize(start, length) == start
+    block = Block { start, length, class_size: length.round_up(zone) }
+    for at in start..32 * zone by zone {
+      expect region.bounds(at) == if at < block.end() { block } else { none }
+    }
+  }
+
+  expect_block(region, start, 9 * zone, pattern(zone) + repeated(0, 8 * zone))
+}
+
+test "a block grows over a run that has no live block, but not over one that has" {
+  var region = Region.new(1 << 20)
+  start = block_of(edit region, pattern(2 * zone))
+  region.free(region.allocate(each(16, 5000, 40_000)))
+  expect region.resize(start, 3 * zone) == start
+
+  neighbor = block_of(edit region, "egret")
+  moved = region.resize(start, 4 * zone)
+  expect moved != start and region.bounds(start) is none
+  expect_block(region, moved, 4 * zone, pattern(2 * zone) + repeated(0, 2 * zone))
+  expect_block(region, neighbor, 16, "egret")
+}

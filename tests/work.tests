@@ -44,3 +44,35 @@ test "no request costs more for the blocks and gaps that it has to pass" (patter
     }
   }
 }
+
+fn steps_to_grow_and_shrink(edit region: Region, start: Int, added: Int, alignment: Int) -> Int {
+  length = region.bounds(start)?.length else panic("it's live")
+  before = steps_so_far()
+  _ = region.resize(region.resize(start, length + added, alignment), length)
+  steps_so_far() - before
+}
+
+fn steps_in_place(zone_count: Int, added: Int) -> Int {
+  var region = Region.new(2048 * zone)
+  start = region.allocate(zone_count * zone - 1)
+
+  // The first round reaches the memory that the second uses.
+  _ = steps_to_grow_and_shrink(edit region, start, added, 1)
+  steps_to_grow_and_shrink(edit region, start, added, 1)
+}
+
+test "a resize in place costs no more for the zones that it keeps" {
+  added = each(1, zone)
+  expect 0 < steps_in_place(1500, added) <= steps_in_place(4, added) * 3 / 2
+}
+
+test "no resize costs more for the blocks and gaps that it has to pass" (pattern: u8, extra: u16) {
+  var few = region_with_gaps(32, pattern), many = region_with_gaps(1024, pattern)
+  for added in [Int(extra), 2 * zone + Int(extra)] {
+    for bits in [0, 15, 17] {
+      (in_few, in_many) = (few.allocate(0, zone), many.allocate(0, zone))
+      limit = 2 * steps_to_grow_and_shrink(edit few, in_few, added, 1 << bits)
+      expect 0 < steps_to_grow_and_shrink(edit many, in_many, added, 1 << bits) <= limit
+    }
+  }
+}
