@@ -60,7 +60,7 @@ fn Arena.start_run(edit self, first: Size, zone_count: Size, size: ClassSize) {
   }
 }
 
-// Makes an empty run's zones unused, and returns how many it had.
+// Makes a run's zones unused, and returns how many it had. It leaves their bytes alone.
 fn Arena.end_run(edit self, first: Size) -> Size {
   proved require @is_sound(), @has_run(first), @record_of(first).live_count == 0
   claim @is_sound() and @has_blocks_of(old self)
@@ -70,17 +70,19 @@ fn Arena.end_run(edit self, first: Size) -> Size {
   spec before = self
   proof about_a_run(self, first)
   zone = @zones[first]
+  count = @zone_count_of(first)
   if @packed.start <= zone.entries_at < @packed.end {
     @packed.release_row(edit @memory, zone.entries_at, zone.slot_size)
   }
 
-  count = @zones[first..].find_where(other => other.run_start != zone.run_start)
-    else (@zones.size - first)
-  prove first + count == before.end_of(first) by { about_a_zone(before, before.end_of(first)) }
-
   @zones[first..first + count].fill(unused_zone)
   proof ending_a_run(self, before, first)
   count
+}
+
+fn Arena.zone_count_of(self, first: Size) -> Size {
+  run_start = @zones[first].run_start
+  @zones[first..].find_where(zone => zone.run_start != run_start) else (@zones.size - first)
 }
 
 // Puts a block in a run that has a free slot, and returns its start.
@@ -151,4 +153,23 @@ fn Arena.resize_run(edit self, first: Size, size: ClassSize, length: Length) {
   }
 
   zone.set_entry(edit @memory, 0, zone.entry_for(length))
+}
+
+// Moves a run's only block to a new run, which may overlap the old one, and returns its new start.
+fn Arena.replace_run(
+  edit self,
+  block: Block,
+  run: Size,
+  first: Size,
+  size: ClassSize,
+  length: Length,
+) -> Size {
+  // The order matters. Reaching new zones may drop the bytes that aren't in a run, and a new run's
+  // entries may lie where the block was.
+  zone_count = size.ceil_div(zone_size)
+  @reach(first + zone_count, used_size: length)
+  _ = @end_run(run)
+  rows.move(edit @memory, first * zone_size, block.start, min(block.length, length))
+  @start_run(first, zone_count, size)
+  @take_slot(first, length)
 }

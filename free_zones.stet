@@ -86,6 +86,21 @@ pub fn FreeZones.acquire_at(edit self, first: Size, count: Size) -> Bool {
   true
 }
 
+// Gives up a row for another, which is found as `acquire` finds one and may overlap it. If there's
+// none, the old row stays taken.
+pub fn FreeZones.exchange(
+  edit self,
+  old_first: Size,
+  old_count: Size,
+  count: Size,
+  alignment: Int,
+) -> Size? {
+  @release(old_first, old_count)
+  first = @acquire(count, alignment)
+  if first is none { @mark(old_first, old_count, is_free: false) }
+  first
+}
+
 pub fn FreeZones.release(edit self, first: Size, count: Size) {
   proved require first + count <= @leaf_count
   claim every zone: Int {

@@ -33,6 +33,13 @@ test "a given row is only taken if all of it is free" {
   expect zones.acquire(3, 1) == 5 and zones.acquire(2, 1) == 1
 }
 
+test "a row is only given up if there's another to take" {
+  var zones = FreeZones.new(1, 8)
+  expect zones.acquire_at(3, 2) and zones.acquire_at(6, 1)
+  expect zones.exchange(3, 2, count: 6, alignment: 1) is none and not zones.acquire_at(4, 1)
+  expect zones.exchange(3, 2, count: 3, alignment: 2) == 2 and zones.acquire_at(5, 1)
+}
+
 test "with no zones, there's nothing to take" {
   end = each(0..3)
   var zones = FreeZones.new(end, end)

@@ -34,6 +34,19 @@ test "blocks keep their bytes as a region moves to huge pages, and back for a la
   expect region.read_string(name) == "heron" and region.read_string(last) == "heron"
 }
 
+test "a block keeps its bytes when resizing it moves the region's memory" {
+  var region = Region.new(24 << 20)
+  start = region.allocate(4 << 20)
+  region.fill_bytes(start, 9, 4 << 20)
+
+  // It stays, or moves over itself, or skips most of the region.
+  (length, alignment) = each((21 << 20, 1), (21 << 20, 1 << 20), (4 << 20, 16 << 20))
+  resized = region.resize(start, length, alignment)
+  expect resized == max(start, alignment)
+  expect region.arena.growth.has_huge_pages == (alignment < 16 << 20)
+  expect region.read_bytes(resized, 4 << 20) == List.filled(4 << 20, u8(9))
+}
+
 test "a copy of a region can move to huge pages too" {
   var region = Region.new(17 << 20)
   name = region.allocate(6)

@@ -61,8 +61,38 @@ fn Allocator.move_block(
   length: Length,
   alignment: Int,
 ) -> Size {
-  start = @take_slot(edit arena, size, length, alignment)
+  start = @take_slot(edit arena, size, length, alignment) catch _ {
+    return @move_over_own_run(edit arena, block, size, length, alignment)
+  }
+
   rows.move(edit arena.memory, start, block.start, min(block.length, length))
   @free(edit arena, block.start)
+  start
+}
+
+// If a block is alone in its run, then freeing it would make that run's zones free, so they count
+// as room. Room is short by now, so its new run is as short as can be.
+fn Allocator.move_over_own_run(
+  edit self,
+  edit arena: Arena,
+  block: Block,
+  size: ClassSize,
+  length: Length,
+  alignment: Int,
+) -> Size {
+  @release_spares(edit arena)
+  run = arena.zones[block.start >> zone_bits].run_start >> zone_bits
+  if arena.runs[run].live_count > 1 { fail Refusal.out_of_memory }
+
+  first = @free_zones.exchange(
+    run,
+    arena.zone_count_of(run),
+    size.ceil_div(zone_size),
+    max(alignment >> zone_bits, 1),
+  ) else fail Refusal.out_of_memory
+
+  if not arena.runs[run].is_full() { @open_runs.remove(classes.number_of(block.class_size), run) }
+  start = arena.replace_run(block, run, first, size, length)
+  if not arena.runs[first].is_full() { @open_runs.add(classes.number_of(size), first) }
   start
 }

@@ -1,5 +1,5 @@
 import lowfat { Block, Region }
-import ./helpers { block_of, zone }
+import ./helpers { block_of, fill_region, zone }
 
 fn repeated(byte: u8, count: Int) -> List<u8> { List.filled(count, byte) }
 
@@ -133,4 +133,67 @@ test "a block grows over a run that has no live block, but not over one that has
   expect moved != start and region.bounds(start) is none
   expect_block(region, moved, 4 * zone, pattern(2 * zone) + repeated(0, 2 * zone))
   expect_block(region, neighbor, 16, "egret")
+}
+
+test "a block's new place may overlap its old one" {
+  var region = Region.new(1 << 20)
+  bytes = List.filled_by(327_680, i => u8(i % 251))
+  first = region.allocate(327_680)
+  second = block_of(edit region, bytes)
+  third = block_of(edit region, pattern(360_448))
+  expect first < second < third and region.allocate(0) fails :out_of_memory
+  region.free(first)
+
+  expect region.resize(second, 655_361) fails :out_of_memory
+  expect_block(region, second, 327_680, bytes)
+  expect_block(region, third, 360_448, pattern(360_448))
+
+  expect region.resize(second, 655_360) == first
+  expect_block(region, first, 655_360, bytes + repeated(0, 327_680))
+  expect_block(region, third, 360_448, pattern(360_448))
+}
+
+test "a block can move up over itself, for an alignment" {
+  var region = Region.new(12 * zone)
+  start = block_of(edit region, pattern(8 * zone))
+  expect region.resize(start, 8 * zone, 4 * zone) == 4 * zone
+  expect_block(region, 4 * zone, 8 * zone, pattern(8 * zone))
+  expect region.allocate(3 * zone) == start
+}
+
+test "a region's only zone changes class with its only block" {
+  var region = Region.new(64 << 10)
+  var start = region.allocate(10)
+  region.write_string(start, "heron")
+  for (length, class_size) in [(1000, 1024), (32_768, 32_768), (6, 16)] {
+    start = region.resize(start, length)
+    expect_block(region, start, class_size, concat(["heron", repeated(0, length - 5)]))
+  }
+
+  second = block_of(edit region, "egret\0")
+  expect region.resize(start, 17) fails :out_of_memory
+  expect_block(region, start, 16, "heron\0")
+  expect_block(region, second, 16, "egret\0")
+}
+
+test "a block keeps the bytes that were where its new run's entries go" {
+  var region = Region.new(64 << 10)
+  starts = fill_region(edit region, 1024)
+  last = starts[each(28..32)]
+  region.write_bytes(last, pattern(1024))
+  for start in starts {
+    if start != last { region.free(start) }
+  }
+
+  length = each(16, 48, 112)
+  moved = region.resize(last, length)
+  expect_block(region, moved, length, pattern(length))
+}
+
+test "in a full region, a shrink is refused if the smaller class has no room" {
+  var region = Region.new(4 * zone)
+  start = fill_region(edit region, 1024)[0]
+  region.write_bytes(start, pattern(1024))
+  expect region.resize(start, 10) fails :out_of_memory
+  expect_block(region, start, 1024, pattern(1024))
 }
