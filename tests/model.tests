@@ -27,6 +27,16 @@ fn PlainHeap.bounds(self, at: Int) -> Block? {
   Block { start: block.start, length: block.bytes.size, class_size: block.class_size }
 }
 
+fn PlainHeap.place(edit self, start: Int, alignment: Int, take bytes: List<u8>) {
+  class_size = plain.smallest_class(bytes.size, alignment)
+  expect start > 0 and start % alignment == 0
+  for block in @blocks {
+    expect start + class_size <= block.start or block.start + block.class_size <= start
+  }
+
+  @blocks.push(PlainBlock { start, class_size, bytes })
+}
+
 fn PlainHeap.free(edit self, at: Int) fails Refusal {
   (index, position) = @locate(at)
   if position != 0 { fail :not_a_start(at) }
@@ -62,6 +72,7 @@ fn PlainHeap.read_string(self, at: Int) -> List<u8> fails Refusal {
 
 type Operation =
   | allocate
+  | resize
   | free
   | step
   | read_bytes
@@ -81,7 +92,7 @@ fn Call.bytes(self) -> List<u8> { List.filled(@count.abs(), @byte) }
 fn real_answer(edit region: Region, call: Call) -> Text fails Refusal {
   Call { at, other, count, byte, .. } = call
   match call.operation {
-    :allocate => panic("the heaps allocate together")
+    :allocate | :resize => panic("the heaps place blocks together")
     :free => region.free(at)
     :step => return "{region.step(at, count)}"
     :read_bytes => return codec.hex(region.read_bytes(at, count))
@@ -100,7 +111,7 @@ fn real_answer(edit region: Region, call: Call) -> Text fails Refusal {
 fn plain_answer(edit heap: PlainHeap, call: Call) -> Text fails Refusal {
   Call { at, other, count, byte, .. } = call
   match call.operation {
-    :allocate => panic("the heaps allocate together")
+    :allocate | :resize => panic("the heaps place blocks together")
     :free => heap.free(at)
     :step => return "{heap.step(at, count)}"
     :read_bytes => return codec.hex(heap.read_bytes(at, count))
@@ -162,13 +173,29 @@ fn any_call(edit rng: random.Rng, heap: PlainHeap, operation: Operation) -> Call
 
 fn allocate_in_both(edit region: Region, edit heap: PlainHeap, length: Int, alignment: Int) {
   start = region.allocate(length, alignment) catch :out_of_memory { return }
-  class_size = plain.smallest_class(length, alignment)
-  expect start > 0 and start % alignment == 0
-  for block in heap.blocks {
-    expect start + class_size <= block.start or block.start + block.class_size <= start
+  heap.place(start, alignment, List.filled(length, u8(0)))
+}
+
+fn resize_in_both(edit region: Region, edit heap: PlainHeap, at: Int, length: Int, alignment: Int) {
+  start = region.resize(at, length, alignment) catch refusal {
+    var other = copy region
+    expected = {
+      other.free(at)
+      "{other.allocate(length, alignment)}"
+    } catch other_refusal {
+      "{other_refusal}"
+    }
+
+    expect "{refusal}" == expected
+    return
   }
 
-  heap.blocks.push(PlainBlock { start, class_size, bytes: List.filled(length, u8(0)) })
+  (index, position) = heap.locate(at)
+  expect position == 0
+  var bytes = heap.blocks.swap_remove(index).bytes
+  bytes.truncate(length)
+  bytes.grow_to(length, 0)
+  heap.place(start, alignment, bytes)
 }
 
 fn expect_same_blocks(region: Region, heap: PlainHeap) {
@@ -194,10 +221,17 @@ fn compare_heaps(seed: u64, call_count: Int) {
       else => Operation.all[rng.below(Operation.all.size)]
     }
 
-    if operation == :allocate {
+    if operation is :allocate | :resize {
       length = usual_lengths.get(rng.below(5)) else rng.below(1 << rng.below(19))
       alignment = if rng.below(6) == 0 { 1 << rng.below(19) } else { 1 }
-      allocate_in_both(edit region, edit heap, length, alignment)
+      if operation == :allocate {
+        allocate_in_both(edit region, edit heap, length, alignment)
+      } else {
+        (at, room) = any_place(edit rng, heap)
+        new_length = if rng.below(2) == 0 { length } else { room - 8 + rng.below(16) }
+        resize_in_both(edit region, edit heap, at, new_length, alignment)
+        expect region.bounds(at) == heap.bounds(at)
+      }
     } else {
       call = any_call(edit rng, heap, operation)
       answer = real_answer(edit region, call) catch refusal { "{refusal}" }
@@ -216,3 +250,28 @@ fn compare_heaps(seed: u64, call_count: Int) {
 test "short histories agree with a plain heap" (seed: u64) { compare_heaps(seed, 150) }
 
 test "long histories agree with a plain heap" { compare_heaps(u64(each(0..6)), 4000) }
+
+const noise: List<u8> = List.filled_by(9 * zone, i => u8(1 + i % 251))
+
+// With few blocks in few zones, a resize often needs its block's own memory, or is refused.
+test "resizes in a crowded region agree with a plain heap" (seed: u64) {
+  var rng = random.new(seed), region = Region.new((2 + rng.below(10)) * zone), heap = PlainHeap {}
+  block_count = 1 + rng.below(4)
+  for _ in 0..30 {
+    length = rng.below(1 << (4 + rng.below(15)))
+    alignment = if rng.below(3) == 0 { 1 << rng.below(18) } else { 1 }
+    if heap.blocks.size < block_count and (heap.blocks.is_empty() or rng.below(2) == 0) {
+      allocate_in_both(edit region, edit heap, length, alignment)
+      continue
+    }
+
+    block = heap.blocks[rng.below(heap.blocks.size)]
+    bytes = noise[rng.below(100)..][..block.bytes.size]
+    start = block.start
+    region.write_bytes(start, bytes)
+    heap.write_bytes(start, bytes)
+    resize_in_both(edit region, edit heap, start, length, alignment)
+    expect region.bounds(start) == heap.bounds(start)
+    expect_same_blocks(region, heap)
+  }
+}

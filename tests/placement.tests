@@ -29,7 +29,11 @@ fn PlainAllocator.allocate(edit self, length: Int, alignment: Int) -> Int? {
     try @new_run(size, max(alignment / zone, 1))
   }
 
-  @runs.insert(0, opened)
+  @open(opened)
+}
+
+fn PlainAllocator.open(edit self, take run: PlainRun) -> Int? {
+  @runs.insert(0, run)
   @runs[0].free_slots.pop()
 }
 
@@ -38,18 +42,53 @@ fn PlainAllocator.new_run(edit self, size: Int, alignment: Int) -> PlainRun? {
   while usual * zone % size > usual * zone / 16 { usual += 1 }
 
   for zone_count in reverse size.ceil_div(zone)..=usual {
-    if zone_count > 1 or @first_row(1, alignment) is none {
-      while @runs.find_where(run => run.is_empty()) is some(spare) { @release(spare) }
-    }
+    if zone_count > 1 or @first_row(1, alignment) is none { @release_spares() }
 
     first = @first_row(zone_count, alignment) else continue
-    @is_free[first..first + zone_count].fill(false)
-    slot_count = zone_count * zone / if size < 128 { size + 2 } else { size }
-    free_slots = List.filled_by(slot_count, slot => first * zone + slot * size).reversed()
-    return PlainRun { first, zone_count, size, slot_count, free_slots }
+    return @cut_run(first, zone_count, size)
   }
 
   none
+}
+
+fn PlainAllocator.cut_run(edit self, first: Int, zone_count: Int, size: Int) -> PlainRun {
+  @is_free[first..first + zone_count].fill(false)
+  slot_count = zone_count * zone / if size < 128 { size + 2 } else { size }
+  free_slots = List.filled_by(slot_count, slot => first * zone + slot * size).reversed()
+  PlainRun { first, zone_count, size, slot_count, free_slots }
+}
+
+fn PlainAllocator.resize(edit self, block: Block, length: Int, alignment: Int) -> Int? {
+  if length > @is_free.size * zone { return none }
+
+  size = plain.smallest_class(length, alignment)
+  if block.start % alignment == 0 and size == block.class_size { return block.start }
+
+  zone_count = size.ceil_div(zone)
+  if block.start % alignment == 0 and size % zone == 0 and block.class_size % zone == 0 {
+    if size > block.class_size { @release_spares() }
+    (first, old_end) = (block.start / zone, (block.start + block.class_size) / zone)
+    if size < block.class_size or @is_free.slice(old_end, first + zone_count)?.has(false) == false {
+      @free(block.start)
+      return @open(@cut_run(first, zone_count, size))
+    }
+  }
+
+  if @allocate(length, alignment) is some(start) {
+    @free(block.start)
+    return start
+  }
+
+  var without = copy self
+  without.free(block.start)
+  without.release_spares()
+  first = try without.first_row(zone_count, max(alignment / zone, 1))
+  self = without
+  @open(@cut_run(first, zone_count, size))
+}
+
+fn PlainAllocator.release_spares(edit self) {
+  while @runs.find_where(run => run.is_empty()) is some(spare) { @release(spare) }
 }
 
 fn PlainAllocator.first_row(self, count: Int, alignment: Int) -> Int? {
@@ -80,7 +119,29 @@ fn PlainAllocator.release(edit self, index: Int) {
   @is_free[run.first..run.first + run.zone_count].fill(true)
 }
 
-fn compare_places(seed: u64, zone_count: Size, call_count: Int) {
+fn any_request(edit rng: random.Rng, usual_lengths: [Int]) -> (Int, Int) {
+  length = usual_lengths.get(rng.below(4)) else rng.below(1 << rng.below(19))
+  (length, if rng.below(10) == 0 { 1 << rng.below(22) } else { 1 })
+}
+
+fn resize_in_both(
+  edit region: Region,
+  edit model: PlainAllocator,
+  edit block: Block,
+  length: Int,
+  alignment: Int,
+) {
+  start = model.resize(block, length, alignment) else {
+    expect region.resize(block.start, length, alignment) fails :out_of_memory
+    return
+  }
+
+  expect region.resize(block.start, length, alignment) == start
+  region.fill_bytes(start, u8.wrap(length), length)
+  block = Block { start, length, class_size: plain.smallest_class(length, alignment) }
+}
+
+fn compare_places(seed: u64, zone_count: Size, call_count: Int, resizes: Bool) {
   var rng = random.new(seed), region = Region.new(zone_count * zone), live = List<Block>()
   var model = PlainAllocator {
     is_free: List.filled_by(zone_count, number => number * 64 >= zone_count),
@@ -90,9 +151,13 @@ fn compare_places(seed: u64, zone_count: Size, call_count: Int) {
 
   for number in 0..call_count {
     is_growing = number * 4 / call_count % 2 == 0
-    if live.is_empty() or is_growing == (rng.below(4) > 0) {
-      length = usual_lengths.get(rng.below(4)) else rng.below(1 << rng.below(19))
-      alignment = if rng.below(10) == 0 { 1 << rng.below(22) } else { 1 }
+    if resizes and not live.is_empty() and rng.below(2) == 0 {
+      (usual, alignment) = any_request(edit rng, usual_lengths)
+      length = if rng.below(3) == 0 { rng.below(12) * zone } else { usual }
+      index = rng.below(live.size)
+      resize_in_both(edit region, edit model, edit live[index], length, alignment)
+    } else if live.is_empty() or is_growing == (rng.below(4) > 0) {
+      (length, alignment) = any_request(edit rng, usual_lengths)
       start = model.allocate(length, alignment) else {
         expect region.allocate(length, alignment) fails :out_of_memory
         continue
@@ -113,9 +178,17 @@ fn compare_places(seed: u64, zone_count: Size, call_count: Int) {
 }
 
 test "short histories place each block as a plain allocator does" (seed: u64, zone_count: u8) {
-  compare_places(seed, zone_count, 200)
+  compare_places(seed, zone_count, 200, resizes: false)
 }
 
 test "long histories place each block as a plain allocator does" {
-  compare_places(u64(each(0..4)), each(40, 400), 6000)
+  compare_places(u64(each(0..4)), each(40, 400), 6000, resizes: false)
+}
+
+test "short histories resize each block as a plain allocator does" (seed: u64, zone_count: u8) {
+  compare_places(seed, zone_count, 200, resizes: true)
+}
+
+test "long histories resize each block as a plain allocator does" {
+  compare_places(u64(each(0..4)), each(12, 400), 3000, resizes: true)
 }
