@@ -27,7 +27,20 @@ inline fn Allocator.take_slot(
   length: Length,
   alignment: Int,
 ) -> Size {
-  proof classes.each_class_is_whole_or_shared(size)
+  proved require @tracks(arena, no_run), is_request(size, length, alignment)
+  claim never panics
+  claim @tracks(arena, no_run)
+  claim if succeeds {
+    arena.has_one_more(old arena, Block { start: result, length, class_size: size })
+      and is_aligned_slot(result, size, alignment)
+  } else {
+    fails :out_of_memory
+      and arena.has_blocks_of(old arena)
+      and arena.has_busy_runs_of(old arena)
+      and not (old arena).has_room(size, alignment)
+  }
+
+  proof every_zone_has_a_small_alignment(arena, size, alignment)
   if classes.is_whole_zones(size) {
     @take_whole_zones(edit arena, size, length, alignment)
   } else {
@@ -56,6 +69,7 @@ fn Allocator.take_whole_zones(
     result % zone_size == 0 and result / zone_size % max(alignment >> zone_bits, 1) == 0
   }
 
+  claim if fails { fails :out_of_memory and arena.has_busy_runs_of(old arena) }
   claim if fails { not (old arena).has_room(size, alignment) } by {
     whole_runs_are_full(old self, old arena, size)
   }
@@ -87,6 +101,7 @@ inline fn Allocator.take_shared_slot(
   }
 
   claim if fails { fails :out_of_memory and not (old arena).has_room(size, 1) }
+  claim if fails { arena.has_busy_runs_of(old arena) }
 
   class = classes.number_of(size)
   if @open_runs.first(class) == no_run { @open_run(edit arena, size) }
@@ -106,6 +121,7 @@ inline fn Allocator.free(edit self, edit arena: Arena, start: Length) {
 
   proof if arena.block_at(start) is some(block) {
     about_a_block(arena, start, block)
+    about_a_start(arena, block)
     about_a_zone(arena, start / zone_size)
     about_a_run(arena, arena.run_of(start / zone_size))
   }
@@ -131,7 +147,9 @@ fn Allocator.open_run(edit self, edit arena: Arena, size: SharedSize) {
     run = @open_runs.first(class_number(size))
     @tracks(arena, run) and arena.has_empty_run(run) and arena.zone(run).slot_size == size
   } else {
-    @tracks(arena, no_run) and not (old arena).has_room(size, 1)
+    @tracks(arena, no_run)
+      and arena.has_busy_runs_of(old arena)
+      and not (old arena).has_room(size, 1)
   }
 
   class = classes.number_of(size)
@@ -157,12 +175,14 @@ fn Allocator.new_run(edit self, edit arena: Arena, size: SharedSize) -> Size {
   claim if succeeds {
     @is_holding(arena, result) and arena.zone(result).slot_size == size
   } else {
-    @tracks(arena, no_run) and not (old arena).has_idle_row(size.ceil_div(zone_size), 1)
+    @tracks(arena, no_run)
+      and arena.has_busy_runs_of(old arena)
+      and not (old arena).has_idle_row(size.ceil_div(zone_size), 1)
   }
 
   fewest = size.ceil_div(zone_size)
   for zone_count in reverse fewest..classes.usual_run_zones(size) + 1 {
-    invariant arena.has_idle_zones_of(old arena)
+    invariant arena.has_busy_runs_of(old arena)
     invariant zone_count > fewest or not (old arena).has_idle_row(fewest, 1)
 
     run = @acquire_zones(edit arena, zone_count, 1) else continue
@@ -178,7 +198,7 @@ fn Allocator.acquire_zones(edit self, edit arena: Arena, count: Size, alignment:
   proved require @tracks(arena, no_run), count > 0
   proved require alignment.is_power_of_two(), alignment <= classes.max_size
   claim never panics
-  claim arena.has_blocks_of(old arena) and arena.has_idle_zones_of(old arena)
+  claim arena.has_blocks_of(old arena) and arena.has_busy_runs_of(old arena)
   claim if result is some(first) {
     @has_acquired(arena, first, first + count) and first % alignment == 0
   } else {
@@ -194,8 +214,16 @@ fn Allocator.acquire_zones(edit self, edit arena: Arena, count: Size, alignment:
 }
 
 fn Allocator.release_spares(edit self, edit arena: Arena) {
+  proved require @tracks(arena, no_run)
+  claim never panics
+  claim @tracks(arena, no_run)
+    and arena.has_blocks_of(old arena)
+    and arena.has_busy_runs_of(old arena)
+  claim every zone: Int { @free_zones.has(zone) == arena.is_idle(zone) }
+
   for class in 0..classes.shared_count {
     invariant @tracks(arena, no_run) and arena.has_blocks_of(old arena)
+    invariant arena.has_busy_runs_of(old arena)
     invariant every earlier in 0..class { @spares[earlier] is none }
 
     if @spares[class].take() is some(run) { @release_run(edit arena, run) }
@@ -208,7 +236,7 @@ fn Allocator.release_run(edit self, edit arena: Arena, run: Size) {
   proved require @is_holding(arena, run)
   claim never panics
   claim @tracks(arena, no_run) and arena.has_blocks_of(old arena)
-  claim every zone: Int { arena.is_idle(zone) == (old arena).is_idle(zone) }
+  claim arena.has_busy_runs_of(old arena)
 
   @free_zones.release(run, arena.end_run(run))
 }

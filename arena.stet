@@ -39,6 +39,8 @@ fn Arena.start_run(edit self, first: Size, zone_count: Size, size: ClassSize) {
   proved require every zone in first..first + zone_count { @run_of(zone) == no_run }
   claim @is_sound() and @has_blocks_of(old self)
   claim @has_started(old self, first, first + zone_count) and @zone(first).slot_size == size
+  claim @record_of(first).live_count == 0 and @record_of(first).first_free == 0
+  claim agree_in(@memory, old @memory, first * zone_size, first * zone_size + size)
   claim never panics
 
   spec before = self
@@ -62,9 +64,12 @@ fn Arena.start_run(edit self, first: Size, zone_count: Size, size: ClassSize) {
 
 // Makes a run's zones unused, and returns how many it had. It leaves their bytes alone.
 fn Arena.end_run(edit self, first: Size) -> Size {
-  proved require @is_sound(), @has_run(first), @record_of(first).live_count == 0
-  claim @is_sound() and @has_blocks_of(old self)
+  proved require @is_sound(), @has_run(first)
+  claim @is_sound() and @has_blocks_outside(old self, first)
+  claim if (old self).record_of(first).live_count == 0 { @has_blocks_of(old self) }
   claim (old self).has_started(self, first, first + result)
+    and first + result == (old self).end_of(first)
+  claim agree_outside(@memory, old @memory, 0, @packed.end)
   claim never panics
 
   spec before = self
@@ -81,6 +86,12 @@ fn Arena.end_run(edit self, first: Size) -> Size {
 }
 
 fn Arena.zone_count_of(self, first: Size) -> Size {
+  proved require @is_sound(), @has_run(first)
+  claim first + result == @end_of(first)
+  claim never panics
+
+  proof about_a_run(self, first)
+  proof about_a_zone(self, @end_of(first))
   run_start = @zones[first].run_start
   @zones[first..].find_where(zone => zone.run_start != run_start) else (@zones.size - first)
 }
@@ -91,7 +102,9 @@ inline fn Arena.take_slot(edit self, first: Size, length: Length) -> Size {
   proved require length <= @zone(first).slot_size <= length + zone_size
   claim @is_sound() and @has_recounted(old self, first, 1)
   claim @has_one_more(old self, Block { start: result, length, class_size: @zone(first).slot_size })
+  claim (old self).record_of(first).first_free > 0 or result == first * zone_size
   claim @record_of(first).slot_count > 1 or result == first * zone_size
+  claim agree_outside(@memory, old @memory, @zone(first).entries_at, @zone(first).row_end())
   claim never panics
 
   spec before = self
@@ -123,6 +136,7 @@ inline fn Arena.free_slot(edit self, first: Size, start: Length) {
   spec slot = @zone(first).slot_with(start)
   proof {
     about_a_block(self, start, block)
+    about_a_start(self, block)
     about_a_zone(self, start / zone_size)
     about_a_run(self, first)
   }
@@ -134,16 +148,53 @@ inline fn Arena.free_slot(edit self, first: Size, start: Length) {
   proof one_slot_is_one_block(before, self, first, slot, block)
 }
 
-// Gives the block that starts here another length that its slot holds.
-fn Arena.set_length(edit self, start: Length, length: Length) {
-  zone = @zones[start >> zone_bits]
-  zone.set_entry(edit @memory, u16(zone.slot_of(start)), zone.entry_for(length))
+// Gives a block another length that its slot holds.
+fn Arena.set_length(edit self, block: Block, length: Length) {
+  spec first = (old self).run_of(block.start / zone_size)
+  proved require @is_sound(), @has_block(block), length <= block.class_size <= length + zone_size
+  claim @is_sound() and @has_recounted(old self, first, 0)
+  claim @has_resized(old self, block, Block { ..block, length })
+  claim never panics
+
+  spec before = self
+  proof {
+    about_a_block(self, block.start, block)
+    about_a_start(self, block)
+    about_a_run(self, first)
+  }
+
+  zone = @zones[block.start >> zone_bits]
+  run = zone.run_start >> zone_bits
+  spec resized = @model_of(run).resizing(zone.slot_with(block.start), zone.slot_size + 1 - length)
+  @runs[run].set_length(zone, edit @memory, block.start, length, proof_only(@model_of(run)))
+  @models = proof_only(@models.with_item_at(run, resized))
+  proof changing_one_run(self, before, run)
+  proof one_entry_is_one_length(self, before, block, length)
 }
 
-// Moves the end of a run of whole zones, and gives its block a length in its new last zone.
-fn Arena.resize_run(edit self, first: Size, size: ClassSize, length: Length) {
-  old_end = first + (@zones[first].slot_size >> zone_bits)
-  end = first + (size >> zone_bits)
+// Gives a block of whole zones another number of them, by moving its run's end.
+fn Arena.resize_run(edit self, block: Block, size: ClassSize, length: Length) {
+  spec run = block.start / zone_size
+  spec run_end = (block.start + size) / zone_size
+  proved require @is_sound(), @has_block(block), block.class_size % zone_size == 0
+  proved require size % zone_size == 0, length <= size <= length + zone_size, run_end <= @zones.size
+  proved require every zone in (block.start + block.class_size) / zone_size..run_end {
+    @run_of(zone) == no_run
+  }
+
+  claim @is_sound() and @has_moved_end(old self, run, run_end) and @zone(run).slot_size == size
+  claim @has_resized(old self, block, Block { start: block.start, length, class_size: size })
+  claim never panics
+
+  spec before = self
+  proof {
+    about_a_block(self, block.start, block)
+    about_a_start(self, block)
+    about_a_run(self, run)
+  }
+
+  first = block.start >> zone_bits
+  (old_end, end) = (first + (block.class_size >> zone_bits), first + (size >> zone_bits))
   zone = Zone { ..@zones[first], slot_size: size }
   @zones[first] = zone
   if end > old_end {
@@ -153,6 +204,19 @@ fn Arena.resize_run(edit self, first: Size, size: ClassSize, length: Length) {
   }
 
   zone.set_entry(edit @memory, 0, zone.entry_for(length))
+  @models = proof_only(
+    @models.with_item_at(first, RunModel { end, entries: [size + 1 - length], freed: [] })
+  )
+  proof a_whole_run_stays_sound(
+    before.zone(first),
+    @record_of(first),
+    before.model_of(first),
+    before.memory,
+    size,
+    length,
+    @memory,
+  )
+  proof moving_an_end(self, before, block, Block { start: block.start, length, class_size: size })
 }
 
 // Moves a run's only block to a new run, which may overlap the old one, and returns its new start.
@@ -164,12 +228,45 @@ fn Arena.replace_run(
   size: ClassSize,
   length: Length,
 ) -> Size {
+  spec end = first + size.ceil_div(zone_size)
+  proved require @is_sound(), @has_block(block), run == @run_of(block.start / zone_size)
+  proved require @record_of(run).live_count == 1,
+    is_run_class(size),
+    length <= size <= length + zone_size
+  proved require @can_use(first), @can_use(end - 1)
+  proved require every zone in first..end { @run_of(zone) == no_run or @run_of(zone) == run }
+  claim @is_sound()
+    and @has_replaced_run(old self, run, first, end)
+    and @zone(first).slot_size == size
+  claim result == first * zone_size
+  claim @has_resized(old self, block, Block { start: result, length, class_size: size })
+  claim never panics
+
+  spec before = self
+  spec kept = min(block.length, length)
+  proof about_a_block(self, block.start, block)
+  proof about_a_run(self, run)
+  proof a_shortest_run(size)
+
   // The order matters. Reaching new zones may drop the bytes that aren't in a run, and a new run's
   // entries may lie where the block was.
   zone_count = size.ceil_div(zone_size)
   @reach(first + zone_count, used_size: length)
+  spec reached = self
+  proof a_lone_block(self, run, block)
   _ = @end_run(run)
+  spec ended = self
+  prove before.has_one_more(ended, block) by { ending_a_lone_block(ended, reached, run, block) }
+  prove is_copied(@memory, block.start, before.memory, block.start, kept)
   rows.move(edit @memory, first * zone_size, block.start, min(block.length, length))
+  proof writing_in_unused_zones(self, ended, first * zone_size, kept)
+  prove is_copied(@memory, first * zone_size, before.memory, block.start, kept)
   @start_run(first, zone_count, size)
-  @take_slot(first, length)
+  proof about_a_run(self, first)
+  prove is_copied(@memory, first * zone_size, before.memory, block.start, kept)
+  start = @take_slot(first, length)
+  spec moved = Block { start, length, class_size: size }
+  prove @has_one_more(ended, moved)
+  prove is_copied(@memory, start, before.memory, block.start, kept)
+  start
 }

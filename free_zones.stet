@@ -31,6 +31,11 @@ pub spec fn FreeZones.has_row(self, first: Int, end: Int) -> Bool {
   every zone in first..end { @has(zone) }
 }
 
+// Whether they would be, if those in freed..freed_end were free too.
+pub spec fn FreeZones.has_row_with(self, first: Int, end: Int, freed: Int, freed_end: Int) -> Bool {
+  every zone in first..end { @has(zone) or freed <= zone < freed_end }
+}
+
 // At first, the zones in first..end are free.
 pub fn FreeZones.new(first: Size, end: Size) -> FreeZones {
   require first <= end
@@ -77,8 +82,19 @@ pub fn FreeZones.acquire(edit self, count: Size, alignment: Int) -> Size? {
 
 // Takes this very row if all of it is free, and returns whether it did.
 pub fn FreeZones.acquire_at(edit self, first: Size, count: Size) -> Bool {
+  proved require count > 0
+  claim never panics
+  claim result == (old self).has_row(first, first + count)
+  claim every zone: Int {
+    @has(zone) == ((old self).has(zone) and not (result and first <= zone < first + count))
+  }
+
+  prove if @has_row(first, first + count) { @has(first + count - 1) }
   if first + count > @leaf_count { return false }
   for zone in first..first + count {
+    invariant @has_row(first, zone)
+
+    prove @has(zone) == (@nodes[@leaf_count + zone] != leaf(false))
     if @nodes[@leaf_count + zone] == leaf(false) { return false }
   }
 
@@ -95,6 +111,29 @@ pub fn FreeZones.exchange(
   count: Size,
   alignment: Int,
 ) -> Size? {
+  spec old_end = old_first + old_count
+  proved require count > 0, alignment.is_power_of_two(), alignment <= 1 << 48
+  proved require old_end <= @leaf_count, every zone in old_first..old_end { not @has(zone) }
+  claim never panics
+  claim if result is some(first) {
+    first % alignment == 0
+      and (old self).has_row_with(first, first + count, old_first, old_end)
+      and every zone: Int {
+        @has(zone)
+          == (((old self).has(zone) or old_first <= zone < old_end)
+            and not first <= zone < first + count)
+      }
+  } else {
+    every zone: Int { @has(zone) == (old self).has(zone) }
+  }
+
+  claim every other: Size {
+    if other % alignment == 0
+        and (old self).has_row_with(other, other + count, old_first, old_end) {
+      result is not none
+    }
+  }
+
   @release(old_first, old_count)
   first = @acquire(count, alignment)
   if first is none { @mark(old_first, old_count, is_free: false) }

@@ -14,6 +14,7 @@ part proofs/blocks
 part proofs/layout
 part proofs/other_runs
 part proofs/packed_rows
+part proofs/resize
 part proofs/room
 part proofs/run
 
@@ -151,6 +152,7 @@ pub simd fn Region.allocate(edit self, length: Int, alignment: Int = 1) -> Size 
 
   @check_request(length, alignment)
   size = classes.class_for(length, alignment)
+  proof classes.each_class_is_whole_or_shared(size)
   proof if @is_empty() { an_empty_arena_has_room(@arena, size) }
   proof every_zone_has_a_small_alignment(@arena, size, alignment)
   start = @allocator.take_slot(edit @arena, size, length, alignment)

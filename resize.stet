@@ -5,20 +5,120 @@ part of lowfat
 // Gives the block that starts here a new length, and returns its start, which may have changed. It
 // keeps the bytes that still fit, and any more are zeros. Its earlier alignment isn't remembered.
 pub fn Region.resize(edit self, start: Int, length: Int, alignment: Int = 1) -> Size fails Refusal {
+  // The block's offsets now resolve to it, and it has the bytes that still fit. Its other old
+  // offsets resolve to nothing, and all the other blocks keep their bounds and bytes.
+  claim if succeeds {
+    (old self).bounds(start) is some(was)
+      and was.start == start
+      and @has_resized(old self, was, Block {
+        start: result,
+        length,
+        class_size: classes.class_for(length, alignment),
+      })
+  } else {
+    every at: Int { @has_kept(old self, at) }
+  }
+
+  // Every added byte is zero.
+  claim if succeeds {
+    (old self).bounds(start) is some(was)
+      and every at in result + was.length..result + length { @arena.memory[at] == 0 }
+  }
+
+  claim if succeeds {
+    @bounds(result) is some(block) and classes.is_smallest(block.class_size, length, alignment)
+  }
+
+  claim if succeeds { result > 0 and result % 16 == 0 and result % alignment == 0 }
+
+  // A refusal names a true fault.
+  spec is_start = (old self).bounds(start)?.start == start
+  spec is_valid = length >= 0 and alignment.is_power_of_two()
+  claim if not is_start {
+    if (old self).bounds(start) is none {
+      fails :no_block(start)
+    } else {
+      fails :not_a_start(start)
+    }
+  }
+
+  claim if is_start and not is_valid {
+    (length < 0 and fails :negative_length(length))
+      or (not alignment.is_power_of_two() and fails :bad_alignment(alignment))
+  }
+
+  // Otherwise it's only refused if there would be no room, even with the block gone.
+  claim if is_start and is_valid and fails {
+    fails :out_of_memory
+      and (length > @capacity()
+        or not (old @arena).has_room_without(
+          start,
+          classes.class_for(length, alignment),
+          alignment,
+        ))
+  }
+
+  claim if is_start and is_valid and length <= @capacity() and start % alignment == 0 {
+    if (old self).bounds(start) is some(was)
+        and (old @arena).can_stay(was, classes.class_for(length, alignment)) {
+      succeeds and result == start
+    }
+  }
+
+  claim never panics
+  claim terminates
+
   block = @block_starting_at(start)
   @check_request(length, alignment)
   size = classes.class_for(length, alignment)
+  proof classes.each_class_is_whole_or_shared(size)
 
   is_aligned = start & (alignment - 1) == 0
   new_start = if is_aligned and @allocator.resize_in_place(edit @arena, block, size, length) {
     start
   } else {
+    proof about_a_block(old @arena, start, block)
+    proof the_same_rows(@arena, old @arena, start, size, alignment)
     @allocator.move_block(edit @arena, block, size, length, alignment)
   }
 
+  spec resized = Block { start: new_start, length, class_size: size }
+  proof about_a_block(@arena, new_start, resized)
+  proof a_start_is_aligned(@arena, resized)
+  proof if is_aligned_slot(new_start, size, alignment) {
+    a_block_is_aligned(@arena, resized, alignment)
+  }
+
+  spec placed = @arena
   kept = min(block.length, length)
   rows.fill(edit @arena.memory[new_start + kept..new_start + length], 0)
+  proof if kept < length {
+    writing_in_a_block(@allocator, @arena, placed, new_start + kept, length - kept)
+  }
+
+  prove @arena.has_resized(old @arena, block, resized)
   new_start
+}
+
+// Whether this region has the other's blocks, except that one has become another with its bytes.
+spec fn Region.has_resized(self, before: Region, was: Block, block: Block) -> Bool {
+  is_copied(
+    @arena.memory,
+    block.start,
+    before.arena.memory,
+    was.start,
+    min(was.length, block.length),
+  )
+    and every at: Int {
+      if block.start <= at < block.start + block.class_size {
+        (before.bounds(at) is none or before.bounds(at) == was)
+          and if block.has(at) { @bounds(at) == block } else { @bounds(at) is none }
+      } else if was.has(at) {
+        @bounds(at) is none
+      } else {
+        @has_kept(before, at)
+      }
+    }
 }
 
 // Returns whether the block could be resized where it is. Any bytes that it gains aren't cleared.
@@ -29,8 +129,23 @@ fn Allocator.resize_in_place(
   size: ClassSize,
   length: Length,
 ) -> Bool {
+  proved require @tracks(arena, no_run),
+    arena.has_block(block),
+    length <= size <= length + zone_size
+  claim never panics
+  claim @tracks(arena, no_run) and result == (old arena).can_stay(block, size)
+  claim if result {
+    arena.has_resized(old arena, block, Block { start: block.start, length, class_size: size })
+  } else {
+    arena.has_blocks_of(old arena)
+      and arena.has_busy_runs_of(old arena)
+      and (arena.has_free_slot(size) or not (old arena).has_free_slot(size))
+  }
+
+  proof about_a_block(arena, block.start, block)
+  proof about_a_start(arena, block)
   if size == block.class_size {
-    arena.set_length(block.start, length)
+    arena.set_length(block, length)
     return true
   }
 
@@ -38,6 +153,7 @@ fn Allocator.resize_in_place(
     return false
   }
 
+  proof whole_runs_are_full(self, arena, size)
   run = block.start >> zone_bits
   (old_end, end) = (run + (block.class_size >> zone_bits), run + (size >> zone_bits))
   if end < old_end {
@@ -48,7 +164,9 @@ fn Allocator.resize_in_place(
     arena.reach(end, used_size: length)
   }
 
-  arena.resize_run(run, size, length)
+  proof about_a_start(arena, block)
+  proof about_a_run(arena, run)
+  arena.resize_run(block, size, length)
   true
 }
 
@@ -61,12 +179,36 @@ fn Allocator.move_block(
   length: Length,
   alignment: Int,
 ) -> Size {
+  proved require @tracks(arena, no_run), arena.has_block(block), is_request(size, length, alignment)
+  claim never panics
+  claim @tracks(arena, no_run)
+  claim if succeeds {
+    arena.has_resized(old arena, block, Block { start: result, length, class_size: size })
+      and is_aligned_slot(result, size, alignment)
+  } else {
+    fails :out_of_memory
+      and arena.has_blocks_of(old arena)
+      and not (old arena).has_room_without(block.start, size, alignment)
+  }
+
   start = @take_slot(edit arena, size, length, alignment) catch _ {
+    proof about_a_block(old arena, block.start, block)
+    proof the_same_rows(arena, old arena, block.start, size, alignment)
     return @move_over_own_run(edit arena, block, size, length, alignment)
   }
 
+  spec (moved, kept) = (Block { start, length, class_size: size }, min(block.length, length))
+  proof about_a_block(old arena, block.start, block)
+  proof about_a_block(arena, block.start, block)
+  proof about_a_block(arena, start, moved)
+  spec placed = arena
   rows.move(edit arena.memory, start, block.start, min(block.length, length))
+  proof writing_in_a_block(self, arena, placed, start, kept)
+  prove is_copied(arena.memory, start, (old arena).memory, block.start, kept)
+  prove arena.has_one_more(old arena, moved)
+  spec both = arena
   @free(edit arena, block.start)
+  proof adding_and_removing(arena, both, old arena, block, moved)
   start
 }
 
@@ -80,7 +222,25 @@ fn Allocator.move_over_own_run(
   length: Length,
   alignment: Int,
 ) -> Size {
+  proved require @tracks(arena, no_run), arena.has_block(block), is_request(size, length, alignment)
+  proved require not arena.has_idle_row(size.ceil_div(zone_size), max(alignment >> zone_bits, 1))
+  claim never panics
+  claim @tracks(arena, no_run)
+  claim if succeeds {
+    arena.has_resized(old arena, block, Block { start: result, length, class_size: size })
+      and is_aligned_slot(result, size, alignment)
+  } else {
+    fails :out_of_memory
+      and arena.has_blocks_of(old arena)
+      and not (old arena).has_row_without(block.start, size, alignment)
+  }
+
   @release_spares(edit arena)
+  proof about_a_block(arena, block.start, block)
+  proof about_a_start(arena, block)
+  proof about_a_run(arena, arena.run_of(block.start / zone_size))
+  proof a_run_has_just_its_zones(arena, arena.run_of(block.start / zone_size))
+  proof the_same_rows(arena, old arena, block.start, size, alignment)
   run = arena.zones[block.start >> zone_bits].run_start >> zone_bits
   if arena.runs[run].live_count > 1 { fail Refusal.out_of_memory }
 
@@ -93,6 +253,7 @@ fn Allocator.move_over_own_run(
 
   if not arena.runs[run].is_full() { @open_runs.remove(classes.number_of(block.class_size), run) }
   start = arena.replace_run(block, run, first, size, length)
+  proof about_a_run(arena, first)
   if not arena.runs[first].is_full() { @open_runs.add(classes.number_of(size), first) }
   start
 }

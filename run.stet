@@ -82,3 +82,30 @@ inline fn Run.free_slot(
   prove zone.is_chained(self, _model.freeing(number).freed, memory)
   proof unfold zone.is_sound(self, _model.freeing(number), memory)
 }
+
+// Gives the block that starts here another length. The run's record needn't change.
+inline fn Run.set_length(
+  self,
+  zone: Zone,
+  edit memory: [u8],
+  start: Length,
+  length: Length,
+  _model: ProofOnly<RunModel>,
+) {
+  spec number = zone.slot_with(start)
+  spec resized = _model.resizing(number, zone.slot_size + 1 - length)
+  proved require zone.is_sound(self, _model, memory),
+    zone.run_start <= start < _model.end * zone_size
+  proved require _model.entry(number) != free_entry, length <= zone.slot_size <= length + zone_size
+  proved require zone.row_end() <= memory.size
+  claim zone.is_sound(self, resized, memory)
+    and agree_outside(memory, old memory, zone.entries_at, zone.row_end())
+  claim never panics
+
+  proof unfold zone.is_sound(self, _model, memory)
+  proof slot_of_divides(zone, _model.end * zone_size, start)
+  zone.set_entry(edit memory, u16(zone.slot_of(start)), zone.entry_for(length))
+  prove resized.agrees_with(self, zone.slot_size)
+  prove zone.is_chained(self, resized.freed, memory)
+  proof unfold zone.is_sound(self, resized, memory)
+}

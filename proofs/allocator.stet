@@ -14,6 +14,14 @@ spec fn class_number(size: ClassSize) -> Int {
   if classes.is_shared(size) { classes.number_of(size) } else { unlisted }
 }
 
+// Whether a block of this length and alignment may go in this class.
+spec fn is_request(size: ClassSize, length: Int, alignment: Int) -> Bool {
+  is_run_class(size)
+    and 0 <= length <= size <= length + zone_size
+    and alignment.is_power_of_two()
+    and (size % zone_size == 0 or (alignment < zone_size and size & (alignment - 1) == 0))
+}
+
 // Whether this zone is in the region, and past its side table.
 spec fn Arena.can_use(self, zone: Int) -> Bool {
   @packed.end <= zone * zone_size and zone < @growth.limit

@@ -47,12 +47,18 @@ spec fn Arena.has_its_tables(self) -> Bool {
     and @reserved.size == 0
 }
 
+// A copy's slot_size may be out of date, in a run of whole zones.
+spec fn Zone.is_copy_of(self, first: Zone) -> Bool {
+  self == Zone { ..first, slot_size: @slot_size }
+    and (@slot_size == first.slot_size or first.slot_size % zone_size == 0)
+}
+
 // A zone is unused, or has a copy of its run's record.
 spec fn Arena.is_mapped(self, zone: Int) -> Bool {
   opaque
   run = @run_of(zone)
   @zone(zone) == unused_zone
-    or (@has_run(run) and run <= zone < @end_of(run) and @zone(zone) == @zone(run))
+    or (@has_run(run) and run <= zone < @end_of(run) and @zone(zone).is_copy_of(@zone(run)))
 }
 
 // A run has its zones, and its row is packed, at home or after its slots.
@@ -62,7 +68,7 @@ spec fn Arena.is_placed(self, run: Int) -> Bool {
   zone.run_start == run * zone_size
     and @packed.end <= zone.run_start
     and run < @end_of(run) <= @zones.size
-    and (every other in run..@end_of(run) { @zone(other) == zone })
+    and (every other in run..@end_of(run) { @zone(other).is_copy_of(zone) })
     and if @packed.start <= zone.entries_at < @packed.end {
       zone.row_end() <= @packed.end
         and classes.is_shared(zone.slot_size)
@@ -96,7 +102,7 @@ proof fn about_a_run(arena: Arena, run: Int) {
   claim arena.is_placed(run) and arena.is_sound_run(run, arena.memory)
   claim arena.packed.end <= arena.zone(run).run_start == run * zone_size
   claim 0 < run < arena.end_of(run) <= arena.zones.size
-  claim every zone in run..arena.end_of(run) { arena.zone(zone) == arena.zone(run) }
+  claim every zone in run..arena.end_of(run) { arena.zone(zone).is_copy_of(arena.zone(run)) }
 }
 
 proof fn about_a_zone(arena: Arena, zone: Int) {
@@ -106,7 +112,9 @@ proof fn about_a_zone(arena: Arena, zone: Int) {
   claim if run == no_run {
     arena.zone(zone) == unused_zone
   } else {
-    arena.has_run(run) and run <= zone < arena.end_of(run) and arena.zone(zone) == arena.zone(run)
+    arena.has_run(run)
+      and run <= zone < arena.end_of(run)
+      and arena.zone(zone).is_copy_of(arena.zone(run))
   }
 }
 

@@ -50,6 +50,34 @@ proof fn about_a_block(arena: Arena, at: Int, block: Block) {
   a_block_is_in_its_run(zone, arena.record_of(run), arena.model_of(run), arena.memory, at, block)
 }
 
+// A block that starts here has its run's own record in its first zone, or an exact copy of it.
+proof fn about_a_start(arena: Arena, block: Block) {
+  require arena.is_sound(), arena.block_at(block.start) == block
+
+  spec run = arena.run_of(block.start / zone_size)
+  claim arena.zone(block.start / zone_size) == arena.zone(run)
+  claim if block.class_size % zone_size == 0 {
+    block.start == run * zone_size
+      and block.start + block.class_size == arena.end_of(run) * zone_size
+      and arena.record_of(run).live_count == 1
+      and arena.record_of(run).slot_count == 1
+  }
+
+  about_a_block(arena, block.start, block)
+  about_a_run(arena, run)
+  about_a_zone(arena, block.start / zone_size)
+  a_block_is_in_its_run(
+    arena.zone(run),
+    arena.record_of(run),
+    arena.model_of(run),
+    arena.memory,
+    block.start,
+    block,
+  )
+  unfold arena.zone(run).slot_start(0)
+  unfold arena.zone(run).slot_start(1)
+}
+
 // A block has no byte of any run's row.
 proof fn a_block_is_apart(arena: Arena, run: Int, at: Int) {
   require arena.is_sound(), arena.has_run(run), arena.block_at(at) is not none
@@ -102,15 +130,19 @@ proof fn one_slot_is_one_block(live: Arena, free: Arena, run: Int, slot: Int, bl
 }
 
 // A block of whole zones is aligned by the choice of its zone, and any other by its slot's size.
+spec fn is_aligned_slot(start: Int, size: ClassSize, alignment: Int) -> Bool {
+  alignment.is_power_of_two()
+    and if size % zone_size == 0 {
+      start % zone_size == 0 and start / zone_size % max(alignment >> zone_bits, 1) == 0
+    } else {
+      size & (alignment - 1) == 0
+    }
+}
+
 proof fn a_block_is_aligned(arena: Arena, block: Block, alignment: Int) {
   spec (start, size) = (block.start, block.class_size)
 
-  require arena.is_sound(), arena.block_at(start) == block, alignment.is_power_of_two()
-  require if size % zone_size == 0 {
-    start % zone_size == 0 and start / zone_size % max(alignment >> zone_bits, 1) == 0
-  } else {
-    size & (alignment - 1) == 0
-  }
+  require arena.is_sound(), arena.block_at(start) == block, is_aligned_slot(start, size, alignment)
 
   claim start % 16 == 0 and start % alignment == 0
 
@@ -129,14 +161,16 @@ proof fn a_block_is_aligned(arena: Arena, block: Block, alignment: Int) {
 proof fn looking_up(arena: Arena, at: Int) {
   require arena.is_sound()
 
-  spec zone = arena.zone(at / zone_size)
+  spec zone = arena.zone(arena.run_of(at / zone_size))
   spec slot = zone.slot_of(at)
   spec place = zone.entries_at + slot * zone.entry_size
   spec entry = Int(arena.memory.load_le16(place) & zone.entry_mask)
   spec start = zone.run_start + slot * zone.slot_size
   spec block = Block { start, length: zone.slot_size + 1 - entry, class_size: zone.slot_size }
   claim if 0 <= at < arena.memory.size {
-    0 <= slot <= 0xffff
+    arena.zone(at / zone_size).is_copy_of(zone)
+      and zone.run_start < arena.memory.size
+      and 0 <= slot <= 0xffff
       and 0 <= place <= arena.memory.size - 2
       and 0 <= start <= at
       and if entry != free_entry and block.has(at) {
@@ -150,6 +184,7 @@ proof fn looking_up(arena: Arena, at: Int) {
 
   run = arena.run_of(at / zone_size)
   about_a_zone(arena, at / zone_size)
+  about_a_zone(arena, 0)
   if at >= 0 and run != no_run {
     about_a_run(arena, run)
     slot_of_divides(zone, arena.end_of(run) * zone_size, at)

@@ -48,22 +48,32 @@ proof fn no_block_is_in_an_idle_zone(arena: Arena, at: Int) {
   claim arena.block_at(at) is none
 }
 
-// An empty run has come or gone. If it's no_run, the arena has only grown.
-proof fn changing_an_empty_run(now: Arena, before: Arena, run: Int) {
-  require before.is_sound(), now.keeps_other_runs(before, run), now.packed.is_sound(now.memory)
-  require if before.has_run(run) { before.record_of(run).live_count == 0 }
-  require if now.has_run(run) {
-    now.is_placed(run) and now.is_sound_run(run, now.memory) and now.record_of(run).live_count == 0
-  }
+// Whether this run has come, gone or changed its length, and the others are as they were. If it's
+// no_run, the arena has only grown, or changed its unused zones' bytes.
+spec fn Arena.has_recut(self, before: Arena, run: Int) -> Bool {
+  @keeps_other_runs(before, run)
+    and @packed.is_sound(@memory)
+    and (not @has_run(run) or (@is_placed(run) and @is_sound_run(run, @memory)))
+    and every zone in 0..@zones.size {
+      if before.run_of(zone) == no_run or before.run_of(zone) == run {
+        @zone(zone) == unused_zone
+          or (@has_run(run) and run <= zone < @end_of(run) and @zone(zone).is_copy_of(@zone(run)))
+      }
+    }
+}
 
-  require every zone in 0..now.zones.size {
-    if before.run_of(zone) == no_run or before.run_of(zone) == run {
-      now.zone(zone) == unused_zone
-        or (now.has_run(run) and run <= zone < now.end_of(run) and now.zone(zone) == now.zone(run))
+// Whether each offset is as it was, unless this run has it or had it.
+spec fn Arena.has_blocks_outside(self, before: Arena, run: Int) -> Bool {
+  every at: Int {
+    if @run_of(at / zone_size) != run and before.run_of(at / zone_size) != run {
+      @has_kept(before, at)
     }
   }
+}
 
-  claim now.is_sound() and now.has_blocks_of(before)
+proof fn recutting_a_run(now: Arena, before: Arena, run: Int) {
+  require before.is_sound(), now.has_recut(before, run)
+  claim now.is_sound() and now.has_blocks_outside(before, run)
 
   prove every zone in 0..now.zones.size { now.is_mapped(zone) }
 
@@ -76,19 +86,40 @@ proof fn changing_an_empty_run(now: Arena, before: Arena, run: Int) {
   }
 
   prove now.is_sound()
-  prove every at: Int { now.has_kept(before, at) } by {
+  prove every at: Int {
+    if now.run_of(at / zone_size) != run and before.run_of(at / zone_size) != run {
+      now.has_kept(before, at)
+    }
+  } by {
     owner = before.run_of(at / zone_size)
-    if at < 0 or owner == no_run or owner == run { no_block_is_in_an_idle_zone(before, at) }
+    about_a_zone(before, at / zone_size)
+    if at >= 0 and owner != no_run { another_run_stays(now, before, run, owner) }
   }
 }
 
-// Whether this arena has an empty run in first..end, where the other has none, and the same runs
+proof fn changing_an_empty_run(now: Arena, before: Arena, run: Int) {
+  require before.is_sound(), now.has_recut(before, run)
+  require if before.has_run(run) { before.record_of(run).live_count == 0 }
+  require if now.has_run(run) { now.record_of(run).live_count == 0 }
+  claim now.is_sound() and now.has_blocks_of(before)
+
+  recutting_a_run(now, before, run)
+  prove every at: Int { now.has_kept(before, at) } by {
+    about_a_zone(before, at / zone_size)
+    about_a_zone(now, at / zone_size)
+    if now.run_of(at / zone_size) == run or before.run_of(at / zone_size) == run {
+      no_block_is_in_an_idle_zone(before, at)
+      no_block_is_in_an_idle_zone(now, at)
+    }
+  }
+}
+
+// Whether this arena has a run in first..end, where the other has none, and the same runs
 // elsewhere.
 spec fn Arena.has_started(self, other: Arena, first: Int, end: Int) -> Bool {
   @growth.limit == other.growth.limit
     and 0 < first < end <= @zones.size
     and @packed.end <= first * zone_size
-    and @record_of(first).live_count == 0
     and every zone: Int {
       if first <= zone < end {
         @run_of(zone) == first and other.run_of(zone) == no_run
@@ -141,16 +172,18 @@ proof fn starting_a_run(now: Arena, before: Arena, run: Int) {
 }
 
 proof fn ending_a_run(now: Arena, before: Arena, run: Int) {
-  require before.is_sound(), before.has_run(run), before.record_of(run).live_count == 0
+  require before.is_sound(), before.has_run(run)
   require before.differs_only_by_run(now, run), now.packed.is_sound(now.memory)
   require every zone in run..before.end_of(run) { now.zone(zone) == unused_zone }
   claim now.is_sound()
-    and now.has_blocks_of(before)
+    and now.has_blocks_outside(before, run)
     and before.has_started(now, run, before.end_of(run))
+  claim if before.record_of(run).live_count == 0 { now.has_blocks_of(before) }
 
   about_a_run(before, run)
 
-  changing_an_empty_run(now, before, run)
+  recutting_a_run(now, before, run)
+  if before.record_of(run).live_count == 0 { changing_an_empty_run(now, before, run) }
 }
 
 spec fn Arena.is_in_use(self, at: Int) -> Bool {

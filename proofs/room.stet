@@ -8,8 +8,18 @@ spec fn Arena.is_idle(self, zone: Int) -> Bool {
   @can_use(zone) and (@run_of(zone) == no_run or @record_of(@run_of(zone)).live_count == 0)
 }
 
-spec fn Arena.has_idle_zones_of(self, before: Arena) -> Bool {
-  every zone: Int { @is_idle(zone) == before.is_idle(zone) }
+// The number of live blocks in the run that has this zone.
+spec fn Arena.live_count_at(self, zone: Int) -> Int {
+  if @run_of(zone) == no_run { 0 } else { @record_of(@run_of(zone)).live_count }
+}
+
+// Whether only empty runs have come or gone.
+spec fn Arena.has_busy_runs_of(self, before: Arena) -> Bool {
+  every zone: Int {
+    @is_idle(zone) == before.is_idle(zone)
+      and @live_count_at(zone) == before.live_count_at(zone)
+      and (@live_count_at(zone) == 0 or @run_of(zone) == before.run_of(zone))
+  }
 }
 
 // Both the count and the alignment are in zones.
@@ -73,5 +83,52 @@ proof fn an_empty_arena_has_room(arena: Arena, size: ClassSize) {
   prove every zone in first..arena.growth.limit { arena.is_idle(zone) } by {
     run = arena.run_of(zone)
     if run != no_run and arena.record_of(run).live_count > 0 { a_busy_run_has_a_block(arena, run) }
+  }
+}
+
+// Whether a block that has its alignment can keep its start in this class.
+spec fn Arena.can_stay(self, block: Block, size: Int) -> Bool {
+  size == block.class_size
+    or (size % zone_size == 0
+      and block.class_size % zone_size == 0
+      and every zone in (block.start + block.class_size) / zone_size
+          ..(block.start + size) / zone_size {
+            @is_idle(zone)
+          })
+}
+
+// Whether this zone would be idle, if the block that starts here were freed.
+spec fn Arena.is_idle_without(self, start: Int, zone: Int) -> Bool {
+  @is_idle(zone) or (@run_of(zone) == @run_of(start / zone_size) and @live_count_at(zone) == 1)
+}
+
+spec fn Arena.has_row_without(self, start: Int, size: Int, alignment: Int) -> Bool {
+  any first: Size {
+    first % max(alignment >> zone_bits, 1) == 0
+      and every zone in first..first + size.ceil_div(zone_size) { @is_idle_without(start, zone) }
+  }
+}
+
+// Whether there would be room, if the block that starts here were freed. That leaves out its own
+// slot in a shared class, where it can always stay.
+spec fn Arena.has_room_without(self, start: Int, size: Int, alignment: Int) -> Bool {
+  opaque
+  @has_free_slot(size) or @has_row_without(start, size, alignment)
+}
+
+// Giving up empty runs doesn't change which rows there are.
+proof fn the_same_rows(now: Arena, before: Arena, start: Int, size: Int, alignment: Int) {
+  spec (count, step) = (size.ceil_div(zone_size), max(alignment >> zone_bits, 1))
+
+  require now.has_busy_runs_of(before), before.live_count_at(start / zone_size) > 0
+
+  claim if before.has_row_without(start, size, alignment) {
+    now.has_row_without(start, size, alignment)
+  }
+
+  claim if now.has_idle_row(count, step) { before.has_idle_row(count, step) }
+
+  prove every zone: Int {
+    now.is_idle_without(start, zone) == before.is_idle_without(start, zone)
   }
 }

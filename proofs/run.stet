@@ -28,6 +28,10 @@ spec fn RunModel.freeing(self, slot: Int) -> RunModel {
   RunModel { end: @end, entries: @with_entry(slot, free_entry), freed: @freed + [slot] }
 }
 
+spec fn RunModel.resizing(self, slot: Int, entry: Int) -> RunModel {
+  RunModel { end: @end, entries: @with_entry(slot, entry), freed: @freed }
+}
+
 // Each slot is live, freed or unused. Those past the run's last count as unused, so their entries
 // stay 0.
 spec fn RunModel.agrees_with(self, run: Run, size: ClassSize) -> Bool {
