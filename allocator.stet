@@ -30,14 +30,12 @@ inline fn Allocator.take_slot(
   proved require @tracks(arena, no_run), is_request(size, length, alignment)
   claim never panics
   claim @tracks(arena, no_run)
+  claim succeeds == (old arena).has_room(size, alignment)
   claim if succeeds {
     arena.has_one_more(old arena, Block { start: result, length, class_size: size })
       and is_aligned_slot(result, size, alignment)
   } else {
-    fails :out_of_memory
-      and arena.has_blocks_of(old arena)
-      and arena.has_busy_runs_of(old arena)
-      and not (old arena).has_room(size, alignment)
+    fails :out_of_memory and arena.has_blocks_of(old arena) and arena.has_busy_runs_of(old arena)
   }
 
   proof every_zone_has_a_small_alignment(arena, size, alignment)
@@ -70,6 +68,7 @@ fn Allocator.take_whole_zones(
   }
 
   claim if fails { fails :out_of_memory and arena.has_busy_runs_of(old arena) }
+  claim if succeeds { (old arena).has_room(size, alignment) }
   claim if fails { not (old arena).has_room(size, alignment) } by {
     whole_runs_are_full(old self, old arena, size)
   }
@@ -77,6 +76,7 @@ fn Allocator.take_whole_zones(
   zone_count = size >> zone_bits
   first = @acquire_zones(edit arena, zone_count, max(alignment >> zone_bits, 1))
     else fail Refusal.out_of_memory
+  proof an_idle_row(old arena, first, zone_count, max(alignment >> zone_bits, 1))
   arena.reach(first + zone_count, used_size: length)
   arena.start_run(first, zone_count, size)
   proof about_a_run(arena, first)
@@ -101,9 +101,10 @@ inline fn Allocator.take_shared_slot(
   }
 
   claim if fails { fails :out_of_memory and not (old arena).has_room(size, 1) }
-  claim if fails { arena.has_busy_runs_of(old arena) }
+  claim if fails { arena.has_busy_runs_of(old arena) } else { (old arena).has_room(size, 1) }
 
   class = classes.number_of(size)
+  proof if @open_runs.first(class) != no_run { a_free_slot(arena, @open_runs.first(class), size) }
   if @open_runs.first(class) == no_run { @open_run(edit arena, size) }
 
   run = @open_runs.first(class)
@@ -118,6 +119,7 @@ inline fn Allocator.free(edit self, edit arena: Arena, start: Length) {
   claim never panics
   claim @tracks(arena, no_run)
   claim (old arena).block_at(start) is some(block) and (old arena).has_one_more(arena, block)
+  claim arena.has_freed_only(old arena, start)
 
   proof if arena.block_at(start) is some(block) {
     about_a_block(arena, start, block)
@@ -152,7 +154,10 @@ fn Allocator.open_run(edit self, edit arena: Arena, size: SharedSize) {
       and not (old arena).has_room(size, 1)
   }
 
+  claim if succeeds { (old arena).has_room(size, 1) }
+
   class = classes.number_of(size)
+  proof if @spares[class] is some(spare) { a_free_slot(arena, spare, size) }
   run = @spares[class].take() else @new_run(edit arena, size)
   @open_runs.add(class, run)
 }
@@ -162,6 +167,7 @@ fn Allocator.close_run(edit self, edit arena: Arena, class: Int, run: Size) {
   proved require class != unlisted, @open_runs.class_of(run) == class, arena.class_of(run) == class
   claim never panics
   claim @tracks(arena, no_run) and arena.has_blocks_of(old arena)
+  claim arena.has_busy_runs_of(old arena) and arena.has_only_runs_of(old arena)
 
   @open_runs.remove(class, run)
   if @spares[class] is none { @spares[class] = run } else { @release_run(edit arena, run) }
@@ -180,12 +186,15 @@ fn Allocator.new_run(edit self, edit arena: Arena, size: SharedSize) -> Size {
       and not (old arena).has_idle_row(size.ceil_div(zone_size), 1)
   }
 
+  claim if succeeds { (old arena).has_idle_row(size.ceil_div(zone_size), 1) }
+
   fewest = size.ceil_div(zone_size)
   for zone_count in reverse fewest..classes.usual_run_zones(size) + 1 {
     invariant arena.has_busy_runs_of(old arena)
     invariant zone_count > fewest or not (old arena).has_idle_row(fewest, 1)
 
     run = @acquire_zones(edit arena, zone_count, 1) else continue
+    proof an_idle_row(old arena, run, fewest, 1)
     arena.reach(run + zone_count, used_size: zone_count * zone_size)
     arena.start_run(run, zone_count, size)
     return run
@@ -236,7 +245,8 @@ fn Allocator.release_run(edit self, edit arena: Arena, run: Size) {
   proved require @is_holding(arena, run)
   claim never panics
   claim @tracks(arena, no_run) and arena.has_blocks_of(old arena)
-  claim arena.has_busy_runs_of(old arena)
+  claim arena.has_busy_runs_of(old arena) and arena.has_only_runs_of(old arena)
+  claim not arena.has_run(run)
 
   @free_zones.release(run, arena.end_run(run))
 }

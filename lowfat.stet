@@ -139,6 +139,10 @@ pub simd fn Region.allocate(edit self, length: Int, alignment: Int = 1) -> Size 
         or not (old @arena).has_room(classes.class_for(length, alignment), alignment))
   }
 
+  claim if succeeds {
+    length <= @capacity() and (old @arena).has_room(classes.class_for(length, alignment), alignment)
+  }
+
   // No memory is ever lost. Once every block has been freed, one block can have all of it.
   claim if is_valid
       and (old self).is_empty()
@@ -159,6 +163,7 @@ pub simd fn Region.allocate(edit self, length: Int, alignment: Int = 1) -> Size 
 
   spec block = Block { start, length, class_size: size }
   proof about_a_block(@arena, start, block)
+  proof a_block_is_past_the_table(@arena, block)
   proof a_block_is_aligned(@arena, block, alignment)
   spec placed = @arena
   rows.fill(edit @arena.memory[start..start + length], 0)
@@ -174,6 +179,8 @@ pub fn Region.free(edit self, start: Int) fails Refusal {
   } else {
     identical(self, old self)
   }
+
+  claim if succeeds { @arena.has_freed_only(old @arena, start) }
 
   claim if fails {
     if @bounds(start) is none { fails :no_block(start) } else { fails :not_a_start(start) }

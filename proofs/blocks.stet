@@ -78,6 +78,14 @@ proof fn about_a_start(arena: Arena, block: Block) {
   unfold arena.zone(run).slot_start(1)
 }
 
+proof fn a_block_is_past_the_table(arena: Arena, block: Block) {
+  require arena.is_sound(), arena.block_at(block.start) == block
+  claim block.length <= arena.growth.limit * 63 / 64 * zone_size
+
+  about_a_block(arena, block.start, block)
+  about_a_run(arena, arena.run_of(block.start / zone_size))
+}
+
 // A block has no byte of any run's row.
 proof fn a_block_is_apart(arena: Arena, run: Int, at: Int) {
   require arena.is_sound(), arena.has_run(run), arena.block_at(at) is not none

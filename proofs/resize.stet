@@ -312,3 +312,31 @@ proof fn adding_and_removing(now: Arena, both: Arena, before: Arena, was: Block,
 
   about_a_block(before, was.start, was)
 }
+
+// A resize is only refused if freeing the block and then allocating would be refused too. Nothing
+// calls this. It makes both attempts so that its claim can compare them.
+fn resizes_if_it_could_be_replaced(
+  region: Region,
+  start: Int,
+  length: Int,
+  alignment: Int,
+) -> Bool {
+  claim result
+
+  var replaced = copy region, resized = copy region
+  replaced.free(start) catch _ { return true }
+  spec freed = replaced.arena
+  _ = replaced.allocate(length, alignment) catch _ { return true }
+  proof if region.bounds(start) is some(block) {
+    freeing_makes_no_more_room(
+      freed,
+      region.arena,
+      block,
+      classes.class_for(length, alignment),
+      alignment,
+    )
+  }
+
+  _ = resized.resize(start, length, alignment) catch _ { return false }
+  true
+}

@@ -132,3 +132,68 @@ proof fn the_same_rows(now: Arena, before: Arena, start: Int, size: Int, alignme
     now.is_idle_without(start, zone) == before.is_idle_without(start, zone)
   }
 }
+
+proof fn an_idle_row(arena: Arena, first: Size, count: Int, alignment: Int) {
+  require alignment > 0,
+    first % alignment == 0,
+    every zone in first..first + count { arena.is_idle(zone) }
+  claim arena.has_idle_row(count, alignment)
+}
+
+proof fn a_free_slot(arena: Arena, run: Int, size: Int) {
+  require arena.is_sound(),
+    arena.has_run(run),
+    arena.zone(run).slot_size == size,
+    not arena.record_of(run).is_full()
+  claim arena.has_room(size, 1)
+
+  about_a_run(arena, run)
+}
+
+// Whether each of this arena's runs is one that the other has, with the same records.
+spec fn Arena.has_only_runs_of(self, before: Arena) -> Bool {
+  every run: Int {
+    if @has_run(run) {
+      @zone(run) == before.zone(run) and @record_of(run) == before.record_of(run)
+    }
+  }
+}
+
+// Whether the only new room is what the block that started here had.
+spec fn Arena.has_freed_only(self, before: Arena, start: Int) -> Bool {
+  own = before.run_of(start / zone_size)
+  (every zone: Int { not @is_idle(zone) or before.is_idle_without(start, zone) })
+    and every run: Int {
+      if @has_run(run) {
+        @zone(run) == before.zone(run)
+          and if run == own {
+            @zone(run).slot_size % zone_size != 0
+          } else {
+            @record_of(run) == before.record_of(run)
+          }
+      }
+    }
+}
+
+// Freeing a block makes no more room than resizing it would count on.
+proof fn freeing_makes_no_more_room(
+  now: Arena,
+  before: Arena,
+  block: Block,
+  size: ClassSize,
+  alignment: Int,
+) {
+  require before.is_sound(), before.has_block(block), now.has_freed_only(before, block.start)
+  require alignment.is_power_of_two(), size % zone_size == 0 or size & (alignment - 1) == 0
+  require now.has_room(size, alignment)
+  claim before.has_room_without(block.start, size, alignment)
+    or (size == block.class_size and block.start % alignment == 0)
+
+  about_a_block(before, block.start, block)
+  if size == block.class_size and size % zone_size != 0 {
+    a_block_is_aligned(before, block, alignment)
+  }
+
+  unfold now.has_room(size, alignment)
+  unfold before.has_room_without(block.start, size, alignment)
+}
