@@ -38,7 +38,6 @@ inline fn Allocator.take_slot(
     fails :out_of_memory and arena.has_blocks_of(old arena) and arena.has_busy_runs_of(old arena)
   }
 
-  proof every_zone_has_a_small_alignment(arena, size, alignment)
   if classes.is_whole_zones(size) {
     @take_whole_zones(edit arena, size, length, alignment)
   } else {
@@ -232,7 +231,6 @@ fn Allocator.release_spares(edit self, edit arena: Arena) {
 
   for class in 0..classes.shared_count {
     invariant @tracks(arena, no_run) and arena.has_blocks_of(old arena)
-    invariant arena.has_busy_runs_of(old arena)
     invariant every earlier in 0..class { @spares[earlier] is none }
 
     if @spares[class].take() is some(run) { @release_run(edit arena, run) }

@@ -73,7 +73,6 @@ fn Arena.end_run(edit self, first: Size) -> Size {
   claim never panics
 
   spec before = self
-  proof about_a_run(self, first)
   zone = @zones[first]
   count = @zone_count_of(first)
   if @packed.start <= zone.entries_at < @packed.end {
@@ -90,7 +89,6 @@ fn Arena.zone_count_of(self, first: Size) -> Size {
   claim first + result == @end_of(first)
   claim never panics
 
-  proof about_a_run(self, first)
   proof about_a_zone(self, @end_of(first))
   run_start = @zones[first].run_start
   @zones[first..].find_where(zone => zone.run_start != run_start) else (@zones.size - first)

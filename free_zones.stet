@@ -89,12 +89,8 @@ pub fn FreeZones.acquire_at(edit self, first: Size, count: Size) -> Bool {
     @has(zone) == ((old self).has(zone) and not (result and first <= zone < first + count))
   }
 
-  prove if @has_row(first, first + count) { @has(first + count - 1) }
   if first + count > @leaf_count { return false }
   for zone in first..first + count {
-    invariant @has_row(first, zone)
-
-    prove @has(zone) == (@nodes[@leaf_count + zone] != leaf(false))
     if @nodes[@leaf_count + zone] == leaf(false) { return false }
   }
 

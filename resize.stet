@@ -193,7 +193,6 @@ fn Allocator.move_block(
 
   start = @take_slot(edit arena, size, length, alignment) catch _ {
     proof about_a_block(old arena, block.start, block)
-    proof the_same_rows(arena, old arena, block.start, size, alignment)
     return @move_over_own_run(edit arena, block, size, length, alignment)
   }
 
@@ -205,7 +204,6 @@ fn Allocator.move_block(
   rows.move(edit arena.memory, start, block.start, min(block.length, length))
   proof writing_in_a_block(self, arena, placed, start, kept)
   prove is_copied(arena.memory, start, (old arena).memory, block.start, kept)
-  prove arena.has_one_more(old arena, moved)
   spec both = arena
   @free(edit arena, block.start)
   proof adding_and_removing(arena, both, old arena, block, moved)

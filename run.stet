@@ -105,7 +105,4 @@ inline fn Run.set_length(
   proof unfold zone.is_sound(self, _model, memory)
   proof slot_of_divides(zone, _model.end * zone_size, start)
   zone.set_entry(edit memory, u16(zone.slot_of(start)), zone.entry_for(length))
-  prove resized.agrees_with(self, zone.slot_size)
-  prove zone.is_chained(self, resized.freed, memory)
-  proof unfold zone.is_sound(self, resized, memory)
 }

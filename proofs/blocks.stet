@@ -63,19 +63,7 @@ proof fn about_a_start(arena: Arena, block: Block) {
       and arena.record_of(run).slot_count == 1
   }
 
-  about_a_block(arena, block.start, block)
   about_a_run(arena, run)
-  about_a_zone(arena, block.start / zone_size)
-  a_block_is_in_its_run(
-    arena.zone(run),
-    arena.record_of(run),
-    arena.model_of(run),
-    arena.memory,
-    block.start,
-    block,
-  )
-  unfold arena.zone(run).slot_start(0)
-  unfold arena.zone(run).slot_start(1)
 }
 
 proof fn a_block_is_past_the_table(arena: Arena, block: Block) {
@@ -83,7 +71,6 @@ proof fn a_block_is_past_the_table(arena: Arena, block: Block) {
   claim block.length <= arena.growth.limit * 63 / 64 * zone_size
 
   about_a_block(arena, block.start, block)
-  about_a_run(arena, arena.run_of(block.start / zone_size))
 }
 
 // A block has no byte of any run's row.
@@ -192,11 +179,9 @@ proof fn looking_up(arena: Arena, at: Int) {
 
   run = arena.run_of(at / zone_size)
   about_a_zone(arena, at / zone_size)
-  about_a_zone(arena, 0)
   if at >= 0 and run != no_run {
     about_a_run(arena, run)
     slot_of_divides(zone, arena.end_of(run) * zone_size, at)
-    unfold zone.is_sound(arena.record_of(run), arena.model_of(run), arena.memory)
     prove 0 <= slot < entry_count(zone.slot_size)
     prove entry == zone.entry_in(arena.memory, slot)
   }

@@ -85,15 +85,12 @@ proof fn recutting_a_run(now: Arena, before: Arena, run: Int) {
     another_run_stays(now, before, run, other)
   }
 
-  prove now.is_sound()
   prove every at: Int {
     if now.run_of(at / zone_size) != run and before.run_of(at / zone_size) != run {
       now.has_kept(before, at)
     }
   } by {
-    owner = before.run_of(at / zone_size)
     about_a_zone(before, at / zone_size)
-    if at >= 0 and owner != no_run { another_run_stays(now, before, run, owner) }
   }
 }
 
@@ -105,11 +102,8 @@ proof fn changing_an_empty_run(now: Arena, before: Arena, run: Int) {
 
   recutting_a_run(now, before, run)
   prove every at: Int { now.has_kept(before, at) } by {
-    about_a_zone(before, at / zone_size)
-    about_a_zone(now, at / zone_size)
     if now.run_of(at / zone_size) == run or before.run_of(at / zone_size) == run {
       no_block_is_in_an_idle_zone(before, at)
-      no_block_is_in_an_idle_zone(now, at)
     }
   }
 }
@@ -208,8 +202,6 @@ proof fn growing(now: Arena, before: Arena) {
   require before.is_sound(), now.has_grown_from(before), now.growth.reached <= now.zones.size
   require now.growth.skipped_size <= now.growth.reached * zone_size
   claim now.is_sound() and now.has_blocks_of(before)
-
-  chains_are_kept(now.packed, now.memory, before.memory)
 
   changing_an_empty_run(now, before, no_run)
 }

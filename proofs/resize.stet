@@ -28,11 +28,6 @@ spec fn Arena.has_resized(self, before: Arena, was: Block, block: Block) -> Bool
 proof fn a_start_is_aligned(arena: Arena, block: Block) {
   require arena.is_sound(), arena.has_block(block)
   claim block.start % 16 == 0
-
-  about_a_block(arena, block.start, block)
-  about_a_start(arena, block)
-  about_a_run(arena, arena.run_of(block.start / zone_size))
-  a_block_is_aligned(arena, block, 1)
 }
 
 // If two arenas differ only in one live slot's entry, they differ only in its block's length.
@@ -60,7 +55,6 @@ proof fn one_entry_is_one_length(now: Arena, before: Arena, block: Block, length
       and if resized.has(at) { now.block_at(at) == resized } else { now.block_at(at) is none }
   } by {
     prove before.run_of(at / zone_size) == run
-    prove zone.slot_with(at) == zone.slot_with(block.start)
   }
 
   prove every at: Int {
@@ -68,12 +62,6 @@ proof fn one_entry_is_one_length(now: Arena, before: Arena, block: Block, length
   } by {
     about_a_zone(before, at / zone_size)
     if before.block_at(at) is some(other) { a_block_is_apart(before, run, at) }
-  }
-
-  prove every at in block.start..block.start + block.length {
-    byte_at(now.memory, at) == byte_at(before.memory, at)
-  } by {
-    a_block_is_apart(before, run, at)
   }
 }
 
@@ -88,7 +76,6 @@ proof fn a_lone_block(arena: Arena, run: Int, block: Block) {
   }
 
   about_a_block(arena, block.start, block)
-  about_a_run(arena, run)
   (zone, model) = (arena.zone(run), arena.model_of(run))
   prove every at: Int {
     if arena.run_of(at / zone_size) == run and arena.block_at(at) is some(other) {
@@ -114,7 +101,7 @@ proof fn a_lone_slot(zone: Zone, run: Run, model: RunModel, memory: [u8], slot: 
   require model.entry(slot) != 0, model.entry(other) != 0
   claim slot == other
 
-  unfold zone.is_sound(run, model, memory)
+  // Without this slot, the run would have no live one.
   prove model.entries.with_item_at(slot, 0).count(entry => entry != 0) == 0
   prove model.entries.with_item_at(slot, 0)[other] == 0
 }
@@ -123,9 +110,6 @@ proof fn a_run_has_just_its_zones(arena: Arena, run: Int) {
   require arena.is_sound(), arena.has_run(run)
   claim every zone: Int {
     (arena.run_of(zone) == run) == (run <= zone < arena.end_of(run))
-  } by {
-    about_a_run(arena, run)
-    about_a_zone(arena, zone)
   }
 }
 
@@ -161,16 +145,6 @@ proof fn a_whole_run_stays_sound(
 
   claim zone.row_end() == resized.row_end() <= zone.run_start
   claim resized.is_sound(run, RunModel { end, entries: [size + 1 - length], freed: [] }, memory)
-
-  spec resized_model = RunModel { end, entries: [size + 1 - length], freed: [] }
-  unfold zone.is_sound(run, model, before)
-  prove entry_count(size) == 1 and entry_count(zone.slot_size) == 1
-  unfold zone.slot_start(1)
-  unfold resized.slot_start(1)
-  prove zone.row_end() <= zone.run_start
-  prove resized.is_laid_out(end * zone_size, 1)
-  prove resized_model.agrees_with(run, size)
-  unfold resized.is_sound(run, resized_model, memory)
 }
 
 proof fn moving_an_end(now: Arena, before: Arena, was: Block, block: Block) {
@@ -217,29 +191,15 @@ proof fn moving_an_end(now: Arena, before: Arena, was: Block, block: Block) {
   about_a_start(before, was)
   about_a_run(before, run)
   a_run_has_just_its_zones(before, run)
-  prove every at in zone.entries_at..zone.row_end() {
-    before.owner_of(at) == run and before.packed.holder(at) is not :chain(_, _)
-  } by {
-    a_run_owns_its_bytes(before, run, at)
-  }
 
   chains_are_kept(now.packed, now.memory, before.memory)
   prove now.is_placed(run)
-  prove now.keeps_other_runs(before, run)
   recutting_a_run(now, before, run)
   prove now.has_moved_end(before, run, end)
 
-  prove now.has_block(block) by {
-    unfold zone.slot_with(block.start)
-    unfold zone.slot_start(0)
-  }
-
+  // The run has just one block, both before and after.
   a_lone_block(before, run, was)
   a_lone_block(now, run, block)
-  prove every at: Int {
-    (before.run_of(at / zone_size) != no_run or before.block_at(at) is none)
-      and (now.run_of(at / zone_size) != no_run or now.block_at(at) is none)
-  }
 }
 
 // Whether the runs are as they were, except that one has gone, and one with a block is in
@@ -272,9 +232,6 @@ proof fn ending_a_lone_block(now: Arena, before: Arena, run: Int, block: Block) 
   about_a_block(before, block.start, block)
   a_lone_block(before, run, block)
   a_run_has_just_its_zones(before, run)
-  prove every at: Int {
-    now.run_of(at / zone_size) != no_run or now.block_at(at) is none
-  }
 }
 
 // No run or block depends on the bytes of an unused zone.
@@ -282,14 +239,6 @@ proof fn writing_in_unused_zones(now: Arena, before: Arena, at: Int, count: Int)
   require before.is_sound(), now.differs_only_in(before, at, count), before.packed.end <= at
   require every other in at..at + count { before.run_of(other / zone_size) == no_run }
   claim now.is_sound() and now.has_blocks_of(before)
-
-  chains_are_kept(now.packed, now.memory, before.memory)
-  prove every other in at..at + count { before.owner_of(other) == no_run }
-  prove every zone in 0..now.zones.size {
-    before.run_of(zone) != no_run or before.zone(zone) == unused_zone
-  } by {
-    about_a_zone(before, zone)
-  }
 
   changing_an_empty_run(now, before, no_run)
 }
@@ -309,8 +258,6 @@ proof fn adding_and_removing(now: Arena, both: Arena, before: Arena, was: Block,
     min(was.length, block.length),
   )
   claim now.has_resized(before, was, block)
-
-  about_a_block(before, was.start, was)
 }
 
 // A resize is only refused if freeing the block and then allocating would be refused too. Nothing

@@ -127,10 +127,6 @@ proof fn the_same_rows(now: Arena, before: Arena, start: Int, size: Int, alignme
   }
 
   claim if now.has_idle_row(count, step) { before.has_idle_row(count, step) }
-
-  prove every zone: Int {
-    now.is_idle_without(start, zone) == before.is_idle_without(start, zone)
-  }
 }
 
 proof fn an_idle_row(arena: Arena, first: Size, count: Int, alignment: Int) {
@@ -146,8 +142,6 @@ proof fn a_free_slot(arena: Arena, run: Int, size: Int) {
     arena.zone(run).slot_size == size,
     not arena.record_of(run).is_full()
   claim arena.has_room(size, 1)
-
-  about_a_run(arena, run)
 }
 
 // Whether each of this arena's runs is one that the other has, with the same records.
@@ -189,11 +183,7 @@ proof fn freeing_makes_no_more_room(
   claim before.has_room_without(block.start, size, alignment)
     or (size == block.class_size and block.start % alignment == 0)
 
-  about_a_block(before, block.start, block)
   if size == block.class_size and size % zone_size != 0 {
     a_block_is_aligned(before, block, alignment)
   }
-
-  unfold now.has_room(size, alignment)
-  unfold before.has_room_without(block.start, size, alignment)
 }
