@@ -32,6 +32,4 @@ None.
 - A region that the system won't grant stops the program when it's made. Running out of the machine's memory later may stop it too.
 - A region may be copied.
 - A stale offset is refused only until its memory is used again.
-- A resized block keeps its start if that has the alignment, and its class doesn't change, or both classes are whole zones and any further zones that it needs are free. Zones whose run has no live block count as free. Such a resize takes time for the bytes and zones that it adds or removes, and not for those that it keeps.
-- A valid resize is only refused if freeing the block and then allocating would be refused too.
 - A resize that has several faults is refused for its offset first, then its length, and then its alignment.

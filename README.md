@@ -28,6 +28,7 @@ demo/main.stet is a longer example, with blocks that refer to each other. `stet 
 |-|-|
 | `Region.new(size)` | Makes a heap of a fixed size. It needs at least 64 KiB to hold anything. |
 | `allocate(length, alignment = 1)` | Returns the start of a block of zeros. That's a multiple of 16, and never 0. The alignment may be any power of two. |
+| `resize(start, length, alignment = 1)` | Gives a block a new length, and returns its start, which may have changed. It keeps the bytes that fit, and any more are zeros. |
 | `free(start)` | Frees a block. |
 | `bounds(at)` | Returns the `start`, `length` and `class_size` of the live block that has this offset, or none. |
 | `step(at, distance)` | Moves an offset forward or back, inside its block. |
@@ -46,22 +47,55 @@ An offset is only a number, so two mistakes can't be caught:
 - **An offset that `+` has carried into another live block** is checked against that block. Move offsets with `step`, which refuses to leave the block, even for the offset just past its end.
 - **An offset into a freed block** is refused only until that memory is allocated again.
 
+## Resizing
+```stet
+import local/lowfat { Region }
+
+fn main() {
+  var region = Region.new(1 << 20)
+  word = region.allocate(7)
+  region.write_string(word, "heron ")
+
+  var line = region.allocate(1)
+  for _ in 0..5 {
+    // The block may move, so use the start that comes back.
+    line = region.resize(line, region.string_length(line) + region.string_length(word) + 1)
+    region.append_string(to: line, from: word)
+  }
+
+  Console.print("{region.string_length(line)} bytes")
+}
+```
+
+A resized block is in the smallest class that holds it with the alignment that's passed, since it doesn't remember an earlier one. A length of 0 leaves an empty block, and doesn't free it. Its old offsets that it no longer has resolve to nothing, and that memory can be used again at once. No other block moves.
+
+If its start has the alignment, it keeps that start when:
+- its class doesn't change,
+- both classes are whole zones, and the new one is smaller, or
+- both classes are whole zones, and the further zones that it needs are free, or in runs with no live block.
+
+Those resizes take time for the bytes and zones that they add or remove, and not for those that they keep. But like an `allocate`, one may be the call that moves the region to other pages, which happens at most twice unless the region is a copy (see below).
+
+A valid resize is only refused if freeing the block and then allocating would be refused too, so the block's own memory counts as room. **In a full region even a shrink can be refused,** if the smaller class has no room. The block is then as it was.
+
 ## How it works
 The region is cut into aligned zones of 32 KiB, and a zone in use has slots of one class. The classes are 16, 32, … 128 bytes, then four to each doubling (160, 192, 224, 256, 320, …), and from 128 KiB every multiple of a zone. A request gets the smallest class that's long enough and whose size is a multiple of the alignment. For an alignment beyond 32 KiB, it gets whole zones that start at such an offset.
 
-A lookup shifts the offset to index a table of zones, and multiplies by that zone's reciprocal to get the slot's number. It then reads the slot's entry in a side table inside the region. That's one byte in a class under 256 bytes, and otherwise two, however long the block is, since it holds only what the slot has to spare.
+A lookup shifts the offset to index a table of zones, and multiplies by that zone's reciprocal to get the slot's number. It then reads the slot's entry in a side table inside the region. That's one byte in a class under 256 bytes, and otherwise two, however long the block is, since it holds only what the slot has to spare. The slot's size comes from the first zone of its run, so a resize needn't rewrite the others.
 
 The first 64th of the region, rounded up to a zone, is the side table. Entries are packed together there, so that they stay in the cache. If that part fills up, each zone has a place of its own for them, which for a class under 128 bytes is two bytes a slot after its last slot. The table of zones and the allocator's records are outside the region, and add under half a percent to it. A free slot holds the number of the next one.
 
 Strings are searched 64 bytes at a time, and a copy or a fill of up to 128 bytes is four overlapping pieces. A search may look at bytes past its block, but they never change its answer.
 
-A region takes memory from the system as it's used, and freeing a block gives none back. Once it has used an eighth of its size and 2 MiB more, one `allocate` copies that part into huge pages, and the whole side table then takes memory. If alignments of 32 KiB or more skip much of a region before half of it is in use, it keeps to small pages or is copied back to them once. Offsets never change.
+A region takes memory from the system as it's used, and freeing a block gives none back. Once it has used an eighth of its size and 2 MiB more, one `allocate` or `resize` copies that part into huge pages, and the whole side table then takes memory. If alignments of 32 KiB or more skip much of a region before half of it is in use, it keeps to small pages or is copied back to them once. Offsets never change.
 
 ## What's proved
-These hold after any sequence of calls. Their claims are in lowfat.stet, access.stet and strings.stet, and proofs/ has the reasons.
-- **Every offset in a live block resolves to the start and length that were allocated, and no other offset resolves,** apart from an empty block's start. A new region has no blocks, `allocate` adds exactly one in a slot that had none, and `free` removes exactly one. `free` succeeds just when it's given a live block's start.
+These hold after any sequence of calls. Their claims are in lowfat.stet, resize.stet, access.stet and strings.stet, and proofs/ has the reasons.
+- **Every offset in a live block resolves to the start and length that it was last given, and no other offset resolves,** apart from an empty block's start. A new region has no blocks, `allocate` adds exactly one in a slot that had none, and `free` removes exactly one. `free` succeeds just when it's given a live block's start.
 - A new block is all zeros, has its alignment, and is in the smallest class that holds it with that alignment.
 - Allocating or freeing leaves every other block's bounds and bytes as they were, even if the call is refused or the region's memory moves.
+- **A resized block keeps each byte that still fits, and every added byte is zero.** It has its new length and its alignment, in the smallest class that holds it. Its other old offsets resolve to nothing, and every other block keeps its bounds and bytes. A refused resize changes no block.
+- A resize keeps its start in the three cases above. It's only refused if freeing the block and then allocating would be refused too, which is claimed at the end of proofs/resize.stet.
 - A step, a read, a write, a copy or a fill succeeds exactly when it stays in its blocks. So does measuring, reading, writing, copying, appending or comparing strings, given that each has a zero in its block and a text to write has none.
 - If one of those is refused, it changes nothing. If it succeeds, it writes exactly the bytes that it should and no others, even when the source and the destination overlap, and every offset resolves as it did before.
 - `compare_strings` gives the dictionary order of its two strings, whatever bytes follow them.
@@ -72,11 +106,11 @@ These hold after any sequence of calls. Their claims are in lowfat.stet, access.
 ## What's only tested
 - **That a lookup takes constant time and doesn't divide.** test/lookup_code.sh reads its optimized machine code, on the machine that runs the tests, and fails if that has a division, a loop or a call.
 - Which `Refusal` a call gives if it has several faults.
-- That `allocate` and `free` do no more work for the blocks and gaps that they have to pass, even at a large alignment. tests/work.tests counts their steps.
-- Which free slot a block gets.
+- That `allocate`, `resize` and `free` do no more work for the blocks and gaps that they have to pass, even at a large alignment, and that a resize in place does no more for the zones that it keeps. tests/work.tests counts their steps.
+- Which free slot a block gets, when it's allocated or moves.
 - That a region the system won't grant stops in `Region.new`, which test/oversize.sh tries. No proof covers running out of the machine's memory, and the sizes that `Region.new` works out are checked at run time.
 
-The tests fill regions with each class up to 192 KiB, and compare random histories with a plain heap and a plain allocator. test/large.stet tries two million blocks, and offsets beyond 4 GiB. Times and memory use are only measured by hand.
+The tests fill regions with each class up to 192 KiB, and compare random histories with a plain heap and a plain allocator. test/large.stet tries two million blocks, offsets beyond 4 GiB, and a buffer that grows to 256 MiB. Times and memory use are only measured by hand.
 
 ## Speed
 These times are from a shared AMD EPYC, whose speed drifts by a fifth.
@@ -92,3 +126,5 @@ These times are from a shared AMD EPYC, whose speed drifts by a fifth.
 | `copy_bytes` of 16 bytes | 4.2 ns | 32 ns |
 | The same copy, by references that carry their ends | 2.6 ns | 9 ns |
 | `free` and then `allocate` | 19 ns | 96 ns |
+
+`stet build bench/resize.stet -o tmp/resize` builds a benchmark of resizing. Growing a buffer to 256 MiB, 4 KiB at a time, takes about 120 ms in a new region and 35 ms in pages that have been used, where filling it once takes 30 ms. Growing a short string by a byte takes about 15 ns.

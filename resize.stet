@@ -58,6 +58,7 @@ pub fn Region.resize(edit self, start: Int, length: Int, alignment: Int = 1) -> 
         ))
   }
 
+  // It keeps its start if its class is the same, or it only drops zones or gains idle ones.
   claim if is_start and is_valid and length <= @capacity() and start % alignment == 0 {
     if (old self).bounds(start) is some(was)
         and (old @arena).can_stay(was, classes.class_for(length, alignment)) {
