@@ -1,7 +1,7 @@
 # Notes
 
 ## Open questions about the spec
-None.
+- May a cut be refused for lack of memory? Its ticket lists no such refusal, but rule 3 puts the shorter block in a smaller class, and in a full region that class may have no room. Rule 3 is kept, so such a cut is refused as a resize would be, and removes nothing.
 
 ## Rules that always hold
 1. Every offset inside a live block resolves to that block's exact start and requested length, and no other offset resolves to a block, apart from an empty block's start.
@@ -12,15 +12,17 @@ None.
 6. A bounds lookup takes constant time, and doesn't divide.
 7. Memory that I free can be used again, for blocks of any size.
 8. No offset, count, length or alignment that I pass to a region makes it panic or hang.
-9. Allocating, freeing and resizing don't slow down with the number of blocks and gaps in the region.
+9. Allocating, freeing, resizing and cutting don't slow down with the number of blocks and gaps in the region.
 10. A resize never loses a byte that still fits, and never shows me a byte that I didn't write, other than zero.
 11. A refused resize leaves my block where it was, with its length and bytes. No resize changes another block's bytes or bounds.
-12. Every rule that holds for an allocated block holds for a resized one.
+12. Every rule that holds for an allocated block holds for one that's been resized or cut.
+13. A cut removes just the bytes that I named, and keeps the rest in their order. A refused cut removes none.
+14. No cut changes another block's bytes or bounds.
 
 ## Other rules
 - A region's size is rounded down to whole zones.
 - Alignment is of offsets, and not of the machine's addresses.
-- Each class in use holds at least one zone, so a region of a few zones can run out with most of its bytes unused. A block only moves when it's resized.
+- Each class in use holds at least one zone, so a region of a few zones can run out with most of its bytes unused. A block only moves when it's resized or cut.
 - A request is refused for lack of memory only if its class has no free slot, and no row of free zones would hold one slot at that alignment.
 - An operation on no bytes still needs an offset in a live block.
 - `write_string` refuses text that has a zero byte, since it would read back shorter.
@@ -33,3 +35,5 @@ None.
 - A region may be copied.
 - A stale offset is refused only until its memory is used again.
 - A resize that has several faults is refused for its offset first, then its length, and then its alignment.
+- A cut that has several faults is refused for its offset first, then its count, and then its alignment.
+- A cut of 0 bytes is a resize to the same length, so it may move a block if it's given another alignment.
