@@ -7,7 +7,7 @@
 
 pub module
 
-part access, allocator, arena, growth, packed_entries, resize, run, side_table, strings
+part access, allocator, arena, cut, growth, packed_entries, resize, run, side_table, strings
 part proofs/allocator
 part proofs/arena
 part proofs/blocks

@@ -74,13 +74,14 @@ pub fn Region.resize(edit self, start: Int, length: Int, alignment: Int = 1) -> 
   size = classes.class_for(length, alignment)
   proof classes.each_class_is_whole_or_shared(size)
 
+  kept = min(block.length, length)
   is_aligned = start & (alignment - 1) == 0
   new_start = if is_aligned and @allocator.resize_in_place(edit @arena, block, size, length) {
     start
   } else {
     proof about_a_block(old @arena, start, block)
     proof the_same_rows(@arena, old @arena, start, size, alignment)
-    @allocator.move_block(edit @arena, block, size, length, alignment)
+    @allocator.move_block(edit @arena, block, Kept { head: kept, tail: 0 }, size, length, alignment)
   }
 
   spec resized = Block { start: new_start, length, class_size: size }
@@ -91,7 +92,6 @@ pub fn Region.resize(edit self, start: Int, length: Int, alignment: Int = 1) -> 
   }
 
   spec placed = @arena
-  kept = min(block.length, length)
   rows.fill(edit @arena.memory[new_start + kept..new_start + length], 0)
   proof if kept < length {
     writing_in_a_block(@allocator, @arena, placed, new_start + kept, length - kept)
@@ -171,11 +171,17 @@ fn Allocator.resize_in_place(
   true
 }
 
-// Moves a block, with the bytes that fit its new length, and returns its new start.
+// The bytes that a block takes with it when it moves: its first `head`, and right after those, its
+// last `tail`. Together they're as many as fit both of its lengths.
+data Kept { head: Length, tail: Length }
+
+// Moves a block, and returns its new start. It writes no byte until it has found room, so a block
+// that's refused is still whole.
 fn Allocator.move_block(
   edit self,
   edit arena: Arena,
   block: Block,
+  kept: Kept,
   size: ClassSize,
   length: Length,
   alignment: Int,
@@ -194,17 +200,17 @@ fn Allocator.move_block(
 
   start = @take_slot(edit arena, size, length, alignment) catch _ {
     proof about_a_block(old arena, block.start, block)
-    return @move_over_own_run(edit arena, block, size, length, alignment)
+    return @move_over_own_run(edit arena, block, kept, size, length, alignment)
   }
 
-  spec (moved, kept) = (Block { start, length, class_size: size }, min(block.length, length))
+  spec moved = Block { start, length, class_size: size }
   proof about_a_block(old arena, block.start, block)
   proof about_a_block(arena, block.start, block)
   proof about_a_block(arena, start, moved)
   spec placed = arena
-  rows.move(edit arena.memory, start, block.start, min(block.length, length))
-  proof writing_in_a_block(self, arena, placed, start, kept)
-  prove is_copied(arena.memory, start, (old arena).memory, block.start, kept)
+  rows.move(edit arena.memory, start, block.start, kept.head)
+  rows.move(edit arena.memory, start + kept.head, block.end() - kept.tail, kept.tail)
+  proof writing_in_a_block(self, arena, placed, start, kept.head + kept.tail)
   spec both = arena
   @free(edit arena, block.start)
   proof adding_and_removing(arena, both, old arena, block, moved)
@@ -217,6 +223,7 @@ fn Allocator.move_over_own_run(
   edit self,
   edit arena: Arena,
   block: Block,
+  kept: Kept,
   size: ClassSize,
   length: Length,
   alignment: Int,
@@ -251,6 +258,9 @@ fn Allocator.move_over_own_run(
   ) else fail Refusal.out_of_memory
 
   if not arena.runs[run].is_full() { @open_runs.remove(classes.number_of(block.class_size), run) }
+
+  // The new run may overlap the block, so the kept bytes are joined first, and move as one piece.
+  rows.move(edit arena.memory, block.start + kept.head, block.end() - kept.tail, kept.tail)
   start = arena.replace_run(block, run, first, size, length)
   proof about_a_run(arena, first)
   if not arena.runs[first].is_full() { @open_runs.add(classes.number_of(size), first) }

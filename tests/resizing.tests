@@ -1,17 +1,5 @@
 import lowfat { Block, Region }
-import ./helpers { block_of, fill_region, zone }
-
-fn repeated(byte: u8, count: Int) -> List<u8> { List.filled(count, byte) }
-
-// Bytes that show it if they're shifted, or if a zero takes the place of one.
-fn pattern(count: Int) -> List<u8> { List.filled_by(count, i => u8(1 + i % 251)) }
-
-// Checks the block's bounds from both of its ends, and all of its bytes.
-fn expect_block(region: Region, start: Int, class_size: Int, bytes: [u8]) {
-  block = Block { start, length: bytes.size, class_size }
-  expect region.bounds(start) == block and region.bounds(max(block.end() - 1, start)) == block
-  expect region.read_bytes(start, bytes.size) == bytes
-}
+import ./helpers { block_of, expect_block, fill_region, pattern, repeated, zone }
 
 test "a block stays in its slot, and the bytes that it lost come back as zeros" {
   var region = Region.new(1 << 20)
