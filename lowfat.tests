@@ -55,3 +55,18 @@ test "a copy of a region can move to huge pages too" {
   expect other.allocate(5 << 20) == region.allocate(5 << 20)
   expect other.arena.growth.has_huge_pages and other.read_string(name) == "heron"
 }
+
+test "a block keeps its bytes when cutting it moves the region's memory" {
+  var region = Region.new(24 << 20)
+  start = region.allocate(4 << 20)
+  region.write_string(start, "heron and")
+  region.write_string(start + (4 << 20) - 6, "egret")
+  expect not region.arena.growth.has_huge_pages
+
+  // Either alignment puts it past the zones that the region has reached.
+  alignment = each(4 << 20, 16 << 20)
+  moved = region.cut_bytes(start + 6, 1 << 20, alignment)
+  expect moved % alignment == 0 and region.arena.zones.size > first_zone_count(768)
+  expect region.read_string(moved) == "heron "
+    and region.read_string(moved + (3 << 20) - 6) == "egret"
+}

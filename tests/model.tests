@@ -73,6 +73,7 @@ fn PlainHeap.read_string(self, at: Int) -> List<u8> fails Refusal {
 type Operation =
   | allocate
   | resize
+  | cut_bytes
   | free
   | step
   | read_bytes
@@ -92,7 +93,7 @@ fn Call.bytes(self) -> List<u8> { List.filled(@count.abs(), @byte) }
 fn real_answer(edit region: Region, call: Call) -> Text fails Refusal {
   Call { at, other, count, byte, .. } = call
   match call.operation {
-    :allocate | :resize => panic("the heaps place blocks together")
+    :allocate | :resize | :cut_bytes => panic("the heaps place blocks together")
     :free => region.free(at)
     :step => return "{region.step(at, count)}"
     :read_bytes => return codec.hex(region.read_bytes(at, count))
@@ -111,7 +112,7 @@ fn real_answer(edit region: Region, call: Call) -> Text fails Refusal {
 fn plain_answer(edit heap: PlainHeap, call: Call) -> Text fails Refusal {
   Call { at, other, count, byte, .. } = call
   match call.operation {
-    :allocate | :resize => panic("the heaps place blocks together")
+    :allocate | :resize | :cut_bytes => panic("the heaps place blocks together")
     :free => heap.free(at)
     :step => return "{heap.step(at, count)}"
     :read_bytes => return codec.hex(heap.read_bytes(at, count))
@@ -198,6 +199,29 @@ fn resize_in_both(edit region: Region, edit heap: PlainHeap, at: Int, length: In
   heap.place(start, alignment, bytes)
 }
 
+// A cut is refused as a fill would be. Otherwise it ends as a resize to its new length would.
+fn cut_in_both(edit region: Region, edit heap: PlainHeap, at: Int, count: Int, alignment: Int) {
+  var resized = copy region
+  expected = {
+    resized.fill_bytes(at, 0, count)
+    block = heap.bounds(at) else panic("it was filled")
+    "{resized.resize(block.start, block.length - count, alignment)}"
+  } catch refusal {
+    "{refusal}"
+  }
+
+  start = region.cut_bytes(at, count, alignment) catch refusal {
+    expect "{refusal}" == expected
+    return
+  }
+
+  expect "{start}" == expected
+  (index, position) = heap.locate(at)
+  var bytes = heap.blocks.swap_remove(index).bytes
+  bytes.remove_range(position, position + count)
+  heap.place(start, alignment, bytes)
+}
+
 fn expect_same_blocks(region: Region, heap: PlainHeap) {
   for block in heap.blocks {
     end = block.start + block.bytes.size
@@ -232,6 +256,11 @@ fn compare_heaps(seed: u64, call_count: Int) {
         resize_in_both(edit region, edit heap, at, new_length, alignment)
         expect region.bounds(at) == heap.bounds(at)
       }
+    } else if operation == :cut_bytes {
+      call = any_call(edit rng, heap, operation)
+      alignment = if rng.below(4) == 0 { (1 << rng.below(19)) - rng.below(2) } else { 1 }
+      cut_in_both(edit region, edit heap, call.at, call.count, alignment)
+      expect region.bounds(call.at) == heap.bounds(call.at)
     } else {
       call = any_call(edit rng, heap, operation)
       answer = real_answer(edit region, call) catch refusal { "{refusal}" }
@@ -253,8 +282,9 @@ test "long histories agree with a plain heap" { compare_heaps(u64(each(0..6)), 4
 
 const noise: List<u8> = List.filled_by(9 * zone, i => u8(1 + i % 251))
 
-// With few blocks in few zones, a resize often needs its block's own memory, or is refused.
-test "resizes in a crowded region agree with a plain heap" (seed: u64) {
+// With few blocks in few zones, a resize or a cut often needs its block's own memory, or is
+// refused.
+fn compare_crowded_heaps(seed: u64, cuts: Bool) {
   var rng = random.new(seed), region = Region.new((2 + rng.below(10)) * zone), heap = PlainHeap {}
   block_count = 1 + rng.below(4)
   for _ in 0..30 {
@@ -270,8 +300,22 @@ test "resizes in a crowded region agree with a plain heap" (seed: u64) {
     start = block.start
     region.write_bytes(start, bytes)
     heap.write_bytes(start, bytes)
-    resize_in_both(edit region, edit heap, start, length, alignment)
+    if cuts and length <= bytes.size {
+      position = rng.below(length + 1)
+      cut_in_both(edit region, edit heap, start + position, bytes.size - length, alignment)
+    } else {
+      resize_in_both(edit region, edit heap, start, length, alignment)
+    }
+
     expect region.bounds(start) == heap.bounds(start)
     expect_same_blocks(region, heap)
   }
+}
+
+test "resizes in a crowded region agree with a plain heap" (seed: u64) {
+  compare_crowded_heaps(seed, cuts: false)
+}
+
+test "cuts in a crowded region agree with a plain heap" (seed: u64) {
+  compare_crowded_heaps(seed, cuts: true)
 }
