@@ -1,7 +1,8 @@
-// Tries what's too large for the other tests: millions of blocks, offsets beyond 32 bits, and a
-// buffer that grows to 256 MiB.
+// Tries what's too large for the other tests: millions of blocks, offsets beyond 32 bits, a
+// buffer that grows to 256 MiB, and cuts from one that long.
 
 import lowfat { Block, Region }
+import runtime
 
 data Wrong { what: Text }
 
@@ -63,8 +64,35 @@ fn try_a_growing_buffer() {
   }
 }
 
+// Unlike the clock, this doesn't count the time that other programs take.
+fn cpu_micros() -> Int {
+  runtime.read(:cpu_micros) else panic("a native program has CPU time")
+}
+
+fn try_cuts_near_an_end() {
+  size = 256 << 20
+  var region = Region.new(1 << 30)
+  start = region.allocate(size)
+  before_fill = cpu_micros()
+  region.fill_bytes(start, 1, size)
+  fill_micros = cpu_micros() - before_fill
+  region.write_bytes(start + size - 1, [2])
+
+  before_cuts = cpu_micros()
+  for done in 0..10_000 {
+    check(region.cut_bytes(start + size - done - 2, 1) == start, "the cut block's start")
+  }
+
+  check(cpu_micros() - before_cuts < fill_micros, "the time that the cuts took")
+  length = 268_425_456
+  check(region.bounds(start)?.length == length, "the cut block's length")
+  check(region.read_bytes(start, length - 1).all(byte => byte == 1), "the cut block's bytes")
+  check(region.read_bytes(start + length - 1, 1) == [2], "the cut block's last byte")
+}
+
 fn main() {
   try_many_blocks()
   try_high_offsets()
   try_a_growing_buffer()
+  try_cuts_near_an_end()
 }

@@ -76,3 +76,31 @@ test "no resize costs more for the blocks and gaps that it has to pass" (pattern
     }
   }
 }
+
+fn steps_to_cut(zone_count: Int, count: Int) -> Int {
+  var region = Region.new(2048 * zone)
+  start = region.allocate(zone_count * zone)
+  before = steps_so_far()
+  expect region.cut_bytes(start + zone_count * zone - count - 1000, count) == start
+  steps_so_far() - before
+}
+
+test "a cut in place costs no more for the zones before it" {
+  count = each(1, zone)
+  expect 0 < steps_to_cut(1500, count) <= steps_to_cut(4, count) * 3 / 2
+}
+
+fn steps_to_cut_down(edit region: Region, length: Int, alignment: Int) -> Int {
+  start = region.allocate(length + 2 * zone)
+  before = steps_so_far()
+  _ = region.cut_bytes(start, 2 * zone, alignment)
+  steps_so_far() - before
+}
+
+test "no cut costs more for the blocks and gaps that it has to pass" (pattern: u8, extra: u16) {
+  var few = region_with_gaps(32, pattern), many = region_with_gaps(1024, pattern)
+  for bits in [0, 15, 17] {
+    limit = 2 * steps_to_cut_down(edit few, Int(extra), 1 << bits)
+    expect 0 < steps_to_cut_down(edit many, Int(extra), 1 << bits) <= limit
+  }
+}
