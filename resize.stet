@@ -123,7 +123,7 @@ spec fn Region.has_resized(self, before: Region, was: Block, block: Block) -> Bo
 }
 
 // Returns whether the block could be resized where it is. Any bytes that it gains aren't cleared.
-fn Allocator.resize_in_place(
+inline fn Allocator.resize_in_place(
   edit self,
   edit arena: Arena,
   block: Block,
