@@ -152,6 +152,7 @@ fn Arena.set_length(edit self, block: Block, length: Length) {
   proved require @is_sound(), @has_block(block), length <= block.class_size <= length + zone_size
   claim @is_sound() and @has_recounted(old self, first, 0)
   claim @has_resized(old self, block, Block { ..block, length })
+  claim agree_in(@memory, old @memory, block.start, block.end())
   claim never panics
 
   spec before = self
@@ -168,6 +169,11 @@ fn Arena.set_length(edit self, block: Block, length: Length) {
   @models = proof_only(@models.with_item_at(run, resized))
   proof changing_one_run(self, before, run)
   proof one_entry_is_one_length(self, before, block, length)
+  prove every at in block.start..block.end() {
+    byte_at(@memory, at) == byte_at(before.memory, at)
+  } by {
+    a_block_is_apart(before, run, at)
+  }
 }
 
 // Gives a block of whole zones another number of them, by moving its run's end.
@@ -182,6 +188,7 @@ fn Arena.resize_run(edit self, block: Block, size: ClassSize, length: Length) {
 
   claim @is_sound() and @has_moved_end(old self, run, run_end) and @zone(run).slot_size == size
   claim @has_resized(old self, block, Block { start: block.start, length, class_size: size })
+  claim agree_in(@memory, old @memory, block.start, block.end())
   claim never panics
 
   spec before = self
@@ -221,6 +228,7 @@ fn Arena.resize_run(edit self, block: Block, size: ClassSize, length: Length) {
 fn Arena.replace_run(
   edit self,
   block: Block,
+  kept: Kept,
   run: Size,
   first: Size,
   size: ClassSize,
@@ -231,17 +239,17 @@ fn Arena.replace_run(
   proved require @record_of(run).live_count == 1,
     is_run_class(size),
     length <= size <= length + zone_size
+  proved require kept.head + kept.tail == min(block.length, length)
   proved require @can_use(first), @can_use(end - 1)
   proved require every zone in first..end { @run_of(zone) == no_run or @run_of(zone) == run }
   claim @is_sound()
     and @has_replaced_run(old self, run, first, end)
     and @zone(first).slot_size == size
   claim result == first * zone_size
-  claim @has_resized(old self, block, Block { start: result, length, class_size: size })
+  claim @has_moved(old self, block, Block { start: result, length, class_size: size }, kept)
   claim never panics
 
   spec before = self
-  spec kept = min(block.length, length)
   proof about_a_block(self, block.start, block)
   proof about_a_run(self, run)
   proof a_shortest_run(size)
@@ -255,16 +263,16 @@ fn Arena.replace_run(
   _ = @end_run(run)
   spec ended = self
   prove before.has_one_more(ended, block) by { ending_a_lone_block(ended, reached, run, block) }
-  prove is_copied(@memory, block.start, before.memory, block.start, kept)
-  rows.move(edit @memory, first * zone_size, block.start, min(block.length, length))
-  proof writing_in_unused_zones(self, ended, first * zone_size, kept)
-  prove is_copied(@memory, first * zone_size, before.memory, block.start, kept)
+  prove agree_in(@memory, before.memory, block.start, block.end())
+  copy_both_ends(edit @memory, first * zone_size, block, kept)
+  proof writing_in_unused_zones(self, ended, first * zone_size, kept.head + kept.tail)
+  prove has_both_ends(@memory, first * zone_size, before.memory, block, kept)
+  spec copied = @memory
   @start_run(first, zone_count, size)
   proof about_a_run(self, first)
-  prove is_copied(@memory, first * zone_size, before.memory, block.start, kept)
   start = @take_slot(first, length)
   spec moved = Block { start, length, class_size: size }
   prove @has_one_more(ended, moved)
-  prove is_copied(@memory, start, before.memory, block.start, kept)
+  proof keeping_both_ends(@memory, copied, start, before.memory, block, kept)
   start
 }

@@ -5,19 +5,94 @@ part of lowfat
 // Removes this many bytes from this offset on, and those after them close the gap. Returns the
 // block's start, which may have changed. Its earlier alignment isn't remembered.
 pub fn Region.cut_bytes(edit self, at: Int, count: Int, alignment: Int = 1) -> Size fails Refusal {
+  // The block is shorter by the count. It has its bytes before the offset, and right after those,
+  // the ones that followed the cut. Its other old offsets resolve to nothing.
+  claim if succeeds {
+    (old self).bounds(at) is some(was)
+      and @has_replaced(old self, was, Block {
+        start: result,
+        length: was.length - count,
+        class_size: classes.class_for(was.length - count, alignment),
+      })
+      and is_copied(@arena.memory, result, old @arena.memory, was.start, at - was.start)
+      and is_copied(
+        @arena.memory,
+        result + at - was.start,
+        old @arena.memory,
+        at + count,
+        was.start + was.length - at - count,
+      )
+  }
+
+  // No other block changes, and if it's refused then none does.
+  claim every other: Int {
+    if fails or ((old self).bounds(other) is some(block) and not block.has(at)) {
+      @has_kept(old self, other)
+    }
+  }
+
+  claim if succeeds {
+    @bounds(result) is some(block)
+      and classes.is_smallest(block.class_size, block.length, alignment)
+  }
+
+  claim if succeeds { result > 0 and result % 16 == 0 and result % alignment == 0 }
+
+  // It's refused as a fill would be, and then for its alignment.
+  spec fits = (old self).fits(at, count)
+  claim if not fits {
+    fails refusal and (old self).refuses_range(at, count, refusal)
+  }
+
+  claim if fits and not alignment.is_power_of_two() { fails :bad_alignment(alignment) }
+
+  // Otherwise it's refused, or keeps its start, on the same terms as a resize.
+  claim if fits and alignment.is_power_of_two() and (old self).bounds(at) is some(was) {
+    size = classes.class_for(was.length - count, alignment)
+    if was.start % alignment == 0 and (old @arena).can_stay(was, size) {
+      succeeds and result == was.start
+    } else {
+      succeeds
+        or (fails :out_of_memory and not (old @arena).has_room_without(was.start, size, alignment))
+    }
+  }
+
+  claim never panics
+  claim terminates
+
   block = @bounds(at) else fail :no_block(at)
   @check_range(at, count)
+  proof about_a_block(@arena, at, block)
   length = block.length - count
   @check_request(length, alignment)
   size = classes.class_for(length, alignment)
+  proof classes.each_class_is_whole_or_shared(size)
 
   kept = Kept { head: at - block.start, tail: block.end() - at - count }
   is_aligned = block.start & (alignment - 1) == 0
-  if not (is_aligned and @allocator.resize_in_place(edit @arena, block, size, length)) {
-    return @allocator.move_block(edit @arena, block, kept, size, length, alignment)
+  start = if is_aligned and @allocator.resize_in_place(edit @arena, block, size, length) {
+    // The last bytes are past the block's end by now, but shrinking in place has left them alone.
+    spec shrunk = @arena
+    proof about_a_block(@arena, block.start, Block { start: block.start, length, class_size: size })
+    rows.move(edit @arena.memory, at, at + count, kept.tail)
+    proof if kept.tail > 0 {
+      writing_in_a_block(@allocator, @arena, shrunk, at, kept.tail)
+    }
+
+    block.start
+  } else {
+    proof about_a_block(old @arena, block.start, block)
+    proof the_same_rows(@arena, old @arena, block.start, size, alignment)
+    @allocator.move_block(edit @arena, block, kept, size, length, alignment)
   }
 
-  // The last bytes are past the block's end by now, but shrinking in place has left them alone.
-  rows.move(edit @arena.memory, at, at + count, kept.tail)
-  block.start
+  spec shortened = Block { start, length, class_size: size }
+  prove @arena.has_moved(old @arena, block, shortened, kept)
+  proof about_a_block(@arena, start, shortened)
+  proof a_start_is_aligned(@arena, shortened)
+  proof if is_aligned_slot(start, size, alignment) {
+    a_block_is_aligned(@arena, shortened, alignment)
+  }
+
+  start
 }

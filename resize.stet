@@ -109,17 +109,21 @@ spec fn Region.has_resized(self, before: Region, was: Block, block: Block) -> Bo
     before.arena.memory,
     was.start,
     min(was.length, block.length),
-  )
-    and every at: Int {
-      if block.start <= at < block.start + block.class_size {
-        (before.bounds(at) is none or before.bounds(at) == was)
-          and if block.has(at) { @bounds(at) == block } else { @bounds(at) is none }
-      } else if was.has(at) {
-        @bounds(at) is none
-      } else {
-        @has_kept(before, at)
-      }
+  ) and @has_replaced(before, was, block)
+}
+
+// Whether this region has the other's blocks, except that one has become another.
+spec fn Region.has_replaced(self, before: Region, was: Block, block: Block) -> Bool {
+  every at: Int {
+    if block.start <= at < block.start + block.class_size {
+      (before.bounds(at) is none or before.bounds(at) == was)
+        and if block.has(at) { @bounds(at) == block } else { @bounds(at) is none }
+    } else if was.has(at) {
+      @bounds(at) is none
+    } else {
+      @has_kept(before, at)
     }
+  }
 }
 
 // Returns whether the block could be resized where it is. Any bytes that it gains aren't cleared.
@@ -141,6 +145,10 @@ inline fn Allocator.resize_in_place(
     arena.has_blocks_of(old arena)
       and arena.has_busy_runs_of(old arena)
       and (arena.has_free_slot(size) or not (old arena).has_free_slot(size))
+  }
+
+  claim if result and length <= block.length {
+    agree_in(arena.memory, (old arena).memory, block.start, block.end())
   }
 
   proof about_a_block(arena, block.start, block)
@@ -175,6 +183,21 @@ inline fn Allocator.resize_in_place(
 // last `tail`. Together they're as many as fit both of its lengths.
 data Kept { head: Length, tail: Length }
 
+// Copies a block's kept bytes to a place that may overlap it.
+inline fn copy_both_ends(edit memory: [u8], to: Size, block: Block, kept: Kept) {
+  proved require kept.head + kept.tail <= block.length, to + kept.head + kept.tail <= memory.size
+  proved require 0 <= block.start, block.start + block.length <= memory.size
+  claim has_both_ends(memory, to, old memory, block, kept)
+  claim agree_outside(memory, old memory, to, to + kept.head + kept.tail)
+  claim never panics
+
+  // Each end has to be read before the other is written over it.
+  is_tail_first = block.start < to < block.end()
+  if not is_tail_first { rows.move(edit memory, to, block.start, kept.head) }
+  rows.move(edit memory, to + kept.head, block.end() - kept.tail, kept.tail)
+  if is_tail_first { rows.move(edit memory, to, block.start, kept.head) }
+}
+
 // Moves a block, and returns its new start. It writes no byte until it has found room, so a block
 // that's refused is still whole.
 fn Allocator.move_block(
@@ -187,10 +210,11 @@ fn Allocator.move_block(
   alignment: Int,
 ) -> Size {
   proved require @tracks(arena, no_run), arena.has_block(block), is_request(size, length, alignment)
+  proved require kept.head + kept.tail == min(block.length, length)
   claim never panics
   claim @tracks(arena, no_run)
   claim if succeeds {
-    arena.has_resized(old arena, block, Block { start: result, length, class_size: size })
+    arena.has_moved(old arena, block, Block { start: result, length, class_size: size }, kept)
       and is_aligned_slot(result, size, alignment)
   } else {
     fails :out_of_memory
@@ -208,12 +232,12 @@ fn Allocator.move_block(
   proof about_a_block(arena, block.start, block)
   proof about_a_block(arena, start, moved)
   spec placed = arena
-  rows.move(edit arena.memory, start, block.start, kept.head)
-  rows.move(edit arena.memory, start + kept.head, block.end() - kept.tail, kept.tail)
+  copy_both_ends(edit arena.memory, start, block, kept)
   proof writing_in_a_block(self, arena, placed, start, kept.head + kept.tail)
+  prove has_both_ends(arena.memory, start, (old arena).memory, block, kept)
   spec both = arena
   @free(edit arena, block.start)
-  proof adding_and_removing(arena, both, old arena, block, moved)
+  proof adding_and_removing(arena, both, old arena, block, moved, kept)
   start
 }
 
@@ -229,11 +253,12 @@ fn Allocator.move_over_own_run(
   alignment: Int,
 ) -> Size {
   proved require @tracks(arena, no_run), arena.has_block(block), is_request(size, length, alignment)
+  proved require kept.head + kept.tail == min(block.length, length)
   proved require not arena.has_idle_row(size.ceil_div(zone_size), max(alignment >> zone_bits, 1))
   claim never panics
   claim @tracks(arena, no_run)
   claim if succeeds {
-    arena.has_resized(old arena, block, Block { start: result, length, class_size: size })
+    arena.has_moved(old arena, block, Block { start: result, length, class_size: size }, kept)
       and is_aligned_slot(result, size, alignment)
   } else {
     fails :out_of_memory
@@ -258,10 +283,7 @@ fn Allocator.move_over_own_run(
   ) else fail Refusal.out_of_memory
 
   if not arena.runs[run].is_full() { @open_runs.remove(classes.number_of(block.class_size), run) }
-
-  // The new run may overlap the block, so the kept bytes are joined first, and move as one piece.
-  rows.move(edit arena.memory, block.start + kept.head, block.end() - kept.tail, kept.tail)
-  start = arena.replace_run(block, run, first, size, length)
+  start = arena.replace_run(block, kept, run, first, size, length)
   proof about_a_run(arena, first)
   if not arena.runs[first].is_full() { @open_runs.add(classes.number_of(size), first) }
   start

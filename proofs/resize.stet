@@ -11,18 +11,34 @@ spec fn is_copied(memory: [u8], to: Int, before: [u8], from: Int, count: Int) ->
 
 // Whether this arena has the other's blocks, except that one has become another with its bytes.
 spec fn Arena.has_resized(self, before: Arena, was: Block, block: Block) -> Bool {
-  @growth.limit == before.growth.limit
-    and is_copied(@memory, block.start, before.memory, was.start, min(was.length, block.length))
-    and every at: Int {
-      if block.start <= at < block.start + block.class_size {
-        (before.block_at(at) is none or before.block_at(at) == was)
-          and if block.has(at) { @block_at(at) == block } else { @block_at(at) is none }
-      } else if was.has(at) {
-        @block_at(at) is none
-      } else {
-        @has_kept(before, at)
-      }
+  is_copied(@memory, block.start, before.memory, was.start, min(was.length, block.length))
+    and @has_replaced(before, was, block)
+}
+
+// The same, for a block that has taken bytes from both of its ends.
+spec fn Arena.has_moved(self, before: Arena, was: Block, block: Block, kept: Kept) -> Bool {
+  has_both_ends(@memory, block.start, before.memory, was, kept)
+    and @has_replaced(before, was, block)
+}
+
+// Whether the bytes at `to` are the block's kept ones, joined in order.
+spec fn has_both_ends(memory: [u8], to: Int, before: [u8], was: Block, kept: Kept) -> Bool {
+  is_copied(memory, to, before, was.start, kept.head)
+    and is_copied(memory, to + kept.head, before, was.start + was.length - kept.tail, kept.tail)
+}
+
+// Whether this arena has the other's blocks, except that one has become another.
+spec fn Arena.has_replaced(self, before: Arena, was: Block, block: Block) -> Bool {
+  @growth.limit == before.growth.limit and every at: Int {
+    if block.start <= at < block.start + block.class_size {
+      (before.block_at(at) is none or before.block_at(at) == was)
+        and if block.has(at) { @block_at(at) == block } else { @block_at(at) is none }
+    } else if was.has(at) {
+      @block_at(at) is none
+    } else {
+      @has_kept(before, at)
     }
+  }
 }
 
 proof fn a_start_is_aligned(arena: Arena, block: Block) {
@@ -243,21 +259,29 @@ proof fn writing_in_unused_zones(now: Arena, before: Arena, at: Int, count: Int)
   changing_an_empty_run(now, before, no_run)
 }
 
+proof fn keeping_both_ends(now: [u8], copied: [u8], to: Int, before: [u8], was: Block, kept: Kept) {
+  require has_both_ends(copied, to, before, was, kept)
+  require agree_in(now, copied, to, to + kept.head + kept.tail)
+  claim has_both_ends(now, to, before, was, kept)
+}
+
 // A block moves if it's copied to a new one, and then freed.
-proof fn adding_and_removing(now: Arena, both: Arena, before: Arena, was: Block, block: Block) {
+proof fn adding_and_removing(
+  now: Arena,
+  both: Arena,
+  before: Arena,
+  was: Block,
+  block: Block,
+  kept: Kept,
+) {
   require before.is_sound(),
     before.has_block(was),
     0 <= block.length <= block.class_size,
     block.class_size > 0
   require both.has_one_more(before, block), both.has_one_more(now, was)
-  require is_copied(
-    both.memory,
-    block.start,
-    before.memory,
-    was.start,
-    min(was.length, block.length),
-  )
-  claim now.has_resized(before, was, block)
+  require kept.head + kept.tail <= block.length
+  require has_both_ends(both.memory, block.start, before.memory, was, kept)
+  claim now.has_moved(before, was, block, kept)
 }
 
 // A resize is only refused if freeing the block and then allocating would be refused too. Nothing
@@ -285,5 +309,30 @@ fn resizes_if_it_could_be_replaced(
   }
 
   _ = resized.resize(start, length, alignment) catch _ { return false }
+  true
+}
+
+// The same holds for a cut that names bytes of a block.
+fn cuts_if_it_could_be_replaced(region: Region, at: Int, count: Int, alignment: Int) -> Bool {
+  claim result
+
+  block = region.bounds(at) else return true
+  if not 0 <= count <= block.end() - at { return true }
+
+  length = block.length - count
+  var replaced = copy region, shortened = copy region
+  proof about_a_block(region.arena, at, block)
+  replaced.free(block.start) catch _ { return true }
+  spec freed = replaced.arena
+  _ = replaced.allocate(length, alignment) catch _ { return true }
+  proof freeing_makes_no_more_room(
+    freed,
+    region.arena,
+    block,
+    classes.class_for(length, alignment),
+    alignment,
+  )
+
+  _ = shortened.cut_bytes(at, count, alignment) catch _ { return false }
   true
 }
