@@ -251,7 +251,6 @@ fn Arena.replace_run(
 
   spec before = self
   proof about_a_block(self, block.start, block)
-  proof about_a_run(self, run)
   proof a_shortest_run(size)
 
   // The order matters. Reaching new zones may drop the bytes that aren't in a run, and a new run's
@@ -263,7 +262,6 @@ fn Arena.replace_run(
   _ = @end_run(run)
   spec ended = self
   prove before.has_one_more(ended, block) by { ending_a_lone_block(ended, reached, run, block) }
-  prove agree_in(@memory, before.memory, block.start, block.end())
   copy_both_ends(edit @memory, first * zone_size, block, kept)
   proof writing_in_unused_zones(self, ended, first * zone_size, kept.head + kept.tail)
   prove has_both_ends(@memory, first * zone_size, before.memory, block, kept)
@@ -271,8 +269,6 @@ fn Arena.replace_run(
   @start_run(first, zone_count, size)
   proof about_a_run(self, first)
   start = @take_slot(first, length)
-  spec moved = Block { start, length, class_size: size }
-  prove @has_one_more(ended, moved)
   proof keeping_both_ends(@memory, copied, start, before.memory, block, kept)
   start
 }

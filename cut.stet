@@ -81,14 +81,12 @@ pub fn Region.cut_bytes(edit self, at: Int, count: Int, alignment: Int = 1) -> S
 
     block.start
   } else {
-    proof about_a_block(old @arena, block.start, block)
     proof the_same_rows(@arena, old @arena, block.start, size, alignment)
     @allocator.move_block(edit @arena, block, kept, size, length, alignment)
   }
 
   spec shortened = Block { start, length, class_size: size }
   prove @arena.has_moved(old @arena, block, shortened, kept)
-  proof about_a_block(@arena, start, shortened)
   proof a_start_is_aligned(@arena, shortened)
   proof if is_aligned_slot(start, size, alignment) {
     a_block_is_aligned(@arena, shortened, alignment)

@@ -62,8 +62,6 @@ proof fn about_a_start(arena: Arena, block: Block) {
       and arena.record_of(run).live_count == 1
       and arena.record_of(run).slot_count == 1
   }
-
-  about_a_run(arena, run)
 }
 
 proof fn a_block_is_past_the_table(arena: Arena, block: Block) {

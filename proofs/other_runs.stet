@@ -75,8 +75,6 @@ proof fn recutting_a_run(now: Arena, before: Arena, run: Int) {
   require before.is_sound(), now.has_recut(before, run)
   claim now.is_sound() and now.has_blocks_outside(before, run)
 
-  prove every zone in 0..now.zones.size { now.is_mapped(zone) }
-
   prove every other in 0..now.zones.size {
     if now.has_run(other) and other != run {
       now.is_placed(other) and now.is_sound_run(other, now.memory)

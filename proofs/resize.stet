@@ -119,7 +119,6 @@ proof fn a_lone_slot(zone: Zone, run: Run, model: RunModel, memory: [u8], slot: 
 
   // Without this slot, the run would have no live one.
   prove model.entries.with_item_at(slot, 0).count(entry => entry != 0) == 0
-  prove model.entries.with_item_at(slot, 0)[other] == 0
 }
 
 proof fn a_run_has_just_its_zones(arena: Arena, run: Int) {
@@ -211,11 +210,10 @@ proof fn moving_an_end(now: Arena, before: Arena, was: Block, block: Block) {
   chains_are_kept(now.packed, now.memory, before.memory)
   prove now.is_placed(run)
   recutting_a_run(now, before, run)
-  prove now.has_moved_end(before, run, end)
 
   // The run has just one block, both before and after.
   a_lone_block(before, run, was)
-  a_lone_block(now, run, block)
+  a_lone_block(now, run, block)  // This isn't needed, but it's the other half of the reason.
 }
 
 // Whether the runs are as they were, except that one has gone, and one with a block is in
