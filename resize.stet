@@ -74,14 +74,14 @@ pub fn Region.resize(edit self, start: Int, length: Int, alignment: Int = 1) -> 
   size = classes.class_for(length, alignment)
   proof classes.each_class_is_whole_or_shared(size)
 
-  kept = min(block.length, length)
   is_aligned = start & (alignment - 1) == 0
   new_start = if is_aligned and @allocator.resize_in_place(edit @arena, block, size, length) {
     start
   } else {
     proof about_a_block(old @arena, start, block)
     proof the_same_rows(@arena, old @arena, start, size, alignment)
-    @allocator.move_block(edit @arena, block, Kept { head: kept, tail: 0 }, size, length, alignment)
+    front = Kept { head: min(block.length, length), tail: 0 }
+    @allocator.move_block(edit @arena, block, front, size, length, alignment)
   }
 
   spec resized = Block { start: new_start, length, class_size: size }
@@ -92,6 +92,7 @@ pub fn Region.resize(edit self, start: Int, length: Int, alignment: Int = 1) -> 
   }
 
   spec placed = @arena
+  kept = min(block.length, length)
   rows.fill(edit @arena.memory[new_start + kept..new_start + length], 0)
   proof if kept < length {
     writing_in_a_block(@allocator, @arena, placed, new_start + kept, length - kept)
