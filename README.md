@@ -29,6 +29,7 @@ demo/main.stet is a longer example, with blocks that refer to each other. `stet 
 | `Region.new(size)` | Makes a heap of a fixed size. It needs at least 64 KiB to hold anything. |
 | `allocate(length, alignment = 1)` | Returns the start of a block of zeros. That's a multiple of 16, and never 0. The alignment may be any power of two. |
 | `resize(start, length, alignment = 1)` | Gives a block a new length, and returns its start, which may have changed. It keeps the bytes that fit, and any more are zeros. |
+| `cut_bytes(at, count, alignment = 1)` | Removes bytes from a block and closes the gap. It returns the block's start, which may have changed. |
 | `free(start)` | Frees a block. |
 | `bounds(at)` | Returns the `start`, `length` and `class_size` of the live block that has this offset, or none. |
 | `step(at, distance)` | Moves an offset forward or back, inside its block. |
@@ -78,6 +79,25 @@ Those resizes take time for the bytes and zones that they add or remove, and not
 
 A valid resize is only refused if freeing the block and then allocating would be refused too, so the block's own memory counts as room. **In a full region even a shrink can be refused,** if the smaller class has no room. The block is then as it was.
 
+## Cutting
+```stet
+import local/lowfat { Region }
+
+fn main() {
+  var region = Region.new(1 << 20)
+  var line = region.allocate(17)
+  region.write_string(line, "heron grey egret")
+
+  // What comes back is the block's start, and not the offset that was passed.
+  line = region.cut_bytes(region.step(line, 6), 5)
+  Console.print(region.read_string(line).utf8_lossy())  // This prints "heron egret".
+}
+```
+
+A cut takes an offset anywhere in a live block, and makes the block shorter by exactly the count. Cutting every byte leaves an empty block, and doesn't free it. An offset or a count is refused as `fill_bytes` would refuse it, and after that a bad alignment is.
+
+The block goes where a resize to its new length and that alignment would put it, even if the count is 0. So it keeps its start if that has the alignment, and its class doesn't change or both classes are whole zones. Such a cut takes no time for the bytes before it. **In a full region a cut can be refused,** just as a shrink can, and then it removes nothing.
+
 ## How it works
 The region is cut into aligned zones of 32 KiB, and a zone in use has slots of one class. The classes are 16, 32, … 128 bytes, then four to each doubling (160, 192, 224, 256, 320, …), and from 128 KiB every multiple of a zone. A request gets the smallest class that's long enough and whose size is a multiple of the alignment. For an alignment beyond 32 KiB, it gets whole zones that start at such an offset.
 
@@ -87,15 +107,17 @@ The first 64th of the region, rounded up to a zone, is the side table. Entries a
 
 Strings are searched 64 bytes at a time, and a copy or a fill of up to 128 bytes is four overlapping pieces. A search may look at bytes past its block, but they never change its answer.
 
-A region takes memory from the system as it's used, and freeing a block gives none back. Once it has used an eighth of its size and 2 MiB more, one `allocate` or `resize` copies that part into huge pages, and the whole side table then takes memory. If alignments of 32 KiB or more skip much of a region before half of it is in use, it keeps to small pages or is copied back to them once. Offsets never change.
+A region takes memory from the system as it's used, and freeing a block gives none back. Once it has used an eighth of its size and 2 MiB more, one `allocate`, `resize` or `cut_bytes` copies that part into huge pages, and the whole side table then takes memory. If alignments of 32 KiB or more skip much of a region before half of it is in use, it keeps to small pages or is copied back to them once. Offsets never change.
 
 ## What's proved
-These hold after any sequence of calls. Their claims are in lowfat.stet, resize.stet, access.stet and strings.stet, and proofs/ has the reasons.
+These hold after any sequence of calls. Their claims are in lowfat.stet, resize.stet, cut.stet, access.stet and strings.stet, and proofs/ has the reasons.
 - **Every offset in a live block resolves to the start and length that it was last given, and no other offset resolves,** apart from an empty block's start. A new region has no blocks, `allocate` adds exactly one in a slot that had none, and `free` removes exactly one. `free` succeeds just when it's given a live block's start.
 - A new block is all zeros, has its alignment, and is in the smallest class that holds it with that alignment.
 - Allocating or freeing leaves every other block's bounds and bytes as they were, even if the call is refused or the region's memory moves.
 - **A resized block keeps each byte that still fits, and every added byte is zero.** It has its new length and its alignment, in the smallest class that holds it. Its other old offsets resolve to nothing, and every other block keeps its bounds and bytes. A refused resize changes no block.
 - A resize keeps its start in the three cases above. It's only refused if freeing the block and then allocating would be refused too, which is claimed at the end of proofs/resize.stet.
+- **A cut removes just the bytes that it names, and keeps the rest in their order.** The block is shorter by the count and has its alignment, in the smallest class that holds it. Its other old offsets resolve to nothing, and every other block keeps its bounds and bytes. A refused cut changes no block.
+- A cut is refused for an offset or a count that a fill would refuse, and then for a bad alignment. Otherwise it keeps its start wherever a resize promises to, and is only refused if freeing the block and then allocating its new length would be refused too.
 - A step, a read, a write, a copy or a fill succeeds exactly when it stays in its blocks. So does measuring, reading, writing, copying, appending or comparing strings, given that each has a zero in its block and a text to write has none.
 - If one of those is refused, it changes nothing. If it succeeds, it writes exactly the bytes that it should and no others, even when the source and the destination overlap, and every offset resolves as it did before.
 - `compare_strings` gives the dictionary order of its two strings, whatever bytes follow them.
@@ -105,12 +127,12 @@ These hold after any sequence of calls. Their claims are in lowfat.stet, resize.
 
 ## What's only tested
 - **That a lookup takes constant time and doesn't divide.** test/lookup_code.sh reads its optimized machine code, on the machine that runs the tests, and fails if that has a division, a loop or a call.
-- Which `Refusal` a call gives if it has several faults.
-- That `allocate`, `resize` and `free` do no more work for the blocks and gaps that they have to pass, even at a large alignment, and that a resize in place does no more for the zones that it keeps. tests/work.tests counts their steps.
-- Which free slot a block gets, when it's allocated or moves.
+- Which `Refusal` a call other than a cut gives if it has several faults.
+- That `allocate`, `resize`, `cut_bytes` and `free` do no more work for the blocks and gaps that they have to pass, even at a large alignment, that a resize in place does no more for the zones that it keeps, and that a cut in place does no more for the bytes before it. tests/work.tests counts their steps.
+- Which free slot a block gets, when it's allocated or moves, and that a cut moves it just where a resize would.
 - That a region the system won't grant stops in `Region.new`, which test/oversize.sh tries. No proof covers running out of the machine's memory, and the sizes that `Region.new` works out are checked at run time.
 
-The tests fill regions with each class up to 192 KiB, and compare random histories with a plain heap and a plain allocator. test/large.stet tries two million blocks, offsets beyond 4 GiB, and a buffer that grows to 256 MiB. Times and memory use are only measured by hand.
+The tests fill regions with each class up to 192 KiB, and compare random histories with a plain heap and a plain allocator. test/large.stet tries two million blocks, offsets beyond 4 GiB, a buffer that grows to 256 MiB, and 10,000 cuts from one that long, which have to take less CPU time than filling it. Other times and memory use are only measured by hand.
 
 ## Speed
 These times are from a shared AMD EPYC, whose speed drifts by a fifth.
@@ -127,4 +149,4 @@ These times are from a shared AMD EPYC, whose speed drifts by a fifth.
 | The same copy, by references that carry their ends | 2.6 ns | 9 ns |
 | `free` and then `allocate` | 19 ns | 96 ns |
 
-`stet build bench/resize.stet -o tmp/resize` builds a benchmark of resizing. Growing a buffer to 256 MiB, 4 KiB at a time, takes about 120 ms in a new region and 35 ms in pages that have been used, where filling it once takes 30 ms. Growing a short string by a byte takes about 15 ns.
+`stet build bench/resize.stet -o tmp/resize` builds a benchmark of resizing and cutting. Growing a buffer to 256 MiB, 4 KiB at a time, takes about 120 ms in a new region and 35 ms in pages that have been used, where filling it once takes 30 ms. Growing a short string by a byte takes about 15 ns, and cutting one from it about 20 ns. Cutting a byte near the end of that buffer takes about 15 ns, and cutting its first byte takes 20 ms.
