@@ -110,27 +110,39 @@ Strings are searched 64 bytes at a time, and a copy or a fill of up to 128 bytes
 A region takes memory from the system as it's used, and freeing a block gives none back. Once it has used an eighth of its size and 2 MiB more, one `allocate`, `resize` or `cut_bytes` copies that part into huge pages, and the whole side table then takes memory. If alignments of 32 KiB or more skip much of a region before half of it is in use, it keeps to small pages or is copied back to them once. Offsets never change.
 
 ## What's proved
-These hold after any sequence of calls. Their claims are in lowfat.stet, resize.stet, cut.stet, access.stet and strings.stet, and proofs/ has the reasons.
-- **Every offset in a live block resolves to the start and length that it was last given, and no other offset resolves,** apart from an empty block's start. A new region has no blocks, `allocate` adds exactly one in a slot that had none, and `free` removes exactly one. `free` succeeds just when it's given a live block's start.
-- A new block is all zeros, has its alignment, and is in the smallest class that holds it with that alignment.
-- Allocating or freeing leaves every other block's bounds and bytes as they were, even if the call is refused or the region's memory moves.
-- **A resized block keeps each byte that still fits, and every added byte is zero.** It has its new length and its alignment, in the smallest class that holds it. Its other old offsets resolve to nothing, and every other block keeps its bounds and bytes. A refused resize changes no block.
-- A resize keeps its start in the three cases above. It's only refused if freeing the block and then allocating would be refused too, which is claimed at the end of proofs/resize.stet.
-- **A cut removes just the bytes that it names, and keeps the rest in their order.** The block is shorter by the count and has its alignment, in the smallest class that holds it. Its other old offsets resolve to nothing, and every other block keeps its bounds and bytes. A refused cut changes no block.
-- A cut is refused for an offset or a count that a fill would refuse, and then for a bad alignment. Otherwise it keeps its start wherever a resize promises to, and is only refused if freeing the block and then allocating its new length would be refused too.
-- A step, a read, a write, a copy or a fill succeeds exactly when it stays in its blocks. So does measuring, reading, writing, copying, appending or comparing strings, given that each has a zero in its block and a text to write has none.
+These hold after any sequence of calls, as long as the machine has the memory. Their claims are in lowfat.stet, resize.stet, cut.stet, access.stet and strings.stet, and at the end of proofs/resize.stet. The rest of proofs/ has the reasons.
+
+Allocating and freeing:
+- **Every offset in a live block resolves to that block's start and exact length, and no other offset resolves,** apart from an empty block's start.
+- A new region has no blocks, `allocate` adds exactly one, which overlaps no other, and `free` removes exactly one. `free` succeeds just when it's given a live block's start.
+- A new block is all zeros.
+- A block that's allocated, resized or cut has the alignment that was passed to that call, and is in the smallest class that holds it with that alignment.
+- Allocating, freeing, resizing or cutting leaves every other block's bounds and bytes as they were. If the call is refused, it changes no block.
+- `allocate` is only refused for lack of room if the block's class has no free slot, and no row of unused zones would hold it at that alignment. One live block keeps its whole *run* in use, which is the row of zones that its slot was cut from. A run has as many slots as fit in it, counting two bytes more for each in a class under 128 bytes.
+- No memory is lost: once every block is freed, one block can have all of the region but the side table, at any alignment up to 32 KiB.
+
+Resizing and cutting:
+- **A resized block has its new length and keeps each byte that still fits, and every added byte is zero.**
+- **A cut removes just the bytes that it names, and keeps the rest in their order.** The block is shorter by the count. A cut is refused for an offset or a count that a fill would refuse, and then for a bad alignment.
+- After either, the offsets that the block no longer has resolve to nothing.
+- The block keeps its start in the three cases under [Resizing](#resizing), if that start has the alignment.
+- With valid arguments, either is only refused if freeing the block and then allocating its new length would be refused too.
+
+Bytes and strings:
+- **A step, a read, a write, a copy or a fill succeeds exactly when it stays in its blocks.** So does a string operation, which also needs each string that it reads to have a zero in its block, and a text that it writes to have none.
 - If one of those is refused, it changes nothing. If it succeeds, it writes exactly the bytes that it should and no others, even when the source and the destination overlap, and every offset resolves as it did before.
-- `compare_strings` gives the dictionary order of its two strings, whatever bytes follow them.
-- A valid request is only refused if its class has no free slot, and no row of zones would hold one at that alignment without touching a run that has a live block. Each run has as many slots as fit in it, at two bytes more for each in a class under 128 bytes. So no memory is lost: once every block is freed, one block can have all but the side table.
-- Any other `Refusal` names a fault that the call really has, with the offset, count or other number that's at fault.
-- Every call on a region ends without a panic, whatever its arguments. A lookup also allocates nothing.
+- `compare_strings` orders two strings by their unsigned bytes, as `strcmp` does, so "Zebra" comes before "apple". The bytes after their zeros make no difference.
+
+Every call but `Region.new`:
+- It ends without a panic, whatever its arguments. `bounds` also allocates nothing.
+- If it's refused for anything but lack of room, the `Refusal` names a fault that the call really has, with the offset, count or other number that's at fault.
 
 ## What's only tested
 - **That a lookup takes constant time and doesn't divide.** test/lookup_code.sh reads its optimized machine code, on the machine that runs the tests, and fails if that has a division, a loop or a call.
 - Which `Refusal` a call other than a cut gives if it has several faults.
 - That `allocate`, `resize`, `cut_bytes` and `free` do no more work for the blocks and gaps that they have to pass, even at a large alignment, that a resize in place does no more for the zones that it keeps, and that a cut in place does no more for the bytes before it. tests/work.tests counts their steps.
 - Which free slot a block gets, when it's allocated or moves, and that a cut moves it just where a resize would.
-- That a region the system won't grant stops in `Region.new`, which test/oversize.sh tries. No proof covers running out of the machine's memory, and the sizes that `Region.new` works out are checked at run time.
+- That a region the system won't grant stops in `Region.new`, which test/oversize.sh tries. No proof covers running out of the machine's memory, and `Region.new` checks its size at run time, so a negative one stops the program too.
 
 The tests fill regions with each class up to 192 KiB, and compare random histories with a plain heap and a plain allocator. test/large.stet tries two million blocks, offsets beyond 4 GiB, a buffer that grows to 256 MiB, and 10,000 cuts from one that long, which have to take less CPU time than filling it. Other times and memory use are only measured by hand.
 
