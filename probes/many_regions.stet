@@ -12,11 +12,14 @@ fn peak_kib() -> Int {
 
 fn main() {
   numbers = Env.args().filter_map(arg => arg.to_int())
-  [count, size] = numbers else panic("the script passes these")
+  [count, size, alignment, other_size] = numbers else panic("the script passes these")
+
+  // How Stet supplies a list depends on what else the program has in its heap.
+  others = List.filled_by(other_size / 1024, _ => List.filled(1024, u8(1)))
 
   kept = List.filled_by(count, _ => {
     var region = Region.new(size)
-    name = region.allocate(6)
+    name = region.allocate(6, alignment)
     region.write_string(name, "heron")
     (region, name)
   })
@@ -25,5 +28,6 @@ fn main() {
     if region.read_string(name) != "heron" { panic("a region lost its string") }
   }
 
+  if others.any(other => other[0] != 1) { panic("the other data changed") }
   Console.print("{peak_kib()}")
 }

@@ -19,9 +19,28 @@ expect_at_most() {
   [ "$peak" -le "$limit" ] || { echo "many_regions $* took $peak KiB, over $limit"; exit 1; }
 }
 
-expect_at_most $((250 * mib)) 1000 $((4 * mib))
-expect_at_most $((1000 * mib)) 4000 $((4 * mib))
-expect_at_most $((157 * mib)) 1000 $mib
-expect_at_most $((625 * mib)) 1000 $((16 * mib))
-expect_at_most $((2125 * mib)) 1000 $((64 * mib))
-expect_at_most $((560 * mib)) 1000 $((256 * mib))
+expect_at_most $((250 * mib)) 1000 $((4 * mib)) 1 0
+expect_at_most $((1000 * mib)) 4000 $((4 * mib)) 1 0
+expect_at_most $((157 * mib)) 1000 $mib 1 0
+expect_at_most $((625 * mib)) 1000 $((16 * mib)) 1 0
+expect_at_most $((2125 * mib)) 1000 $((64 * mib)) 1 0
+expect_at_most $((560 * mib)) 1000 $((256 * mib)) 1 0
+
+# Whatever their size and number, wherever the block is, and whatever else the program holds,
+# regions with one small block take at most 128 KiB apiece plus a 32nd of their size.
+expect_little() {
+  expect_at_most $(($1 * (131072 + $2 / 32) + $4)) "$@"
+}
+
+size=65536
+while [ $size -le $((256 * mib)) ]; do
+  expect_little 600 $size 1 0
+  expect_little 600 $size 1 $((100 * mib))
+  for alignment in 32768 131072 $mib $((16 * mib)); do
+    [ $alignment -ge $((size - 32768)) ] || expect_little 600 $size $alignment 0
+  done
+
+  size=$((size * 3 / 2))
+done
+
+expect_little 10000 $mib 1 0
