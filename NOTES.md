@@ -2,6 +2,7 @@
 
 ## Open questions about the spec
 - May a cut be refused for lack of memory? Its ticket lists no such refusal, but rule 3 puts the shorter block in a smaller class, and in a full region that class may have no room. Rule 3 is kept, so such a cut is refused as a resize would be, and removes nothing.
+- Is it enough that a region of under 32 MiB asks for its size when it's made, and gives that back at once? Room that it kept could take real memory, against rule 15. So under a limit on address space, many such regions can all be made, and a later call that fills one can stop the program.
 
 ## Rules that always hold
 1. Every offset inside a live block resolves to that block's exact start and requested length, and no other offset resolves to a block, apart from an empty block's start.
@@ -18,6 +19,7 @@
 12. Every rule that holds for an allocated block holds for one that's been resized or cut.
 13. A cut removes just the bytes that I named, and keeps the rest in their order. A refused cut removes none.
 14. No cut changes another block's bytes or bounds.
+15. A region takes memory as I use it, however many regions I have.
 
 ## Other rules
 - A region's size is rounded down to whole zones.

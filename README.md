@@ -40,9 +40,9 @@ demo/main.stet is a longer example, with blocks that refer to each other. `stet 
 
 A call on a region that can't be done fails with a `Refusal` that says why, and changes no block. Offsets and counts may be any Int.
 
-Running out of the machine's memory isn't a refusal, and stops the program. `Region.new` asks the system for the whole size, so a region that the system won't grant stops it there. The system only supplies pages as they're written, though, and a region asks again if it's a copy or if large alignments move it to small pages. So a machine that's short of memory by then can still stop a later call.
+Running out of the machine's memory isn't a refusal, and stops the program. `Region.new` asks the system for the whole size, so a region that the system won't grant stops it there. The system only supplies pages as they're written, though, and a region asks again if it's under 32 MiB, if it's a copy or if large alignments move it to small pages. So a machine that's short of memory by then can still stop a later call.
 
-Pass a region with `edit`, and avoid copying one. A copy takes memory for at least an eighth of the region's size, however little is in use, and for all of it if large alignments have moved it to small pages. As a copy grows, it may ask the system for up to twice its size.
+Pass a region with `edit`, and avoid copying one. A copy of a region of 32 MiB or more takes memory for at least an eighth of its size, however little is in use. A copy of one that large alignments have moved to small pages takes its whole size. As a copy grows, it may ask the system for up to twice its size.
 
 An offset is only a number, so two mistakes can't be caught:
 - **An offset that `+` has carried into another live block** is checked against that block. Move offsets with `step`, which refuses to leave the block, even for the offset just past its end.
@@ -75,7 +75,7 @@ If its start has the alignment, it keeps that start when:
 - both classes are whole zones, and the new one is smaller, or
 - both classes are whole zones, and the further zones that it needs are free, or in runs with no live block.
 
-Those resizes take time for the bytes and zones that they add or remove, and not for those that they keep. But like an `allocate`, one may be the call that moves the region to other pages, which happens at most twice unless the region is a copy (see below).
+Those resizes take time for the bytes and zones that they add or remove, and not for those that they keep. But like an `allocate`, one may be the call that moves the region to other pages, which happens at most twice unless the region is a copy, or is under 32 MiB and still growing (see below).
 
 A valid resize is only refused if freeing the block and then allocating would be refused too, so the block's own memory counts as room. **In a full region even a shrink can be refused,** if the smaller class has no room. The block is then as it was.
 
@@ -107,7 +107,15 @@ The first 64th of the region, rounded up to a zone, is the side table. Entries a
 
 Strings are searched 64 bytes at a time, and a copy or a fill of up to 128 bytes is four overlapping pieces. A search may look at bytes past its block, but they never change its answer.
 
-A region takes memory from the system as it's used, and freeing a block gives none back. Once it has used an eighth of its size and 2 MiB more, one `allocate`, `resize` or `cut_bytes` copies that part into huge pages, and the whole side table then takes memory. If alignments of 32 KiB or more skip much of a region before half of it is in use, it keeps to small pages or is copied back to them once. Offsets never change.
+A region takes memory from the system as it's used, however many regions there are, and freeing a block gives none back. With one small block, it takes at most 128 KiB plus a 32nd of its size:
+
+| Each region's size | 1 MiB | 4 MiB | 16 MiB | 64 MiB | 256 MiB |
+|-|-:|-:|-:|-:|-:|
+| 1,000 of them take | 68 MiB | 110 MiB | 335 MiB | 160 MiB | 545 MiB |
+
+A region of under 32 MiB starts with its side table and one zone, and grows by at least a quarter at a time, which may copy it. A larger one takes only the pages that are written. To be sure of that it asks for at least 72 MiB of addresses, and so does a smaller one that large alignments move to small pages. Those count in full against WebAssembly's memory and a Stet server's memory limit.
+
+Once a region has used an eighth of its size and 2 MiB more, one `allocate`, `resize` or `cut_bytes` copies that part into huge pages, and the whole side table then takes memory. If alignments of 32 KiB or more skip much of a region before half of it is in use, it keeps to small pages or is copied back to them once. Offsets never change.
 
 ## What's proved
 These hold after any sequence of calls, as long as the machine has the memory. Their claims are in lowfat.stet, resize.stet, cut.stet, access.stet and strings.stet, and at the end of proofs/resize.stet. The rest of proofs/ has the reasons.
@@ -142,6 +150,7 @@ Every call but `Region.new`:
 - Which `Refusal` a call other than a cut gives if it has several faults.
 - That `allocate`, `resize`, `cut_bytes` and `free` do no more work for the blocks and gaps that they have to pass, even at a large alignment, that a resize in place does no more for the zones that it keeps, and that a cut in place does no more for the bytes before it. tests/work.tests counts their steps.
 - Which free slot a block gets, when it's allocated or moves, and that a cut moves it just where a resize would.
+- That many regions take little memory. test/many_regions.sh measures that on Linux, for sizes from 64 KiB to 256 MiB.
 - That a region the system won't grant stops in `Region.new`, which test/oversize.sh tries. No proof covers running out of the machine's memory, and `Region.new` checks its size at run time, so a negative one stops the program too.
 
 The tests fill regions with each class up to 192 KiB, and compare random histories with a plain heap and a plain allocator. test/large.stet tries two million blocks, offsets beyond 4 GiB, a buffer that grows to 256 MiB, and 10,000 cuts from one that long, which have to take less CPU time than filling it. Other times and memory use are only measured by hand.

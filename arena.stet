@@ -20,9 +20,10 @@ fn Arena.new(zone_count: Size) -> Arena {
   claim result.is_sound() and result.growth.limit == zone_count
   claim every zone: Int { result.run_of(zone) == no_run }
 
-  first_zones = first_zone_count(zone_count)
+  memory = first_memory(zone_count)
+  first_zones = memory.size >> zone_bits
   Arena {
-    memory: List.filled(first_zones * zone_size, u8(0)),
+    memory,
     zones: List.filled(first_zones, unused_zone),
     runs: List.filled(zone_count, Run {}),
     packed: PackedEntries.new(zone_count),

@@ -70,3 +70,15 @@ test "a block keeps its bytes when cutting it moves the region's memory" {
   expect region.read_string(moved) == "heron "
     and region.read_string(moved + (3 << 20) - 6) == "egret"
 }
+
+test "a small region's memory keeps pace with its blocks, which keep their bytes" {
+  var region = Region.new(each(1 << 20, 6 << 20)), starts = List<Int>()
+  loop {
+    start = region.allocate(zone_size) catch :out_of_memory { break }
+    region.write_string(start, "at {start}")
+    starts.push(start)
+    expect region.arena.memory.size <= (start + zone_size) * 5 / 4
+  }
+
+  for start in starts { expect region.read_string(start) == "at {start}" }
+}

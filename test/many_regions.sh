@@ -11,12 +11,10 @@ stet build probes/many_regions.stet --quiet -o "$folder/many_regions"
 
 mib=$((1 << 20))
 
-# Takes a limit in bytes, and then the probe's arguments.
+# Takes a limit, a number of regions, their size, their blocks' alignment and the size of the
+# program's other data.
 expect_at_most() {
-  limit=$(($1 / 1024))
-  shift
-  peak=$("$folder/many_regions" "$@")
-  [ "$peak" -le "$limit" ] || { echo "many_regions $* took $peak KiB, over $limit"; exit 1; }
+  "$folder/many_regions" "$@" || { echo "many_regions $* failed"; exit 1; }
 }
 
 expect_at_most $((250 * mib)) 1000 $((4 * mib)) 1 0
