@@ -1,5 +1,5 @@
 // Tries what's too large for the other tests: millions of blocks, offsets beyond 32 bits, a
-// buffer that grows to 256 MiB, and cuts from one that long.
+// buffer that grows to 256 MiB, cuts from one that long, and buffers that grow side by side.
 
 import lowfat { Block, Region }
 import runtime
@@ -64,6 +64,27 @@ fn try_a_growing_buffer() {
   }
 }
 
+fn try_buffers_side_by_side(count: Int, size: Int) {
+  var region = Region.new(1 << 30), moved_size = 0
+  var starts = List.filled_by(count, _ => region.allocate(0))
+  for length in 4096..=size by 4096 {
+    for edit start in starts {
+      resized = region.resize(start, length)
+      if resized != start { moved_size += length - 4096 }
+      start = resized
+      region.write_bytes(start + length - 1, [1])
+    }
+  }
+
+  check(moved_size <= 4 << 30, "{count} buffers moved {moved_size} bytes")
+  bytes = (List.filled(4095, u8(0)) + [1]).repeat(size / 4096)
+  for start in starts {
+    block = Block { start, length: size, class_size: size }
+    check(region.bounds(start) == block, "a buffer's bounds")
+    check(region.read_bytes(start, size) == bytes, "a buffer's bytes")
+  }
+}
+
 // Unlike the clock, this doesn't count the time that other programs take.
 fn cpu_micros() -> Int {
   runtime.read(:cpu_micros) else panic("a native program has CPU time")
@@ -94,5 +115,7 @@ fn main() {
   try_many_blocks()
   try_high_offsets()
   try_a_growing_buffer()
+  try_buffers_side_by_side(32, 16 << 20)
+  try_buffers_side_by_side(256, 2 << 20)
   try_cuts_near_an_end()
 }
