@@ -12,9 +12,9 @@ fn Buffers.new(edit region: Region, count: Int) -> Buffers {
   Buffers { starts: List.filled_by(count, _ => region.allocate(0)) }
 }
 
-fn Buffers.grow_each(edit self, edit region: Region, added: Int) {
+fn Buffers.grow_each(edit self, edit region: Region, added: Int, alignment: Int = 1) {
   for edit start in @starts {
-    resized = region.resize(start, @length + added)
+    resized = region.resize(start, @length + added, alignment)
     if resized != start { @moved_size += @length }
     start = resized
     region.write_bytes(start + @length + added - 1, [1])
@@ -40,4 +40,28 @@ test "every zone between grown buffers is still room" {
   expect fill_region(edit region, zone).size == 1752
   bytes = (repeated(0, page - 1) + [1]).repeat(33 * zone / page)
   for start in buffers.starts { expect_block(region, start, 33 * zone, bytes) }
+}
+
+type BufferCount = Int where 1 <= it <= 100
+type RegionZones = Int where 128 <= it <= 1500
+
+// Any round could be the last, so the limit has to hold after each.
+fn grow_to_half(count: Int, zone_count: Int, added: Int, alignment: Int) {
+  var region = Region.new(zone_count * zone)
+  var buffers = Buffers.new(edit region, count)
+  while buffers.total() + count * added <= zone_count * zone / 2 {
+    buffers.grow_each(edit region, added, alignment)
+    expect buffers.moved_size <= 8 * buffers.total()
+  }
+}
+
+test "any buffers that grow to half of a region move at most eight times their total" (
+  count: BufferCount,
+  zone_count: RegionZones,
+) {
+  grow_to_half(count, zone_count, page, 1)
+}
+
+test "so do buffers that grow by other amounts, or with an alignment" {
+  grow_to_half(each(2, 3, 7, 20), 1200, each(500, zone, 100_000), each(1, 2 * zone))
 }
