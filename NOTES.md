@@ -20,6 +20,7 @@
 13. A cut removes just the bytes that I named, and keeps the rest in their order. A refused cut removes none.
 14. No cut changes another block's bytes or bounds.
 15. A region takes memory as I use it, however many regions I have.
+16. Growing buffers in turn takes time in proportion to their final total, while that's at most half of the region.
 
 ## Other rules
 - A region's size is rounded down to whole zones.

@@ -77,6 +77,8 @@ If its start has the alignment, it keeps that start when:
 
 Those resizes take time for the bytes and zones that they add or remove, and not for those that they keep. But like an `allocate`, one may be the call that moves the region to other pages, which happens at most twice unless the region is a copy, or is under 32 MiB and still growing (see below).
 
+A block of over 128 KiB that has to move in order to grow by less than half is placed with free zones beside it, so that it can go on growing there. Any other block may still have those zones. So when a new region's blocks grow in turn, to at most half of its size in all, the bytes that move come to at most eight times their final total.
+
 A valid resize is only refused if freeing the block and then allocating would be refused too, so the block's own memory counts as room. **In a full region even a shrink can be refused,** if the smaller class has no room. The block is then as it was.
 
 ## Cutting
@@ -150,6 +152,7 @@ Every call but `Region.new`:
 - Which `Refusal` a call other than a cut gives if it has several faults.
 - That `allocate`, `resize`, `cut_bytes` and `free` do no more work for the blocks and gaps that they have to pass, even at a large alignment, that a resize in place does no more for the zones that it keeps, and that a cut in place does no more for the bytes before it. tests/work.tests counts their steps.
 - Which free slot a block gets, when it's allocated or moves, and that a cut moves it just where a resize would.
+- That buffers which grow in turn move at most eight times their total. tests/side_by_side.tests tries up to 100 of them, and test/large.stet tries 256.
 - That many regions take little memory. test/many_regions.sh measures that on Linux, for sizes from 64 KiB to 256 MiB.
 - That a region the system won't grant stops in `Region.new`, which test/oversize.sh tries. No proof covers running out of the machine's memory, and `Region.new` checks its size at run time, so a negative one stops the program too.
 

@@ -26,6 +26,7 @@ inline fn Allocator.take_slot(
   size: ClassSize,
   length: Length,
   alignment: Int,
+  wants_margins: Bool = false,
 ) -> Size {
   proved require @tracks(arena, no_run), is_request(size, length, alignment)
   claim never panics
@@ -39,7 +40,7 @@ inline fn Allocator.take_slot(
   }
 
   if classes.is_whole_zones(size) {
-    @take_whole_zones(edit arena, size, length, alignment)
+    @take_whole_zones(edit arena, size, length, alignment, wants_margins)
   } else {
     @take_shared_slot(edit arena, size, length)
   }
@@ -51,6 +52,7 @@ fn Allocator.take_whole_zones(
   size: ClassSize,
   length: Length,
   alignment: Int,
+  wants_margins: Bool,
 ) -> Size {
   proved require @tracks(arena, no_run), size % zone_size == 0, length <= size <= length + zone_size
   proved require alignment.is_power_of_two()
@@ -73,10 +75,12 @@ fn Allocator.take_whole_zones(
   }
 
   zone_count = size >> zone_bits
-  first = @acquire_zones(edit arena, zone_count, max(alignment >> zone_bits, 1))
+  first = @acquire_zones(edit arena, zone_count, max(alignment >> zone_bits, 1), wants_margins)
     else fail Refusal.out_of_memory
   proof an_idle_row(old arena, first, zone_count, max(alignment >> zone_bits, 1))
-  arena.reach(first + zone_count, used_size: length)
+
+  // The margin before it is there to be used, so it doesn't count as skipped.
+  arena.reach(first + zone_count, used_size: if wants_margins { length + size / 2 } else { length })
   arena.start_run(first, zone_count, size)
   proof about_a_run(arena, first)
   arena.take_slot(first, length)
@@ -202,7 +206,13 @@ fn Allocator.new_run(edit self, edit arena: Arena, size: SharedSize) -> Size {
   fail Refusal.out_of_memory
 }
 
-fn Allocator.acquire_zones(edit self, edit arena: Arena, count: Size, alignment: Int) -> Size? {
+fn Allocator.acquire_zones(
+  edit self,
+  edit arena: Arena,
+  count: ZoneCount,
+  alignment: Int,
+  wants_margins: Bool = false,
+) -> Size? {
   proved require @tracks(arena, no_run), count > 0
   proved require alignment.is_power_of_two(), alignment <= classes.max_size
   claim never panics
@@ -218,7 +228,42 @@ fn Allocator.acquire_zones(edit self, edit arena: Arena, count: Size, alignment:
   if count == 1 and @free_zones.acquire(1, alignment) is some(first) { return first }
 
   @release_spares(edit arena)
+  if wants_margins
+      and @place_with_margins(arena, count, alignment) is some(first)
+      and @free_zones.acquire_at(first, count) {
+    return first
+  }
+
   @free_zones.acquire(count, alignment)
+}
+
+// Chooses a place for a growing block in a row that's twice as long, or as near that as there is.
+// Half of the rest is left for the block before it, or each would stop the last from growing.
+// Margins are only free zones, which any block may take.
+fn Allocator.place_with_margins(
+  edit self,
+  arena: Arena,
+  count: ZoneCount,
+  alignment: Int,
+) -> Size? {
+  proved require @tracks(arena, no_run), alignment.is_power_of_two(), alignment <= classes.max_size
+  claim never panics
+  claim @tracks(arena, no_run)
+  claim if result is some(first) { first % alignment == 0 }
+
+  var extra = count
+  while extra > 0 {
+    invariant @tracks(arena, no_run) and extra <= count
+    decreases extra
+
+    if @free_zones.find(count + extra, alignment) is some(first) {
+      return (first + min(extra / 2, arena.buffer_zones_at(first - 1))) & ~(alignment - 1)
+    }
+
+    extra /= 2
+  }
+
+  none
 }
 
 fn Allocator.release_spares(edit self, edit arena: Arena) {

@@ -95,6 +95,28 @@ fn Arena.zone_count_of(self, first: Size) -> Size {
   @zones[first..].find_where(zone => zone.run_start != run_start) else (@zones.size - first)
 }
 
+// The run that has this zone, or no_run. The region needn't have reached it.
+fn Arena.run_at(self, zone: Int) -> Size {
+  claim result == @run_of(zone)
+
+  (@zones.get(zone) else unused_zone).run_start >> zone_bits
+}
+
+// The number of zones in the block that has this one, if it's long enough to go on growing where it
+// is, and otherwise 0.
+fn Arena.buffer_zones_at(self, zone: Int) -> Size {
+  proved require @is_sound()
+  claim result <= classes.max_size / zone_size
+  claim never panics
+
+  proof about_a_zone(self, zone)
+  run = @run_at(zone)
+  if run == no_run { return 0 }
+
+  size = @zones[run].slot_size
+  if size >= classes.max_shared_size { size >> zone_bits } else { 0 }
+}
+
 // Puts a block in a run that has a free slot, and returns its start.
 inline fn Arena.take_slot(edit self, first: Size, length: Length) -> Size {
   proved require @is_sound(), @has_run(first), not @record_of(first).is_full()

@@ -70,14 +70,29 @@ pub fn FreeZones.acquire(edit self, count: Size, alignment: Int) -> Size? {
     }
   }
 
+  first = try @find(count, alignment)
+  @mark(first, count, is_free: false)
+  first
+}
+
+// Returns where the row that `acquire` would take starts, and leaves it free.
+pub fn FreeZones.find(edit self, count: Size, alignment: Int) -> Size? {
+  proved require count > 0, alignment.is_power_of_two(), alignment <= 1 << 48
+  claim never panics
+  claim every zone: Int { @has(zone) == (old self).has(zone) }
+  claim if result is some(first) { first % alignment == 0 and @has_row(first, first + count) }
+  claim every other: Size {
+    if other % alignment == 0 and (old self).has_row(other, other + count) {
+      result is some(first) and first <= other
+    }
+  }
+
   index = @longest.find_where(rows => rows.alignment == alignment) else @longest.size
   if index == @longest.size {
     @longest.push(LongestRows.new(@nodes, @leaf_count, alignment))
   }
 
-  first = try @first_row(@longest[index], count)
-  @mark(first, count, is_free: false)
-  first
+  @first_row(@longest[index], count)
 }
 
 // Takes this very row if all of it is free, and returns whether it did.

@@ -74,6 +74,15 @@ fn PlainAllocator.resize(edit self, block: Block, length: Int, alignment: Int) -
     }
   }
 
+  if length > 4 * zone and block.length < length < block.length * 3 / 2 {
+    @release_spares()
+    if @row_with_margins(zone_count, max(alignment / zone, 1)) is some(first) {
+      start = @open(@cut_run(first, zone_count, size))
+      @free(block.start)
+      return start
+    }
+  }
+
   if @allocate(length, alignment) is some(start) {
     @free(block.start)
     return start
@@ -94,6 +103,17 @@ fn PlainAllocator.release_spares(edit self) {
 fn PlainAllocator.first_row(self, count: Int, alignment: Int) -> Int? {
   for first in 0..=@is_free.size - count {
     if first % alignment == 0 and not @is_free[first..first + count].has(false) { return first }
+  }
+
+  none
+}
+
+fn PlainAllocator.row_with_margins(self, count: Int, alignment: Int) -> Int? {
+  for halvings in 0..count.bit_width() {
+    extra = count >> halvings
+    first = @first_row(count + extra, alignment) else continue
+    buffer = @runs.first_where(run => run.first + run.zone_count == first and run.size >= 4 * zone)
+    return first + min(extra / 2, buffer?.zone_count else 0) / alignment * alignment
   }
 
   none
@@ -153,8 +173,13 @@ fn compare_places(seed: u64, zone_count: Size, call_count: Int, resizes: Bool) {
     is_growing = number * 4 / call_count % 2 == 0
     if resizes and not live.is_empty() and rng.below(2) == 0 {
       (usual, alignment) = any_request(edit rng, usual_lengths)
-      length = if rng.below(3) == 0 { rng.below(12) * zone } else { usual }
       index = rng.below(live.size)
+      length = match rng.below(4) {
+        0 => rng.below(12) * zone
+        1 => live[index].length + rng.below(2 * zone)
+        else => usual
+      }
+
       resize_in_both(edit region, edit model, edit live[index], length, alignment)
     } else if live.is_empty() or is_growing == (rng.below(4) > 0) {
       (length, alignment) = any_request(edit rng, usual_lengths)
