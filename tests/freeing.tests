@@ -84,3 +84,17 @@ test "a small block that has come and gone doesn't split the free space" {
   _ = region.allocate(8 * zone)
   expect region.allocate(0) fails :out_of_memory
 }
+
+test "a string that has grown through many classes leaves room for a large block" {
+  var region = Region.new(1 << 20)
+  var start = region.allocate(0)
+  for length in 1..=each(500, 1024) { start = region.resize(start, length) }
+  _ = region.allocate(786_432)
+}
+
+test "so does the first block after many classes have come and gone" {
+  var region = Region.new(1 << 20)
+  for length in 17..=512 { region.free(region.allocate(length)) }
+  _ = region.allocate(6)
+  _ = region.allocate(786_432)
+}
