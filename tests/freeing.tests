@@ -98,3 +98,50 @@ test "so does the first block after many classes have come and gone" {
   _ = region.allocate(6)
   _ = region.allocate(786_432)
 }
+
+type RegionSize = Int where 1 << 20 <= it <= 4 << 20
+
+// It tries a copy, since a large block changes where later ones go.
+fn expect_room_for_three_quarters(region: Region, size: Int) {
+  var other = copy region
+  _ = other.allocate(size * 3 / 4)
+}
+
+fn try_lone_blocks(size: Size, seed: u64) {
+  var rng = random.new(seed), region = Region.new(size)
+  var length = 0, start = region.allocate(0)
+  for _ in 0..40 {
+    wanted = rng.below(1 + (1024 >> rng.below(4)))
+    if rng.below(2) == 0 {
+      region.free(start)
+      start = region.allocate(wanted)
+    } else if wanted < length and rng.below(2) == 0 {
+      start = region.cut_bytes(start, length - wanted)
+    } else {
+      start = region.resize(start, wanted)
+    }
+
+    length = wanted
+    expect_room_for_three_quarters(region, size)
+  }
+}
+
+test "one small block at a time leaves three quarters of a region" (size: RegionSize, seed: u64) {
+  try_lone_blocks(size, seed)
+}
+
+test "it does so even if the region's size is almost a zone more than it can use" {
+  try_lone_blocks(each(33..=72) * zone - 1, 1)
+}
+
+test "so does the first block in a region that's been full" (size: RegionSize, seed: u64) {
+  var rng = random.new(seed), region = Region.new(size), starts = List<Int>()
+  loop {
+    starts.push(region.allocate(rng.below(1 << rng.below(16))) catch :out_of_memory { break })
+  }
+
+  rng.shuffle(edit starts)
+  for start in starts { region.free(start) }
+  _ = region.allocate(rng.below(1025))
+  expect_room_for_three_quarters(region, size)
+}
