@@ -3,6 +3,7 @@
 ## Open questions about the spec
 - May a cut be refused for lack of memory? Its ticket lists no such refusal, but rule 3 puts the shorter block in a smaller class, and in a full region that class may have no room. Rule 3 is kept, so such a cut is refused as a resize would be, and removes nothing.
 - Is it enough that a region of under 32 MiB asks for its size when it's made, and gives that back at once? Room that it kept could take real memory, against rule 15. So under a limit on address space, many such regions can all be made, and a later call that fills one can stop the program.
+- Should rule 17 cover a few live blocks too? Once two zones near a region's start have live blocks, classes that have come and gone can still push a new block toward its middle. Preventing that costs time: a lone block that comes and goes in 20 classes in 1 MiB takes 95 ns a turn, against 22 ns in 4 MiB.
 
 ## Rules that always hold
 1. Every offset inside a live block resolves to that block's exact start and requested length, and no other offset resolves to a block, apart from an empty block's start.
@@ -21,6 +22,7 @@
 14. No cut changes another block's bytes or bounds.
 15. A region takes memory as I use it, however many regions I have.
 16. Growing buffers in turn takes time in proportion to their final total, while that's at most half of the region.
+17. A region of at least 1 MiB has room for a block of three quarters of its size, if it has never had two live blocks at once, one of over 1 KiB, or any alignment but the default.
 
 ## Other rules
 - A region's size is rounded down to whole zones.

@@ -107,6 +107,8 @@ A lookup shifts the offset to index a table of zones, and multiplies by that zon
 
 The first 64th of the region, rounded up to a zone, is the side table. Entries are packed together there, so that they stay in the cache. If that part fills up, each zone has a place of its own for them, which for a class under 128 bytes is two bytes a slot after its last slot. The table of zones and the allocator's records are outside the region, and add under half a percent to it. A free slot holds the number of the next one.
 
+A class keeps one empty run, so that a block can come and go cheaply. Those runs are given up when their room is needed, or if they would put a lone small block past the first quarter of a region of 1 MiB or more.
+
 Strings are searched 64 bytes at a time, and a copy or a fill of up to 128 bytes is four overlapping pieces. A search may look at bytes past its block, but they never change its answer.
 
 A region takes memory from the system as it's used, however many regions there are, and freeing a block gives none back. With one small block, it takes at most 128 KiB plus a 32nd of its size:
@@ -152,6 +154,7 @@ Every call but `Region.new`:
 - Which `Refusal` a call other than a cut gives if it has several faults.
 - That `allocate`, `resize`, `cut_bytes` and `free` do no more work for the blocks and gaps that they have to pass, even at a large alignment, that a resize in place does no more for the zones that it keeps, and that a cut in place does no more for the bytes before it. tests/work.tests counts their steps.
 - Which free slot a block gets, when it's allocated or moves, and that a cut moves it just where a resize would.
+- That one block of up to 1 KiB at a time leaves room for three quarters of a region of 1 MiB or more.
 - That buffers which grow in turn move at most eight times their total. tests/side_by_side.tests tries up to 100 of them, and test/large.stet tries 256.
 - That many regions take little memory. test/many_regions.sh measures that on Linux, for sizes from 64 KiB to 256 MiB.
 - That a region the system won't grant stops in `Region.new`, which test/oversize.sh tries. No proof covers running out of the machine's memory, and `Region.new` checks its size at run time, so a negative one stops the program too.

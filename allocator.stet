@@ -7,7 +7,8 @@ type Allocator {
   open_runs: OpenRuns,
 
   // A class keeps one empty run as a spare, so that a block that comes and goes doesn't have a run
-  // laid out each time. It's given up when another class needs the room.
+  // laid out each time. It's given up when another class needs the room, or if it would put a lone
+  // block far from the region's start.
   spares: [Size?; classes.shared_count],
 }
 
@@ -161,6 +162,8 @@ fn Allocator.open_run(edit self, edit arena: Arena, size: SharedSize) {
 
   class = classes.number_of(size)
   proof if @spares[class] is some(spare) { a_free_slot(arena, spare, size) }
+  if @spares[class] is some(spare) and arena.would_split_room(spare) { @release_spares(edit arena) }
+
   run = @spares[class].take() else @new_run(edit arena, size)
   @open_runs.add(class, run)
 }
@@ -225,7 +228,12 @@ fn Allocator.acquire_zones(
 
   // A longer row is placed as if there were no spares, since one in the middle of the free zones
   // would push it aside, and leave them split for as long as it lives.
-  if count == 1 and @free_zones.acquire(1, alignment) is some(first) { return first }
+  if count == 1
+      and @free_zones.find(1, alignment) is some(first)
+      and not arena.would_split_room(first)
+      and @free_zones.acquire_at(first, 1) {
+    return first
+  }
 
   @release_spares(edit arena)
   if wants_margins

@@ -117,6 +117,29 @@ fn Arena.buffer_zones_at(self, zone: Int) -> Size {
   if size >= classes.max_shared_size { size >> zone_bits } else { 0 }
 }
 
+// Whether a run here would be past the region's front, though at most one zone of that has live
+// blocks. The front leaves three quarters of a region of 1 MiB or more, and needn't be longer than
+// a zone for each class.
+fn Arena.would_split_room(self, first: Size) -> Bool {
+  proved require @is_sound()
+  claim never panics
+
+  front = table_zone_count(@growth.limit)
+  front_end = min(max(@growth.limit, (1 << 20) / zone_size) / 4 - 1, front + classes.shared_count)
+  if first < front_end { return false }
+
+  var has_busy_zone = false
+  for zone in front..front_end {
+    proof about_a_zone(self, zone)
+    run = @run_at(zone)
+    if run == no_run or @runs[run].live_count == 0 { continue }
+    if has_busy_zone { return false }
+    has_busy_zone = true
+  }
+
+  true
+}
+
 // Puts a block in a run that has a free slot, and returns its start.
 inline fn Arena.take_slot(edit self, first: Size, length: Length) -> Size {
   proved require @is_sound(), @has_run(first), not @record_of(first).is_full()

@@ -89,14 +89,14 @@ test "a string that has grown through many classes leaves room for a large block
   var region = Region.new(1 << 20)
   var start = region.allocate(0)
   for length in 1..=each(500, 1024) { start = region.resize(start, length) }
-  _ = region.allocate(786_432)
+  expect region.allocate(786_432) > 0
 }
 
 test "so does the first block after many classes have come and gone" {
   var region = Region.new(1 << 20)
   for length in 17..=512 { region.free(region.allocate(length)) }
   _ = region.allocate(6)
-  _ = region.allocate(786_432)
+  expect region.allocate(786_432) > 0
 }
 
 type RegionSize = Int where 1 << 20 <= it <= 4 << 20
@@ -104,7 +104,7 @@ type RegionSize = Int where 1 << 20 <= it <= 4 << 20
 // It tries a copy, since a large block changes where later ones go.
 fn expect_room_for_three_quarters(region: Region, size: Int) {
   var other = copy region
-  _ = other.allocate(size * 3 / 4)
+  expect other.allocate(size * 3 / 4) > 0
 }
 
 fn try_lone_blocks(size: Size, seed: u64) {

@@ -23,6 +23,10 @@ fn PlainAllocator.allocate(edit self, length: Int, alignment: Int) -> Int? {
     return @runs[open].free_slots.pop()
   }
 
+  if @runs.any(run => run.size == size and run.is_empty() and @is_far_and_alone(run.first)) {
+    @release_spares()
+  }
+
   opened = if @runs.find_where(run => run.size == size and run.is_empty()) is some(spare) {
     @runs.remove(spare)
   } else {
@@ -42,13 +46,21 @@ fn PlainAllocator.new_run(edit self, size: Int, alignment: Int) -> PlainRun? {
   while usual * zone % size > usual * zone / 16 { usual += 1 }
 
   for zone_count in reverse size.ceil_div(zone)..=usual {
-    if zone_count > 1 or @first_row(1, alignment) is none { @release_spares() }
+    has_good_zone = @first_row(1, alignment) is some(free) and not @is_far_and_alone(free)
+    if zone_count > 1 or not has_good_zone { @release_spares() }
 
     first = @first_row(zone_count, alignment) else continue
     return @cut_run(first, zone_count, size)
   }
 
   none
+}
+
+fn PlainAllocator.is_far_and_alone(self, first: Int) -> Bool {
+  far = min(max(@is_free.size / 4 - 1, 7), @is_free.size.ceil_div(64) + 48)
+  busy =
+    @runs.sum(run => if run.is_empty() { 0 } else { (far - run.first).clamp(0, run.zone_count) })
+  first >= far and busy <= 1
 }
 
 fn PlainAllocator.cut_run(edit self, first: Int, zone_count: Int, size: Int) -> PlainRun {
