@@ -162,7 +162,12 @@ fn Allocator.open_run(edit self, edit arena: Arena, size: SharedSize) {
 
   class = classes.number_of(size)
   proof if @spares[class] is some(spare) { a_free_slot(arena, spare, size) }
-  if @spares[class] is some(spare) and arena.would_split_room(spare) { @release_spares(edit arena) }
+  if @spares[class] is some(spare) and arena.would_split_room(spare) {
+    // The spare's own zones are room for a new run.
+    proof a_run_holds_a_slot(arena, spare)
+    @release_spares(edit arena)
+    proof an_idle_row(arena, spare, size.ceil_div(zone_size), 1)
+  }
 
   run = @spares[class].take() else @new_run(edit arena, size)
   @open_runs.add(class, run)

@@ -136,6 +136,16 @@ proof fn an_idle_row(arena: Arena, first: Size, count: Int, alignment: Int) {
   claim arena.has_idle_row(count, alignment)
 }
 
+proof fn a_run_holds_a_slot(arena: Arena, run: Int) {
+  require arena.is_sound(), arena.has_run(run)
+  claim every zone in run..run + arena.zone(run).slot_size.ceil_div(zone_size) {
+    arena.can_use(zone) and arena.run_of(zone) == run
+  }
+
+  about_a_run(arena, run)
+  unfold arena.zone(run).is_sound(arena.record_of(run), arena.model_of(run), arena.memory)
+}
+
 proof fn a_free_slot(arena: Arena, run: Int, size: Int) {
   require arena.is_sound(),
     arena.has_run(run),
