@@ -7,6 +7,9 @@
 
 pub module
 
+// A program that forbids panics relies on this line, and not on the claims of each call.
+must not panic
+
 part access, allocator, arena, cut, growth, packed_entries, resize, run, side_table, strings
 part proofs/allocator
 part proofs/arena
