@@ -42,3 +42,4 @@
 - A resize that has several faults is refused for its offset first, then its length, and then its alignment.
 - A cut that has several faults is refused for its offset first, then its count, and then its alignment.
 - A cut of 0 bytes is a resize to the same length, so it may move a block if it's given another alignment.
+- A `Block` that I build by hand needs an end that fits in an Int.

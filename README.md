@@ -100,6 +100,11 @@ A cut takes an offset anywhere in a live block, and makes the block shorter by e
 
 The block goes where a resize to its new length and that alignment would put it, even if the count is 0. So it keeps its start if that has the alignment, and its class doesn't change or both classes are whole zones. Such a cut takes no time for the bytes before it. **In a full region a cut can be refused,** just as a shrink can, and then it removes nothing.
 
+## Programs that forbid panics
+No call panics, but **a program that has added the package can't call a region under `must not panic`.** The compiler doesn't carry the heap's proofs across a package's edge for that line, and reports that the calls "may panic". Such a program can do either of these:
+- Write `must only panic explicitly` in place of that line, and `claim never panics` at the top of `main`. That claim covers all that `main` calls, the region included, and a release has to prove it.
+- Keep `must not panic`, and make the heap part of the program. Copy the .stet files here, but for package.stet, and those in proofs/ to a folder such as src/lowfat/, and write `import ./lowfat/lowfat`.
+
 ## How it works
 The region is cut into aligned zones of 32 KiB, and a zone in use has slots of one class. The classes are 16, 32, … 128 bytes, then four to each doubling (160, 192, 224, 256, 320, …), and from 128 KiB every multiple of a zone. A request gets the smallest class that's long enough and whose size is a multiple of the alignment. For an alignment beyond 32 KiB, it gets whole zones that start at such an offset.
 
@@ -145,8 +150,8 @@ Bytes and strings:
 - If one of those is refused, it changes nothing. If it succeeds, it writes exactly the bytes that it should and no others, even when the source and the destination overlap, and every offset resolves as it did before.
 - `compare_strings` orders two strings by their unsigned bytes, as `strcmp` does, so "Zebra" comes before "apple". The bytes after their zeros make no difference.
 
-Every call but `Region.new`:
-- It ends without a panic, whatever its arguments. `bounds` also allocates nothing.
+Every call:
+- It ends without a panic, whatever its arguments. `Region.new` takes a `Size`, so its caller has to rule out a negative one. `bounds` also allocates nothing.
 - If it's refused for anything but lack of room, the `Refusal` names a fault that the call really has, with the offset, count or other number that's at fault.
 
 ## What's only tested
@@ -157,7 +162,7 @@ Every call but `Region.new`:
 - That one block of up to 1 KiB at a time leaves room for three quarters of a region of 1 MiB or more.
 - That buffers which grow in turn move at most eight times their total. tests/side_by_side.tests tries up to 100 of them, and test/large.stet tries 256.
 - That many regions take little memory. test/many_regions.sh measures that on Linux, for sizes from 64 KiB to 256 MiB.
-- That a region the system won't grant stops in `Region.new`, which test/oversize.sh tries. No proof covers running out of the machine's memory, and `Region.new` checks its size at run time, so a negative one stops the program too.
+- That a region the system won't grant stops in `Region.new`, which test/oversize.sh tries. No proof covers running out of the machine's memory.
 
 The tests fill regions with each class up to 192 KiB, and compare random histories with a plain heap and a plain allocator. test/large.stet tries two million blocks, offsets beyond 4 GiB, a buffer that grows to 256 MiB, and 10,000 cuts from one that long, which have to take less CPU time than filling it. Other times and memory use are only measured by hand.
 

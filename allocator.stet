@@ -12,7 +12,7 @@ type Allocator {
   spares: [Size?; classes.shared_count],
 }
 
-fn Allocator.new(zone_count: Size) -> Allocator {
+fn Allocator.new(zone_count: ZoneCount) -> Allocator {
   Allocator {
     free_zones: FreeZones.new(table_zone_count(zone_count), zone_count),
     open_runs: OpenRuns.new(zone_count),

@@ -16,7 +16,7 @@ type Arena {
   models: ProofOnly<List<RunModel>>,
 } where memory.size == zones.size * zone_size
 
-fn Arena.new(zone_count: Size) -> Arena {
+fn Arena.new(zone_count: ZoneCount) -> Arena {
   claim result.is_sound() and result.growth.limit == zone_count
   claim every zone: Int { result.run_of(zone) == no_run }
 

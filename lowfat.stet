@@ -7,7 +7,6 @@
 
 pub module
 
-// A program that forbids panics relies on this line, and not on the claims of each call.
 must not panic
 
 part access, allocator, arena, cut, growth, packed_entries, resize, run, side_table, strings
@@ -32,6 +31,7 @@ pub type Region { arena: Arena, allocator: Allocator }
 
 // Where a live block is, and how long it is. Its slot has room for class_size bytes.
 pub data Block { start: Int, length: Int, class_size: Int }
+  where Int.min_value() <= start + length <= Int.max_value()
 
 // Returns the offset just past the block's last byte.
 pub fn Block.end(self) -> Int { @start + @length }
@@ -70,7 +70,11 @@ Refusal is Shown {
 pub fn Region.new(size: Size) -> Region {
   claim every at: Int { result.bounds(at) is none }
   claim result.capacity() == size / zone_size * 63 / 64 * zone_size
+  claim never panics
   claim terminates
+
+  // No system grants a list this long, so asking for it stops the program as for any other size.
+  if size > classes.max_size { _ = List.filled(size, u8(0)) }
 
   zone_count = size >> zone_bits
   Region { arena: Arena.new(zone_count), allocator: Allocator.new(zone_count) }

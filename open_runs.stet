@@ -97,7 +97,7 @@ pub inline fn OpenRuns.first(self, class: Int) -> Size {
 
 // Puts a run at the front of a class's list.
 pub inline fn OpenRuns.add(edit self, class: Int, run: Size) {
-  proved require run != no_run, @class_of(run) == unlisted
+  proved require 0 <= class < shared_count, no_run < run < @zone_count(), @class_of(run) == unlisted
   claim @zone_count() == (old self).zone_count()
   claim every other: Int {
     @class_of(other) == if other == run { class } else { (old self).class_of(other) }

@@ -12,7 +12,7 @@ type PackedEntries {
   model: ProofOnly<RowModel>,
 }
 
-fn PackedEntries.new(zone_count: Size) -> PackedEntries {
+fn PackedEntries.new(zone_count: ZoneCount) -> PackedEntries {
   claim result.start == zone_count * home_size and result.end == 2 * result.start
   claim every memory: List<u8> { result.is_sound(memory) }
 

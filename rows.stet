@@ -8,6 +8,8 @@ const row_size = 64
 // Returns how far it is from `at` to the first zero, if there's one before `end`. It looks at whole
 // rows, even past `end`, so that it needn't wait for the lookup that gives `end`.
 pub inline fn find_zero(bytes: [u8], at: Int, end: Int) -> Int? {
+  proved require 0 <= at <= end <= bytes.size
+
   if 0 <= at <= bytes.size - 2 * row_size {
     var distance = masks.first_set_bit(masks.bitmask_x64(k => bytes[at + k] == 0))
     if distance == row_size {

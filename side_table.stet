@@ -12,7 +12,7 @@ part of lowfat
 const home_size = 256
 const table_bytes_per_zone = 2 * home_size
 
-fn table_zone_count(zone_count: Size) -> Size {
+fn table_zone_count(zone_count: ZoneCount) -> Size {
   (zone_count * table_bytes_per_zone).ceil_div(zone_size)
 }
 
@@ -39,6 +39,9 @@ data Zone {
 const unused_zone = Zone { ..Zone.new(0, zone_size, 0), entry_mask: 0 }
 
 fn Zone.new(first: Size, size: ClassSize, entries_at: Length) -> Zone {
+  proved require first * zone_size <= classes.max_size
+  proved require classes.is_whole_zones(size) or size <= classes.max_shared_size
+
   Zone {
     run_start: first * zone_size,
     slot_size: size,

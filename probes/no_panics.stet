@@ -1,5 +1,5 @@
 // Makes every call, with arguments that could be anything, in a program that forbids all panics.
-// test/no_panics.sh proves this as a program that has added the package.
+// `stet prove` proves it here, and slow/no_panics.sh as a program that has added the package.
 
 must not panic
 
@@ -10,6 +10,8 @@ fn number(position: Int) -> Int { Env.args().get(position)?.to_int() else 0 }
 fn show(block: Block) { Console.print("{block.start} to {block.end()}") }
 
 fn main() {
+  claim never panics
+
   size = Size.of(number(0)) else return
   (at, other, count, alignment) = (number(1), number(2), number(3), number(4))
 

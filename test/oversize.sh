@@ -8,6 +8,11 @@ folder=$(mktemp -d)
 trap 'rm -r "$folder"' EXIT
 stet build probes/far_block.stet --dev --quiet -o "$folder/far_block"
 
+# These are longer than any list.
+for bits in 49 56; do
+  "$folder/far_block" "$bits" 2>&1 | head -2 | grep -q "ran out of memory"
+done
+
 for bits in $(seq 28 38); do
   output=$("$folder/far_block" "$bits" 2>&1 | tr '\n' ' ')
   case $output in
