@@ -139,11 +139,14 @@ proof fn usual_zones_are_the_fewest(size: SharedSize) {
 // so can't reach the next whole number, as long as max_shared_run * max_shared_size <= 2^35.
 const reciprocal_bits = 35
 
-pub fn reciprocal_of(size: SharedSize) -> u32 { u32((1 << reciprocal_bits) / size + 1) }
+// Its range shows that a block's end fits in an Int, so a lookup needn't test that.
+pub type Reciprocal = u32 where it <= (1 << reciprocal_bits) / smallest_class + 1
+
+pub fn reciprocal_of(size: SharedSize) -> Reciprocal { u32((1 << reciprocal_bits) / size + 1) }
 
 // Returns the number of the slot that has this position of a run. A run with one slot has a
 // reciprocal of 0, so the mask loses nothing however long that run is.
-pub fn slot_number(position: Int, reciprocal: u32) -> Int {
+pub fn slot_number(position: Int, reciprocal: Reciprocal) -> Int {
   ((position & (max_shared_run - 1)) * reciprocal) >> reciprocal_bits
 }
 

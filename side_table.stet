@@ -31,7 +31,7 @@ data Zone {
   run_start: Length,
   slot_size: ClassSize,
   entries_at: Length,
-  reciprocal: u32,
+  reciprocal: classes.Reciprocal,
   entry_size: u16,
   entry_mask: u16,
 }
