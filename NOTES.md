@@ -1,8 +1,8 @@
 # Notes
 
 ## Open questions about the spec
-- May a cut be refused for lack of memory? Its ticket lists no such refusal, but rule 3 puts the shorter block in a smaller class, and in a full region that class may have no room. Rule 3 is kept, so such a cut is refused as a resize would be, and removes nothing.
 - Is it enough that a region of under 32 MiB asks for its size when it's made, and gives that back at once? Room that it kept could take real memory, against rule 15. So under a limit on address space, many such regions can all be made, and a later call that fills one can stop the program.
+- Is 72 MiB of addresses too much for a small region whose alignments skip zones? Only a list that long is sure to take no memory for what's skipped, so rule 15 is kept, but WebAssembly and a Stet server's memory limit count all of it.
 - Should rule 17 cover a few live blocks too? Once two zones near a region's start have live blocks, classes that have come and gone can still push a new block toward its middle. Preventing that costs time: a lone block that comes and goes in 20 classes in 1 MiB takes 95 ns a turn, against 22 ns in 4 MiB.
 
 ## Rules that always hold

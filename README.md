@@ -48,6 +48,21 @@ An offset is only a number, so two mistakes can't be caught:
 - **An offset that `+` has carried into another live block** is checked against that block. Move offsets with `step`, which refuses to leave the block, even for the offset just past its end.
 - **An offset into a freed block** is refused only until that memory is allocated again.
 
+## How large a region has to be
+**As a rule of thumb, take twice the most bytes that will be live at once, and add 3 MiB.** Count each block as at least 16 bytes, or as its alignment if that's more. A region only takes memory as it's used, so be generous. The examples here get by with 1 MiB since they have a few small blocks.
+
+One live block holds on to its whole *run*, which is the row of 32 KiB zones that its slot was cut from, and only blocks of its class can use the rest.
+
+| A block of | Can hold on to |
+|-|-|
+| Up to 6 KiB | 32 KiB |
+| Up to 112 KiB | As much as 224 KiB, as one of 25,000 bytes does |
+| More | Its length, rounded up to 32 KiB |
+
+So one block in each class up to 112 KiB holds nearly 3 MiB. A region of 1 MiB is full after blocks of 25,000, 35,000, 50,000, 70,000, 100,000 and 10 bytes, and refuses 20 more.
+
+Blocks are never moved to make room, so a few scattered survivors can keep all the runs that their class ever had. If your program leaves those behind as it goes from one size to another, add up each size's own peak in place of the most that's live at once.
+
 ## Resizing
 ```stet
 import local/lowfat { Region }
@@ -79,7 +94,7 @@ Those resizes take time for the bytes and zones that they add or remove, and not
 
 A block of over 128 KiB that has to move in order to grow by less than half is placed with free zones beside it, so that it can go on growing there. Any other block may still have those zones. So when a new region's blocks grow in turn, to at most half of its size in all, the bytes that move come to at most eight times their final total.
 
-A valid resize is only refused if freeing the block and then allocating would be refused too, so the block's own memory counts as room. **In a full region even a shrink can be refused,** if the smaller class has no room. The block is then as it was.
+A valid resize is only refused if freeing the block and then allocating would be refused too, so the block's own memory counts as room. **Even a shrink can be refused,** if the smaller class has no room. The block is then as it was.
 
 ## Cutting
 ```stet
@@ -98,7 +113,9 @@ fn main() {
 
 A cut takes an offset anywhere in a live block, and makes the block shorter by exactly the count. Cutting every byte leaves an empty block, and doesn't free it. An offset or a count is refused as `fill_bytes` would refuse it, and after that a bad alignment is.
 
-The block goes where a resize to its new length and that alignment would put it, even if the count is 0. So it keeps its start if that has the alignment, and its class doesn't change or both classes are whole zones. Such a cut takes no time for the bytes before it. **In a full region a cut can be refused,** just as a shrink can, and then it removes nothing.
+The block goes where a resize to its new length and that alignment would put it, even if the count is 0. So it keeps its start if that has the alignment, and its class doesn't change or both classes are whole zones. Such a cut takes no time for the bytes before it. A cut doesn't remember an earlier alignment.
+
+**A cut can be refused for lack of room,** just as a shrink can, and then it removes nothing. The region needn't be full, since a few scattered blocks can hold all of its zones. In 1 MiB, 62 blocks of 17 bytes are enough, if there are two in each zone.
 
 ## Programs that forbid panics
 No call panics, but **a program that has added the package can't call a region under `must not panic`.** The compiler doesn't carry the heap's proofs across a package's edge for that line, and reports that the calls "may panic". Such a program can do either of these:
@@ -135,7 +152,7 @@ Allocating and freeing:
 - A new block is all zeros.
 - A block that's allocated, resized or cut has the alignment that was passed to that call, and is in the smallest class that holds it with that alignment.
 - Allocating, freeing, resizing or cutting leaves every other block's bounds and bytes as they were. If the call is refused, it changes no block.
-- `allocate` is only refused for lack of room if the block's class has no free slot, and no row of unused zones would hold it at that alignment. One live block keeps its whole *run* in use, which is the row of zones that its slot was cut from. A run has as many slots as fit in it, counting two bytes more for each in a class under 128 bytes.
+- `allocate` is only refused for lack of room if the block's class has no free slot, and no row of unused zones would hold it at that alignment. One live block keeps its whole run in use. A run has as many slots as fit in it, counting two bytes more for each in a class under 128 bytes.
 - No memory is lost: once every block is freed, one block can have all of the region but the side table, at any alignment up to 32 KiB.
 
 Resizing and cutting:
@@ -164,7 +181,7 @@ Every call:
 - That many regions take little memory. test/many_regions.sh measures that on Linux, for sizes from 64 KiB to 256 MiB.
 - That a region the system won't grant stops in `Region.new`, which test/oversize.sh tries. No proof covers running out of the machine's memory.
 
-The tests fill regions with each class up to 192 KiB, and compare random histories with a plain heap and a plain allocator. test/large.stet tries two million blocks, offsets beyond 4 GiB, a buffer that grows to 256 MiB, and 10,000 cuts from one that long, which have to take less CPU time than filling it. Other times and memory use are only measured by hand.
+The tests fill regions with each class up to 192 KiB, and compare random histories with a plain heap and a plain allocator. test/large.stet tries two million blocks, offsets beyond 4 GiB, a buffer that grows to 256 MiB, and 10,000 cuts from one that long, which have to take less CPU time than filling it. Other times and memory use are only measured by hand. slow/no_panics.sh, which the tests don't run, proves a program that has added the package and claims never to panic.
 
 ## Speed
 These times are from a shared AMD EPYC, whose speed drifts by a fifth.
@@ -181,4 +198,4 @@ These times are from a shared AMD EPYC, whose speed drifts by a fifth.
 | The same copy, by references that carry their ends | 2.6 ns | 9 ns |
 | `free` and then `allocate` | 19 ns | 96 ns |
 
-`stet build bench/resize.stet -o tmp/resize` builds a benchmark of resizing and cutting. Growing a buffer to 256 MiB, 4 KiB at a time, takes about 120 ms in a new region and 35 ms in pages that have been used, where filling it once takes 30 ms. Growing a short string by a byte takes about 15 ns, and cutting one from it about 20 ns. Cutting a byte near the end of that buffer takes about 15 ns, and cutting its first byte takes 20 ms.
+`stet build bench/resize.stet -o tmp/resize` builds a benchmark of resizing and cutting. Growing a buffer to 256 MiB, 4 KiB at a time, takes about 120 ms in a new region and 35 ms in pages that have been used, where filling it once takes 30 ms. Growing a short string by a byte takes about 15 ns, and cutting one from it about 20 ns. Cutting a byte near the end of that buffer takes about 15 ns, and cutting its first byte takes 20 ms. Growing 256 buffers in turn to 16 MiB each, in 8 GiB, takes about 5 s.

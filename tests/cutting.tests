@@ -124,3 +124,16 @@ test "in a full region, a cut that's refused for lack of room removes nothing" {
   expect region.cut_bytes(start + 10, 100) == start
   expect_block(region, start, 1024, without(pattern(1024), 10, 100))
 }
+
+test "a few scattered blocks are enough to have a cut refused" {
+  var region = Region.new(1 << 20), kept = List<Int>()
+  for start in fill_region(edit region, 17) {
+    if start % zone < 2 * 32 { kept.push(start) } else { region.free(start) }
+  }
+
+  expect kept.size == 62
+  start = kept[each(0, 31, 61)]
+  region.write_bytes(start, pattern(17))
+  expect region.cut_bytes(start, 1) fails :out_of_memory
+  expect_block(region, start, 32, pattern(17))
+}

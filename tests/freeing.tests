@@ -145,3 +145,19 @@ test "so does the first block in a region that's been full" (size: RegionSize, s
   _ = region.allocate(rng.below(1025))
   expect_room_for_three_quarters(region, size)
 }
+
+test "one block holds on to no more than README.md says" {
+  for size in plain.classes_up_to(8 * zone) {
+    var region = Region.new(1 << 20)
+    _ = region.allocate(size)
+    limit = if size <= 6 << 10 { 1 } else if size <= 112 << 10 { 7 } else { size / zone }
+    expect 31 - fill_region(edit region, zone).size <= limit
+  }
+}
+
+test "3 MiB holds a block of each class up to 112 KiB, but 1 MiB can be full with six blocks" {
+  var region = Region.new(3 << 20), small = Region.new(1 << 20)
+  for size in plain.classes_up_to(112 << 10) { expect region.allocate(size) > 0 }
+  for length in [25_000, 35_000, 50_000, 70_000, 100_000, 10] { _ = small.allocate(length) }
+  expect small.allocate(20) fails :out_of_memory
+}
