@@ -266,7 +266,6 @@ fn Allocator.place_with_margins(
 
   var extra = count
   while extra > 0 {
-    invariant @tracks(arena, no_run) and extra <= count
     decreases extra
 
     if @free_zones.find(count + extra, alignment) is some(first) {

@@ -109,7 +109,6 @@ fn Arena.buffer_zones_at(self, zone: Int) -> Size {
   claim result <= classes.max_size / zone_size
   claim never panics
 
-  proof about_a_zone(self, zone)
   run = @run_at(zone)
   if run == no_run { return 0 }
 
@@ -130,7 +129,6 @@ fn Arena.would_split_room(self, first: Size) -> Bool {
 
   var has_busy_zone = false
   for zone in front..front_end {
-    proof about_a_zone(self, zone)
     run = @run_at(zone)
     if run == no_run or @runs[run].live_count == 0 { continue }
     if has_busy_zone { return false }

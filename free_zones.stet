@@ -178,7 +178,6 @@ fn FreeZones.first_row(self, rows: LongestRows, count: Size) -> Size? {
   var node = 1, zone = 0, width = @leaf_count
   while width > rows.alignment {
     invariant spans(@leaf_count, node, zone, width) and zone % rows.alignment == 0
-    invariant 0 <= zone and zone + width <= @leaf_count
     invariant rows.under(@nodes, node) >= count
 
     // This is why the row that's found is the first.

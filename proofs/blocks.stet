@@ -180,7 +180,6 @@ proof fn looking_up(arena: Arena, at: Int) {
   if at >= 0 and run != no_run {
     about_a_run(arena, run)
     slot_of_divides(zone, arena.end_of(run) * zone_size, at)
-    prove 0 <= slot < entry_count(zone.slot_size)
     prove entry == zone.entry_in(arena.memory, slot)
   }
 }

@@ -141,9 +141,6 @@ proof fn a_run_holds_a_slot(arena: Arena, run: Int) {
   claim every zone in run..run + arena.zone(run).slot_size.ceil_div(zone_size) {
     arena.can_use(zone) and arena.run_of(zone) == run
   }
-
-  about_a_run(arena, run)
-  unfold arena.zone(run).is_sound(arena.record_of(run), arena.model_of(run), arena.memory)
 }
 
 proof fn a_free_slot(arena: Arena, run: Int, size: Int) {
