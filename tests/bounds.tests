@@ -103,3 +103,14 @@ test "a region of less than two zones holds nothing" {
   expect region.allocate(0) fails :out_of_memory
   expect region.bounds(0) is none
 }
+
+test "the largest block has all of a region's whole zones but the side table's" {
+  (size, largest, start) = each(
+    (1_081_343, 1_015_808, 32_768),
+    (2_097_152, 2_064_384, 32_768),
+    (2_129_920, 2_064_384, 65_536),
+  )
+  var region = Region.new(size)
+  expect region.allocate(largest + 1) fails :out_of_memory
+  expect region.allocate(largest) == start
+}

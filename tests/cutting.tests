@@ -30,6 +30,31 @@ test "a cut returns its block's start, and the room that it leaves comes back as
   expect_block(region, start, 32, counting(0, 10) + counting(18, 32) + repeated(0, 8))
 }
 
+test "a string that loses its zero is unterminated, until a resize gives it another" {
+  var region = Region.new(1 << 20)
+  start = region.allocate(6)
+  region.write_string(start, "heron")
+
+  expect region.cut_bytes(start + 5, 1) == start
+  expect region.string_length(start) fails :unterminated(_)
+
+  expect region.resize(start, 6) == start
+  expect region.read_string(start) == "heron"
+}
+
+test "the slot that a cut block leaves is used again, and has none of its bytes" {
+  var region = Region.new(1 << 20)
+  expect region.allocate(17) == 32_768
+  region.write_string(32_768, "heron grey egret")
+
+  expect region.cut_bytes(32_774, 5) == 65_536
+  expect region.bounds(32_768) is none
+
+  expect region.allocate(20) == 32_768
+  expect_block(region, 32_768, 32, repeated(0, 20))
+  expect region.read_string(65_536) == "heron egret"
+}
+
 test "a cut may take a block's last bytes, or none, or all of them" {
   var region = Region.new(1 << 20)
   first = block_of(edit region, repeated(1, 10))

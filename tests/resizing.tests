@@ -82,6 +82,16 @@ test "a resize is refused for the same faults as freeing and allocating" {
   expect region.resize(start, 10) fails :no_block(_)
 }
 
+test "a resize is refused for its offset first, then its length, its alignment and lack of room" {
+  var region = Region.new(1 << 20)
+  start = region.allocate(10)
+  expect region.resize(start + 10, -1, 3) fails :no_block(_)
+  expect region.resize(start + 1, -1, 3) fails :not_a_start(_)
+  expect region.resize(start, -1, 3) fails :negative_length(-1)
+  expect region.resize(start, 2 << 20, 3) fails :bad_alignment(3)
+  expect region.resize(start, 2 << 20, 1) fails :out_of_memory
+}
+
 test "a block of whole zones grows and shrinks where it is" {
   var region = Region.new(1 << 20)
   start = block_of(edit region, repeated(9, 600_000))

@@ -42,6 +42,16 @@ test "every zone between grown buffers is still room" {
   for start in buffers.starts { expect_block(region, start, 33 * zone, bytes) }
 }
 
+test "a buffer that moves leaves its neighbor room to grow, unless it has grown by half" {
+  var region = Region.new(4 << 20)
+  (first, second) = (region.allocate(262_144), region.allocate(262_144))
+  expect first == 65_536 and second == 327_680
+
+  (length, new_first, new_second) = each((294_912, 720_896, 327_680), (393_216, 589_824, 983_040))
+  expect region.resize(first, length) == new_first
+  expect region.resize(second, 393_216) == new_second
+}
+
 type BufferCount = Int where 1 <= it <= 100
 type RegionZones = Int where 128 <= it <= 1500
 

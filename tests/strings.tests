@@ -55,6 +55,15 @@ test "a string can be appended to itself" {
   expect region.read_string(start) == "abcabc"
 }
 
+test "a string can be copied over itself, in either direction" {
+  var region = Region.new(1 << 20)
+  start = string_of(edit region, "heron", 12)
+  region.copy_string(to: start + 2, from: start)
+  expect region.read_string(start) == "heheron"
+  region.copy_string(to: start, from: start + 4)
+  expect region.read_bytes(start, 12) == "ron\0ron\0\0\0\0\0"
+}
+
 test "strings compare by their unsigned bytes, up to the zero" {
   var region = Region.new(1 << 20)
   starts = ["", "a", "ab", "b", "é"].map(text => string_of(edit region, text, 4))
