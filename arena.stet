@@ -12,7 +12,7 @@ type Arena {
   runs: List<Run>,
   packed: PackedEntries,
   growth: Growth,
-  reserved: List<u8>,
+  reserved: List<u8>,  // This is empty, but may have room for the move to huge pages.
   models: ProofOnly<List<RunModel>>,
 } where memory.size == zones.size * zone_size
 
@@ -22,15 +22,20 @@ fn Arena.new(zone_count: ZoneCount) -> Arena {
 
   memory = first_memory(zone_count)
   first_zones = memory.size >> zone_bits
-  Arena {
+  var arena = Arena {
     memory,
     zones: List.filled(first_zones, unused_zone),
     runs: List.filled(zone_count, Run {}),
     packed: PackedEntries.new(zone_count),
     growth: Growth { reached: table_zone_count(zone_count), limit: zone_count },
-    reserved: reserve_for_growth(zone_count),
+    reserved: room_for_region(zone_count),
     models: proof_only(range_list(0, zone_count).map(_ => RunModel.empty(0, zone_size))),
   }
+
+  // Every region asks for its room now, so that one that's too large for the machine is found out
+  // by Region.new. A small one gives it back, since room for a short list may take memory at once.
+  if is_small_region(zone_count) { arena.reserved = [] }
+  arena
 }
 
 // Cuts a row of unused zones into free slots.

@@ -13,14 +13,19 @@ part of lowfat
 
 type ZoneCount = Int where 0 <= it <= classes.max_size / zone_size
 
+// A region starts early, and only ever moves down this list. It may pass over huge pages.
+type Stage =
+  // Its memory has small pages, and at most max_early_zones zones.
+  | early
+  // Its memory is in room that was reserved for the whole region, and ends at the last zone
+  // reached.
+  | huge_pages
+  // Its memory has every zone, in small pages, so that what large alignments skip costs nothing.
+  | spread_out
+
 // Blocks have been placed in the zones before `reached`, which can rise to `limit`. Of those zones'
-// bytes, skipped_size were passed over when they were first reached.
-data Growth {
-  reached: Size,
-  limit: ZoneCount,
-  skipped_size: Size = 0,
-  has_huge_pages: Bool = false,
-}
+// bytes, total_skipped were passed over when they were first reached.
+data Growth { stage: Stage = :early, reached: Size, limit: ZoneCount, total_skipped: Size = 0 }
 
 const small_page_size = 4 << 10
 const huge_page_size = 2 << 20
@@ -43,24 +48,23 @@ fn unwritten_zeros(size: Length) -> List<u8> {
   zeros
 }
 
-// A region uses this many zones before it moves to huge pages. The side table is at most an eighth
-// of them.
-fn first_zone_count(limit: Size) -> Size { min(limit / 8 + huge_page_size / zone_size, limit) }
+// The side table is at most an eighth of these zones.
+fn max_early_zones(limit: Size) -> Size { min(limit / 8 + huge_page_size / zone_size, limit) }
 
 fn first_memory(limit: ZoneCount) -> List<u8> {
   if is_small_region(limit) {
     List.filled(min(table_zone_count(limit) + 1, limit) * zone_size, u8(0))
   } else {
-    unwritten_zeros(first_zone_count(limit) * zone_size)
+    unwritten_zeros(max_early_zones(limit) * zone_size)
   }
 }
 
-// Asks for the whole region at the start, so that one that's too large for the machine is found out
-// by Region.new, and not by some later `allocate`. The room is only kept if it costs nothing.
-fn reserve_for_growth(limit: ZoneCount) -> List<u8> {
+// Returns an empty list with room for the whole region. If the system won't grant that, the program
+// stops.
+fn room_for_region(limit: ZoneCount) -> List<u8> {
   var room = List<u8>()
   room.reserve_exact(limit * zone_size)
-  if is_small_region(limit) { [] } else { room }
+  room
 }
 
 // Makes sure that the zones before `end` exist, for a run that will use at most this many bytes.
@@ -72,43 +76,82 @@ fn Arena.reach(edit self, end: Size, used_size: Size) {
 
   if end <= @growth.reached { return }
 
-  skipped_size = max((end - @growth.reached) * zone_size - used_size, 0)
-  @growth.skipped_size += skipped_size
-  @growth.reached = end
+  just_skipped = @growth.advance_to(end, used_size)
   if end <= @zones.size { return }
 
-  // Among a small region's first zones, a short skip is written like the rest.
-  is_early = end <= first_zone_count(@growth.limit)
-  has_skipped_much =
-    @growth.skipped_size > end * zone_size / 4 and (not is_early or skipped_size > 2 * zone_size)
+  stage = @growth.next_stage(@zones.size, just_skipped)
+  match stage {
+    :early => @grow_early(end)
+    :huge_pages => @grow_in_huge_pages(end)
+    :spread_out => @spread_out()
+  }
 
-  // Moving holds two copies for a moment, and those mustn't come to more than the region's size.
-  if has_skipped_much and @zones.size <= @growth.limit / 2 { return @spread_out() }
+  @growth.stage = stage
+}
 
-  var zone_count = end
-  if is_early {
-    // Growing by a quarter keeps the copying in proportion, and wastes less than a list's doubling.
-    zone_count = min(max(end, @zones.size * 5 / 4), first_zone_count(@growth.limit))
-    @memory.reserve_exact((zone_count - @zones.size) * zone_size)
-  } else if not @growth.has_huge_pages {
+// Returns how many bytes of the newly reached zones were skipped.
+fn Growth.advance_to(edit self, end: ZoneCount, used_size: Size) -> Size {
+  proved require @reached < end, @total_skipped <= @reached * zone_size
+
+  just_skipped = max((end - @reached) * zone_size - used_size, 0)
+  @total_skipped += just_skipped
+  @reached = end
+  just_skipped
+}
+
+// Among a small region's early zones, a skip of up to this many bytes is written like the rest.
+const max_short_skip = 2 * zone_size
+
+// Chooses the stage of a region that has reached past the zones that its memory has.
+fn Growth.next_stage(self, zones_in_memory: Size, just_skipped: Size) -> Stage {
+  proved require @reached <= @limit
+
+  usual = if @reached <= max_early_zones(@limit) { Stage.early } else { Stage.huge_pages }
+  if usual == :early and just_skipped <= max_short_skip { return :early }
+
+  has_skipped_much = @total_skipped > @reached * zone_size / 4
+
+  // Spreading out holds two copies for a moment, and those mustn't come to more than the region's
+  // size.
+  can_spread_out = zones_in_memory <= @limit / 2
+  if has_skipped_much and can_spread_out { :spread_out } else { usual }
+}
+
+// Only a small region needs this, since a larger one starts with all of its early zones. Growing by
+// a quarter keeps the copying in proportion, and wastes less than a list's doubling.
+fn Arena.grow_early(edit self, end: Size) {
+  proved require @zones.size < end <= max_early_zones(@growth.limit)
+
+  zone_count = min(max(end, @zones.size * 5 / 4), max_early_zones(@growth.limit))
+  @memory.reserve_exact((zone_count - @zones.size) * zone_size)
+  @add_zones_up_to(zone_count)
+}
+
+// Moves the memory to huge pages first, if it isn't in them yet.
+fn Arena.grow_in_huge_pages(edit self, end: Size) {
+  proved require @zones.size < end <= @growth.limit, @reserved.size == 0
+
+  if @growth.stage != :huge_pages {
     // This only asks for memory in a small region or a copy, since a list's copy has no spare room.
     @reserved.reserve_exact(@growth.limit * zone_size)
     @reserved.extend(@memory)
     @memory = replace(edit @reserved, [])
-    @growth.has_huge_pages = true
     @zones.reserve_exact(@growth.limit - @zones.size)
   }
 
-  @memory.grow_to(zone_count * zone_size, 0)
-  @zones.grow_to(zone_count, unused_zone)
+  @add_zones_up_to(end)
 }
 
-// Large alignments can skip most of a region. It then has small pages for good, so that what's
-// skipped takes no memory.
+fn Arena.add_zones_up_to(edit self, end: ZoneCount) {
+  @memory.grow_to(end * zone_size, 0)
+  @zones.grow_to(end, unused_zone)
+}
+
+// Copies just the pages that are in use and aren't all zeros, so that the rest take no memory.
 fn Arena.spread_out(edit self) {
   proved require @zones.size <= @growth.limit
   claim @has_grown_from(old self) and @zones.size == @growth.limit
-  claim @growth.reached == old @growth.reached and @growth.skipped_size == old @growth.skipped_size
+  claim @growth == old @growth
   claim never panics
 
   @reserved = []
@@ -126,6 +169,5 @@ fn Arena.spread_out(edit self) {
   }
 
   @memory = spread
-  @growth.has_huge_pages = false
   @zones.grow_to(@growth.limit, unused_zone)
 }

@@ -23,14 +23,14 @@ test "blocks keep their bytes as a region moves to huge pages, and back for a la
   var region = Region.new(17 << 20)
   name = region.allocate(6)
   region.write_string(name, "heron")
-  expect not region.arena.growth.has_huge_pages and region.bounds(16 << 20) is none
+  expect region.arena.growth.stage == :early and region.bounds(16 << 20) is none
 
   buffer = region.allocate(5 << 20)
   last = region.step(buffer, (5 << 20) - 6)
   region.copy_string(to: last, from: name)
-  expect region.arena.growth.has_huge_pages and region.arena.memory.size < 6 << 20
+  expect region.arena.growth.stage == :huge_pages and region.arena.memory.size < 6 << 20
 
-  expect region.allocate(1, 16 << 20) == 16 << 20 and not region.arena.growth.has_huge_pages
+  expect region.allocate(1, 16 << 20) == 16 << 20 and region.arena.growth.stage == :spread_out
   expect region.read_string(name) == "heron" and region.read_string(last) == "heron"
 }
 
@@ -43,7 +43,7 @@ test "a block keeps its bytes when resizing it moves the region's memory" {
   (length, alignment) = each((21 << 20, 1), (21 << 20, 1 << 20), (4 << 20, 16 << 20))
   resized = region.resize(start, length, alignment)
   expect resized == max(start, alignment)
-  expect region.arena.growth.has_huge_pages == (alignment < 16 << 20)
+  expect region.arena.growth.stage == if alignment < 16 << 20 { :huge_pages } else { :spread_out }
   expect region.read_bytes(resized, 4 << 20) == List.filled(4 << 20, u8(9))
 }
 
@@ -53,7 +53,7 @@ test "a copy of a region can move to huge pages too" {
   region.write_string(name, "heron")
   var other = copy region
   expect other.allocate(5 << 20) == region.allocate(5 << 20)
-  expect other.arena.growth.has_huge_pages and other.read_string(name) == "heron"
+  expect other.arena.growth.stage == :huge_pages and other.read_string(name) == "heron"
 }
 
 test "a block keeps its bytes when cutting it moves the region's memory" {
@@ -61,12 +61,12 @@ test "a block keeps its bytes when cutting it moves the region's memory" {
   start = region.allocate(4 << 20)
   region.write_string(start, "heron and")
   region.write_string(start + (4 << 20) - 6, "egret")
-  expect not region.arena.growth.has_huge_pages
+  expect region.arena.growth.stage == :early
 
   // Either alignment puts it past the zones that the region has reached.
   alignment = each(4 << 20, 16 << 20)
   moved = region.cut_bytes(start + 6, 1 << 20, alignment)
-  expect moved % alignment == 0 and region.arena.zones.size > first_zone_count(768)
+  expect moved % alignment == 0 and region.arena.zones.size > max_early_zones(768)
   expect region.read_string(moved) == "heron "
     and region.read_string(moved + (3 << 20) - 6) == "egret"
 }

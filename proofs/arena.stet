@@ -40,7 +40,7 @@ spec fn Arena.has_its_tables(self) -> Bool {
   @runs.size == @growth.limit
     and @models.size == @growth.limit
     and @growth.reached <= @zones.size <= @growth.limit
-    and @growth.skipped_size <= @growth.reached * zone_size
+    and @growth.total_skipped <= @growth.reached * zone_size
     and @packed.start == @growth.limit * home_size
     and @packed.end == 2 * @packed.start
     and @packed.end <= @memory.size

@@ -198,7 +198,7 @@ spec fn Arena.has_grown_from(self, before: Arena) -> Bool {
 
 proof fn growing(now: Arena, before: Arena) {
   require before.is_sound(), now.has_grown_from(before), now.growth.reached <= now.zones.size
-  require now.growth.skipped_size <= now.growth.reached * zone_size
+  require now.growth.total_skipped <= now.growth.reached * zone_size
   claim now.is_sound() and now.has_blocks_of(before)
 
   changing_an_empty_run(now, before, no_run)
