@@ -1,4 +1,5 @@
-// Chooses the run that each block goes in, and the zones that each run is cut from.
+// Chooses the run that each block goes in, and starts and ends runs as blocks come and go.
+// placement.stet chooses the zones for a new one.
 
 part of lowfat
 
@@ -27,7 +28,6 @@ inline fn Allocator.take_slot(
   size: ClassSize,
   length: Length,
   alignment: Int,
-  wants_margins: Bool = false,
 ) -> Size {
   proved require @tracks(arena, no_run), is_request(size, length, alignment)
   claim never panics
@@ -41,7 +41,7 @@ inline fn Allocator.take_slot(
   }
 
   if classes.is_whole_zones(size) {
-    @take_whole_zones(edit arena, size, length, alignment, wants_margins)
+    @take_whole_zones(edit arena, size, length, alignment)
   } else {
     @take_shared_slot(edit arena, size, length)
   }
@@ -53,7 +53,6 @@ fn Allocator.take_whole_zones(
   size: ClassSize,
   length: Length,
   alignment: Int,
-  wants_margins: Bool,
 ) -> Size {
   proved require @tracks(arena, no_run), size % zone_size == 0, length <= size <= length + zone_size
   proved require alignment.is_power_of_two()
@@ -76,15 +75,39 @@ fn Allocator.take_whole_zones(
   }
 
   zone_count = size >> zone_bits
-  first = @acquire_zones(edit arena, zone_count, max(alignment >> zone_bits, 1), wants_margins)
+  first = @acquire_zones(edit arena, zone_count, max(alignment >> zone_bits, 1))
     else fail Refusal.out_of_memory
   proof an_idle_row(old arena, first, zone_count, max(alignment >> zone_bits, 1))
+  arena.start_whole_run(first, size, length, used_size: length)
+}
+
+// Does as take_whole_zones does, for a block that wants margins.
+fn Allocator.take_zones_with_margins(
+  edit self,
+  edit arena: Arena,
+  size: ClassSize,
+  length: Length,
+  alignment: Int,
+) -> Size {
+  proved require @tracks(arena, no_run), is_request(size, length, alignment), size % zone_size == 0
+  claim never panics
+  claim @tracks(arena, no_run)
+  claim if succeeds {
+    arena.has_one_more(old arena, Block { start: result, length, class_size: size })
+      and is_aligned_slot(result, size, alignment)
+  } else {
+    fails :out_of_memory and arena.has_blocks_of(old arena) and arena.has_busy_runs_of(old arena)
+  }
+
+  claim if fails { not (old arena).has_room(size, alignment) } by {
+    whole_runs_are_full(old self, old arena, size)
+  }
+
+  first = @acquire_zones_with_margins(edit arena, size >> zone_bits, max(alignment >> zone_bits, 1))
+    else fail Refusal.out_of_memory
 
   // The margin before it is there to be used, so it doesn't count as skipped.
-  arena.reach(first + zone_count, used_size: if wants_margins { length + size / 2 } else { length })
-  arena.start_run(first, zone_count, size)
-  proof about_a_run(arena, first)
-  arena.take_slot(first, length)
+  arena.start_whole_run(first, size, length, used_size: length + size / 2)
 }
 
 inline fn Allocator.take_shared_slot(
@@ -162,7 +185,7 @@ fn Allocator.open_run(edit self, edit arena: Arena, size: SharedSize) {
 
   class = classes.number_of(size)
   proof if @spares[class] is some(spare) { a_free_slot(arena, spare, size) }
-  if @spares[class] is some(spare) and arena.would_split_room(spare) {
+  if @spares[class] is some(spare) and would_split_room(arena, spare) {
     // The spare's own zones are room for a new run.
     proof a_run_holds_a_slot(arena, spare)
     @release_spares(edit arena)
@@ -212,70 +235,6 @@ fn Allocator.new_run(edit self, edit arena: Arena, size: SharedSize) -> Size {
   }
 
   fail Refusal.out_of_memory
-}
-
-fn Allocator.acquire_zones(
-  edit self,
-  edit arena: Arena,
-  count: ZoneCount,
-  alignment: Int,
-  wants_margins: Bool = false,
-) -> Size? {
-  proved require @tracks(arena, no_run), count > 0
-  proved require alignment.is_power_of_two(), alignment <= classes.max_size
-  claim never panics
-  claim arena.has_blocks_of(old arena) and arena.has_busy_runs_of(old arena)
-  claim if result is some(first) {
-    @has_acquired(arena, first, first + count) and first % alignment == 0
-  } else {
-    @tracks(arena, no_run) and not (old arena).has_idle_row(count, alignment)
-  }
-
-  // A longer row is placed as if there were no spares, since one in the middle of the free zones
-  // would push it aside, and leave them split for as long as it lives.
-  if count == 1
-      and @free_zones.find(1, alignment) is some(first)
-      and not arena.would_split_room(first)
-      and @free_zones.acquire_at(first, 1) {
-    return first
-  }
-
-  @release_spares(edit arena)
-  if wants_margins
-      and @place_with_margins(arena, count, alignment) is some(first)
-      and @free_zones.acquire_at(first, count) {
-    return first
-  }
-
-  @free_zones.acquire(count, alignment)
-}
-
-// Chooses a place for a growing block in a row that's twice as long, or as near that as there is.
-// Half of the rest is left for the block before it, or each would stop the last from growing.
-// Margins are only free zones, which any block may take.
-fn Allocator.place_with_margins(
-  edit self,
-  arena: Arena,
-  count: ZoneCount,
-  alignment: Int,
-) -> Size? {
-  proved require @tracks(arena, no_run), alignment.is_power_of_two(), alignment <= classes.max_size
-  claim never panics
-  claim @tracks(arena, no_run)
-  claim if result is some(first) { first % alignment == 0 }
-
-  var extra = count
-  while extra > 0 {
-    decreases extra
-
-    if @free_zones.find(count + extra, alignment) is some(first) {
-      return (first + min(extra / 2, arena.buffer_zones_at(first - 1))) & ~(alignment - 1)
-    }
-
-    extra /= 2
-  }
-
-  none
 }
 
 fn Allocator.release_spares(edit self, edit arena: Arena) {

@@ -68,6 +68,28 @@ fn Arena.start_run(edit self, first: Size, zone_count: Size, size: ClassSize) {
   }
 }
 
+// Starts a run of whole zones with its one block, and returns that block's start. Any new bytes
+// that it reaches beyond used_size count as skipped.
+inline fn Arena.start_whole_run(
+  edit self,
+  first: Size,
+  size: ClassSize,
+  length: Length,
+  used_size: Size,
+) -> Size {
+  spec end = first + size / zone_size
+  proved require @is_sound(), size % zone_size == 0, length <= size <= length + zone_size
+  proved require @can_use(first),
+    @can_use(end - 1),
+    every zone in first..end { @run_of(zone) == no_run }
+
+  zone_count = size >> zone_bits
+  @reach(first + zone_count, used_size)
+  @start_run(first, zone_count, size)
+  proof about_a_run(self, first)
+  @take_slot(first, length)
+}
+
 // Makes a run's zones unused, and returns how many it had. It leaves their bytes alone.
 fn Arena.end_run(edit self, first: Size) -> Size {
   proved require @is_sound(), @has_run(first)
@@ -105,42 +127,6 @@ fn Arena.run_at(self, zone: Int) -> Size {
   claim result == @run_of(zone)
 
   (@zones.get(zone) else unused_zone).run_start >> zone_bits
-}
-
-// The number of zones in the block that has this one, if it's long enough to go on growing where it
-// is, and otherwise 0.
-fn Arena.buffer_zones_at(self, zone: Int) -> Size {
-  proved require @is_sound()
-  claim result <= classes.max_size / zone_size
-  claim never panics
-
-  run = @run_at(zone)
-  if run == no_run { return 0 }
-
-  size = @zones[run].slot_size
-  if size >= classes.max_shared_size { size >> zone_bits } else { 0 }
-}
-
-// Whether a run here would be past the region's front, though at most one zone of that has live
-// blocks. The front leaves three quarters of a region of 1 MiB or more, and needn't be longer than
-// a zone for each class.
-fn Arena.would_split_room(self, first: Size) -> Bool {
-  proved require @is_sound()
-  claim never panics
-
-  front = table_zone_count(@growth.limit)
-  front_end = min(max(@growth.limit, (1 << 20) / zone_size) / 4 - 1, front + classes.shared_count)
-  if first < front_end { return false }
-
-  var has_busy_zone = false
-  for zone in front..front_end {
-    run = @run_at(zone)
-    if run == no_run or @runs[run].live_count == 0 { continue }
-    if has_busy_zone { return false }
-    has_busy_zone = true
-  }
-
-  true
 }
 
 // Puts a block in a run that has a free slot, and returns its start.

@@ -9,7 +9,8 @@ pub module
 
 must not panic
 
-part access, allocator, arena, cut, growth, packed_entries, resize, run, side_table, strings
+part access, allocator, arena, cut, growth, packed_entries, placement, resize, run
+part side_table, strings
 part proofs/allocator
 part proofs/arena
 part proofs/blocks

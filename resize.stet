@@ -223,10 +223,13 @@ fn Allocator.move_block(
       and not (old arena).has_room_without(block.start, size, alignment)
   }
 
-  // A long block that grows a little at a time would soon have to move again. One that grows by
-  // half has paid for its move, and a shorter one has to move for the shared classes anyway.
-  wants_margins = size > classes.max_shared_size and block.length < length < block.length * 3 / 2
-  start = @take_slot(edit arena, size, length, alignment, wants_margins) catch _ {
+  start = {
+    if wants_margins(block, size, length) {
+      @take_zones_with_margins(edit arena, size, length, alignment)
+    } else {
+      @take_slot(edit arena, size, length, alignment)
+    }
+  } catch _ {
     proof about_a_block(old arena, block.start, block)
     return @move_over_own_run(edit arena, block, kept, size, length, alignment)
   }
