@@ -94,3 +94,30 @@ pub fn Region.cut_bytes(edit self, at: Int, count: Int, alignment: Int = 1) -> S
 
   start
 }
+
+// A cut that names bytes of a block is only refused if freeing the block and then allocating its
+// new length would be refused too. Nothing calls this. It makes both attempts so that its claim can
+// compare them.
+fn cuts_if_it_could_be_replaced(region: Region, at: Int, count: Int, alignment: Int) -> Bool {
+  claim result
+
+  block = region.bounds(at) else return true
+  if not 0 <= count <= block.end() - at { return true }
+
+  length = block.length - count
+  var replaced = copy region, shortened = copy region
+  proof about_a_block(region.arena, at, block)
+  replaced.free(block.start) catch _ { return true }
+  spec freed = replaced.arena
+  _ = replaced.allocate(length, alignment) catch _ { return true }
+  proof freeing_makes_no_more_room(
+    freed,
+    region.arena,
+    block,
+    classes.class_for(length, alignment),
+    alignment,
+  )
+
+  _ = shortened.cut_bytes(at, count, alignment) catch _ { return false }
+  true
+}

@@ -9,7 +9,7 @@ pub module
 
 must not panic
 
-part access, allocator, arena, cut, growth, packed_entries, placement, resize, run
+part access, allocator, arena, cut, growth, packed_entries, placement, refit, resize, run
 part side_table, strings
 part proofs/allocator
 part proofs/arena
@@ -17,7 +17,7 @@ part proofs/blocks
 part proofs/layout
 part proofs/other_runs
 part proofs/packed_rows
-part proofs/resize
+part proofs/refit
 part proofs/room
 part proofs/run
 

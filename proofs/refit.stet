@@ -281,56 +281,3 @@ proof fn adding_and_removing(
   require has_both_ends(both.memory, block.start, before.memory, was, kept)
   claim now.has_moved(before, was, block, kept)
 }
-
-// A resize is only refused if freeing the block and then allocating would be refused too. Nothing
-// calls this. It makes both attempts so that its claim can compare them.
-fn resizes_if_it_could_be_replaced(
-  region: Region,
-  start: Int,
-  length: Int,
-  alignment: Int,
-) -> Bool {
-  claim result
-
-  var replaced = copy region, resized = copy region
-  replaced.free(start) catch _ { return true }
-  spec freed = replaced.arena
-  _ = replaced.allocate(length, alignment) catch _ { return true }
-  proof if region.bounds(start) is some(block) {
-    freeing_makes_no_more_room(
-      freed,
-      region.arena,
-      block,
-      classes.class_for(length, alignment),
-      alignment,
-    )
-  }
-
-  _ = resized.resize(start, length, alignment) catch _ { return false }
-  true
-}
-
-// The same holds for a cut that names bytes of a block.
-fn cuts_if_it_could_be_replaced(region: Region, at: Int, count: Int, alignment: Int) -> Bool {
-  claim result
-
-  block = region.bounds(at) else return true
-  if not 0 <= count <= block.end() - at { return true }
-
-  length = block.length - count
-  var replaced = copy region, shortened = copy region
-  proof about_a_block(region.arena, at, block)
-  replaced.free(block.start) catch _ { return true }
-  spec freed = replaced.arena
-  _ = replaced.allocate(length, alignment) catch _ { return true }
-  proof freeing_makes_no_more_room(
-    freed,
-    region.arena,
-    block,
-    classes.class_for(length, alignment),
-    alignment,
-  )
-
-  _ = shortened.cut_bytes(at, count, alignment) catch _ { return false }
-  true
-}
