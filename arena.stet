@@ -186,7 +186,7 @@ fn Arena.set_length(edit self, block: Block, length: Length) {
   spec first = (old self).run_of(block.start / zone_size)
   proved require @is_sound(), @has_block(block), length <= block.class_size <= length + zone_size
   claim @is_sound() and @has_recounted(old self, first, 0)
-  claim @has_resized(old self, block, Block { ..block, length })
+  claim @has_replaced(old self, block, Block { ..block, length })
   claim agree_in(@memory, old @memory, block.start, block.end())
   claim never panics
 
@@ -222,7 +222,7 @@ fn Arena.resize_run(edit self, block: Block, size: ClassSize, length: Length) {
   }
 
   claim @is_sound() and @has_moved_end(old self, run, run_end) and @zone(run).slot_size == size
-  claim @has_resized(old self, block, Block { start: block.start, length, class_size: size })
+  claim @has_replaced(old self, block, Block { start: block.start, length, class_size: size })
   claim agree_in(@memory, old @memory, block.start, block.end())
   claim never panics
 
@@ -281,7 +281,7 @@ fn Arena.replace_run(
     and @has_replaced_run(old self, run, first, end)
     and @zone(first).slot_size == size
   claim result == first * zone_size
-  claim @has_moved(old self, block, Block { start: result, length, class_size: size }, kept)
+  claim @has_refitted(old self, block, Block { start: result, length, class_size: size }, kept)
   claim never panics
 
   spec before = self

@@ -65,34 +65,8 @@ pub fn Region.cut_bytes(edit self, at: Int, count: Int, alignment: Int = 1) -> S
   proof about_a_block(@arena, at, block)
   length = block.length - count
   @check_request(length, alignment)
-  size = classes.class_for(length, alignment)
-  proof classes.each_class_is_whole_or_shared(size)
-
   kept = Kept { head: at - block.start, tail: block.end() - at - count }
-  is_aligned = block.start & (alignment - 1) == 0
-  start = if is_aligned and @allocator.resize_in_place(edit @arena, block, size, length) {
-    // The last bytes are past the block's end by now, but shrinking in place has left them alone.
-    spec shrunk = @arena
-    proof about_a_block(@arena, block.start, Block { start: block.start, length, class_size: size })
-    rows.move(edit @arena.memory, at, at + count, kept.tail)
-    proof if kept.tail > 0 {
-      writing_in_a_block(@allocator, @arena, shrunk, at, kept.tail)
-    }
-
-    block.start
-  } else {
-    proof the_same_rows(@arena, old @arena, block.start, size, alignment)
-    @allocator.move_block(edit @arena, block, kept, size, length, alignment)
-  }
-
-  spec shortened = Block { start, length, class_size: size }
-  prove @arena.has_moved(old @arena, block, shortened, kept)
-  proof a_start_is_aligned(@arena, shortened)
-  proof if is_aligned_slot(start, size, alignment) {
-    a_block_is_aligned(@arena, shortened, alignment)
-  }
-
-  start
+  @refit(block, kept, length, alignment)
 }
 
 // A cut that names bytes of a block is only refused if freeing the block and then allocating its

@@ -3,6 +3,64 @@
 
 part of lowfat
 
+// The bytes that a block keeps: its first `head`, and right after those, its last `tail`. Together
+// they're as many as fit both of its lengths.
+type Kept { head: Int, tail: Int }
+  // Fields of type Length would be tested in every resize.
+  claim 0 <= @head <= classes.max_size and 0 <= @tail <= classes.max_size
+
+// Gives a block a new length, in the smallest class that holds it, and returns its start. It then
+// begins with the kept bytes, and any after those aren't cleared.
+inline fn Region.refit(edit self, block: Block, kept: Kept, length: Length, alignment: Int) -> Size
+    fails Refusal {
+  spec class_size = classes.class_for(length, alignment)
+  proved require @arena.has_block(block), alignment.is_power_of_two()
+  proved require kept.head + kept.tail == min(block.length, length)
+  claim never panics
+  claim if succeeds {
+    @arena.has_refitted(old @arena, block, Block { start: result, length, class_size }, kept)
+  } else {
+    fails :out_of_memory
+      and @arena.has_blocks_of(old @arena)
+      and not (old @arena).has_room_without(block.start, class_size, alignment)
+  }
+
+  claim if succeeds { result > 0 and result % 16 == 0 and result % alignment == 0 }
+  claim if block.start % alignment == 0 and (old @arena).can_stay(block, class_size) {
+    succeeds and result == block.start
+  }
+
+  size = classes.class_for(length, alignment)
+  proof classes.each_class_is_whole_or_shared(size)
+  proof about_a_block(@arena, block.start, block)
+
+  is_aligned = block.start & (alignment - 1) == 0
+  start = if is_aligned and @allocator.resize_in_place(edit @arena, block, size, length) {
+    if kept.tail > 0 {
+      // The last bytes are past the block's end by now, but shrinking in place has left them alone.
+      spec resized = @arena
+      proof about_a_block(@arena, block.start, Block { start: block.start, length, class_size })
+      rows.move(edit @arena.memory, block.start + kept.head, block.end() - kept.tail, kept.tail)
+      proof writing_in_a_block(@allocator, @arena, resized, block.start + kept.head, kept.tail)
+    }
+
+    block.start
+  } else {
+    proof the_same_rows(@arena, old @arena, block.start, size, alignment)
+    @allocator.move_block(edit @arena, block, kept, size, length, alignment)
+  }
+
+  spec refitted = Block { start, length, class_size }
+  prove @arena.has_refitted(old @arena, block, refitted, kept)
+  proof about_a_block(@arena, start, refitted)
+  proof a_start_is_aligned(@arena, refitted)
+  proof if is_aligned_slot(start, size, alignment) {
+    a_block_is_aligned(@arena, refitted, alignment)
+  }
+
+  start
+}
+
 // Whether this region has the other's blocks, except that one has become another.
 spec fn Region.has_replaced(self, before: Region, was: Block, block: Block) -> Bool {
   every at: Int {
@@ -31,15 +89,12 @@ inline fn Allocator.resize_in_place(
   claim never panics
   claim @tracks(arena, no_run) and result == (old arena).can_stay(block, size)
   claim if result {
-    arena.has_resized(old arena, block, Block { start: block.start, length, class_size: size })
+    arena.has_replaced(old arena, block, Block { start: block.start, length, class_size: size })
+      and agree_in(arena.memory, (old arena).memory, block.start, block.end())
   } else {
     arena.has_blocks_of(old arena)
       and arena.has_busy_runs_of(old arena)
       and (arena.has_free_slot(size) or not (old arena).has_free_slot(size))
-  }
-
-  claim if result and length <= block.length {
-    agree_in(arena.memory, (old arena).memory, block.start, block.end())
   }
 
   proof about_a_block(arena, block.start, block)
@@ -69,10 +124,6 @@ inline fn Allocator.resize_in_place(
   arena.resize_run(block, size, length)
   true
 }
-
-// The bytes that a block takes with it when it moves: its first `head`, and right after those, its
-// last `tail`. Together they're as many as fit both of its lengths.
-data Kept { head: Length, tail: Length }
 
 // Copies a block's kept bytes to a place that may overlap it.
 inline fn copy_both_ends(edit memory: [u8], to: Size, block: Block, kept: Kept) {
@@ -105,7 +156,7 @@ fn Allocator.move_block(
   claim never panics
   claim @tracks(arena, no_run)
   claim if succeeds {
-    arena.has_moved(old arena, block, Block { start: result, length, class_size: size }, kept)
+    arena.has_refitted(old arena, block, Block { start: result, length, class_size: size }, kept)
       and is_aligned_slot(result, size, alignment)
   } else {
     fails :out_of_memory
@@ -155,7 +206,7 @@ fn Allocator.move_over_own_run(
   claim never panics
   claim @tracks(arena, no_run)
   claim if succeeds {
-    arena.has_moved(old arena, block, Block { start: result, length, class_size: size }, kept)
+    arena.has_refitted(old arena, block, Block { start: result, length, class_size: size }, kept)
       and is_aligned_slot(result, size, alignment)
   } else {
     fails :out_of_memory

@@ -71,34 +71,23 @@ pub fn Region.resize(edit self, start: Int, length: Int, alignment: Int = 1) -> 
 
   block = @block_starting_at(start)
   @check_request(length, alignment)
-  size = classes.class_for(length, alignment)
-  proof classes.each_class_is_whole_or_shared(size)
-
-  is_aligned = start & (alignment - 1) == 0
-  new_start = if is_aligned and @allocator.resize_in_place(edit @arena, block, size, length) {
-    start
-  } else {
-    proof about_a_block(old @arena, start, block)
-    proof the_same_rows(@arena, old @arena, start, size, alignment)
-    front = Kept { head: min(block.length, length), tail: 0 }
-    @allocator.move_block(edit @arena, block, front, size, length, alignment)
-  }
-
-  spec resized = Block { start: new_start, length, class_size: size }
-  proof about_a_block(@arena, new_start, resized)
-  proof a_start_is_aligned(@arena, resized)
-  proof if is_aligned_slot(new_start, size, alignment) {
-    a_block_is_aligned(@arena, resized, alignment)
-  }
+  kept = Kept { head: min(block.length, length), tail: 0 }
+  new_start = @refit(block, kept, length, alignment)
 
   spec placed = @arena
-  kept = min(block.length, length)
-  rows.fill(edit @arena.memory[new_start + kept..new_start + length], 0)
-  proof if kept < length {
-    writing_in_a_block(@allocator, @arena, placed, new_start + kept, length - kept)
+  spec resized = Block {
+    start: new_start,
+    length,
+    class_size: classes.class_for(length, alignment),
   }
 
-  prove @arena.has_resized(old @arena, block, resized)
+  proof about_a_block(@arena, new_start, resized)
+  rows.fill(edit @arena.memory[new_start + kept.head..new_start + length], 0)
+  proof if kept.head < length {
+    writing_in_a_block(@allocator, @arena, placed, new_start + kept.head, length - kept.head)
+  }
+
+  prove @arena.has_refitted(old @arena, block, resized, kept)
   new_start
 }
 

@@ -1,4 +1,4 @@
-// What each way of resizing does to an arena's runs and blocks, and when it can be done.
+// What each way of refitting a block does to an arena's runs and blocks, and when it can be done.
 
 part of lowfat
 
@@ -9,14 +9,9 @@ spec fn is_copied(memory: [u8], to: Int, before: [u8], from: Int, count: Int) ->
   every at in to..to + count { byte_at(memory, at) == byte_at(before, at - to + from) }
 }
 
-// Whether this arena has the other's blocks, except that one has become another with its bytes.
-spec fn Arena.has_resized(self, before: Arena, was: Block, block: Block) -> Bool {
-  is_copied(@memory, block.start, before.memory, was.start, min(was.length, block.length))
-    and @has_replaced(before, was, block)
-}
-
-// The same, for a block that has taken bytes from both of its ends.
-spec fn Arena.has_moved(self, before: Arena, was: Block, block: Block, kept: Kept) -> Bool {
+// Whether this arena has the other's blocks, except that one has become another with its kept
+// bytes. The two may have the same start.
+spec fn Arena.has_refitted(self, before: Arena, was: Block, block: Block, kept: Kept) -> Bool {
   has_both_ends(@memory, block.start, before.memory, was, kept)
     and @has_replaced(before, was, block)
 }
@@ -60,7 +55,7 @@ proof fn one_entry_is_one_length(now: Arena, before: Arena, block: Block, length
   )
   require agree_outside(now.memory, before.memory, zone.entries_at, zone.row_end())
 
-  claim now.has_resized(before, block, Block { ..block, length })
+  claim now.has_replaced(before, block, Block { ..block, length })
 
   about_a_block(before, block.start, block)
   about_a_run(before, run)
@@ -200,7 +195,7 @@ proof fn moving_an_end(now: Arena, before: Arena, was: Block, block: Block) {
 
   claim now.is_sound()
     and now.has_moved_end(before, run, end)
-    and now.has_resized(before, was, block)
+    and now.has_replaced(before, was, block)
 
   about_a_block(before, was.start, was)
   about_a_start(before, was)
@@ -279,5 +274,5 @@ proof fn adding_and_removing(
   require both.has_one_more(before, block), both.has_one_more(now, was)
   require kept.head + kept.tail <= block.length
   require has_both_ends(both.memory, block.start, before.memory, was, kept)
-  claim now.has_moved(before, was, block, kept)
+  claim now.has_refitted(before, was, block, kept)
 }
