@@ -65,7 +65,7 @@ pub inline fn Region.copy_bytes(edit self, to: Int, from: Int, count: Int) fails
 
   @check_range(to, count)
   @check_range(from, count)
-  rows.move(edit @arena.memory, to, from, count)
+  byte_ranges.move(edit @arena.memory, to, from, count)
   proof writing_in_a_block(@allocator, @arena, old @arena, to, count)
 }
 
@@ -81,7 +81,7 @@ pub inline fn Region.fill_bytes(edit self, at: Int, byte: u8, count: Int) fails 
   }
 
   @check_range(at, count)
-  rows.fill(edit @arena.memory[at..at + count], byte)
+  byte_ranges.fill(edit @arena.memory[at..at + count], byte)
   proof writing_in_a_block(@allocator, @arena, old @arena, at, count)
 }
 

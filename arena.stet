@@ -50,19 +50,19 @@ fn Arena.start_run(edit self, first: Size, zone_count: Size, size: ClassSize) {
   claim never panics
 
   spec before = self
-  proof rows_fit_their_homes(size)
-  var row = home_of(first, size)
-  if not classes.is_whole_zones(size) and @packed.take_row(@memory, size, first) is some(packed) {
-    row = packed
+  proof strips_fit_their_homes(size)
+  var strip = home_of(first, size)
+  if not classes.is_whole_zones(size) and @packed.take_strip(@memory, size, first) is some(packed) {
+    strip = packed
   }
 
-  @memory[row..row + row_size(size)].fill(free_entry)
-  zone = Zone.new(first, size, row)
+  @memory[strip..strip + strip_size(size)].fill(free_entry)
+  zone = Zone.new(first, size, strip)
   @zones[first..first + zone_count].fill(zone)
   @runs[first] = Run { slot_count: u16(slot_count_of(size, zone_count)) }
   @models = proof_only(@models.with_item_at(first, RunModel.empty(first + zone_count, size)))
   proof {
-    a_new_run_is_laid_out(zone, first, zone_count, size, row)
+    a_new_run_is_laid_out(zone, first, zone_count, size, strip)
     a_new_run_is_sound(zone, @record_of(first), first + zone_count, @memory)
     starting_a_run(self, before, first)
   }
@@ -104,7 +104,7 @@ fn Arena.end_run(edit self, first: Size) -> Size {
   zone = @zones[first]
   count = @zone_count_of(first)
   if @packed.start <= zone.entries_at < @packed.end {
-    @packed.release_row(edit @memory, zone.entries_at, zone.slot_size)
+    @packed.release_strip(edit @memory, zone.entries_at, zone.slot_size)
   }
 
   @zones[first..first + count].fill(unused_zone)
@@ -137,7 +137,7 @@ inline fn Arena.take_slot(edit self, first: Size, length: Length) -> Size {
   claim @has_one_more(old self, Block { start: result, length, class_size: @zone(first).slot_size })
   claim (old self).record_of(first).first_free > 0 or result == first * zone_size
   claim @record_of(first).slot_count > 1 or result == first * zone_size
-  claim agree_outside(@memory, old @memory, @zone(first).entries_at, @zone(first).row_end())
+  claim agree_outside(@memory, old @memory, @zone(first).entries_at, @zone(first).strip_end())
   claim never panics
 
   spec before = self

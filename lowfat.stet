@@ -16,7 +16,7 @@ part proofs/arena
 part proofs/blocks
 part proofs/layout
 part proofs/other_runs
-part proofs/packed_rows
+part proofs/packed_entries
 part proofs/refit
 part proofs/room
 part proofs/run
@@ -24,7 +24,7 @@ part proofs/run
 import ./classes { ClassSize, Length, SharedSize, zone_bits, zone_size }
 import ./free_zones { FreeZones }
 import ./open_runs { OpenRuns, no_run, unlisted }
-import ./rows
+import ./byte_ranges
 
 pub type Region { arena: Arena, allocator: Allocator }
   claim @allocator.is_in_step(@arena)
@@ -174,7 +174,7 @@ pub simd fn Region.allocate(edit self, length: Int, alignment: Int = 1) -> Size 
   proof a_block_is_past_the_table(@arena, block)
   proof a_block_is_aligned(@arena, block, alignment)
   spec placed = @arena
-  rows.fill(edit @arena.memory[start..start + length], 0)
+  byte_ranges.fill(edit @arena.memory[start..start + length], 0)
   proof writing_in_a_block(@allocator, @arena, placed, start, length)
   start
 }

@@ -4,18 +4,18 @@ test "each class's entries fit in their home, where a lookup can read two bytes 
   for size in plain.classes_up_to(classes.max_shared_size) {
     if size < smallest_at_home {
       expect classes.usual_run_zones(size) == 1
-      expect slot_count_of(size, 1) * size + row_size(size) + 1 <= zone_size
+      expect slot_count_of(size, 1) * size + strip_size(size) + 1 <= zone_size
     } else {
-      expect row_size(size) <= home_size
+      expect strip_size(size) <= home_size
     }
   }
 }
 
-test "runs that come and go use the same packed rows again" {
+test "runs that come and go use the same packed strips again" {
   var region = Region.new(1 << 20)
   for _ in 0..5 {
     for start in List.filled_by(100, _ => region.allocate(1024)) { region.free(start) }
-    expect region.arena.packed.used_end - region.arena.packed.start == 4 * row_size(1024)
+    expect region.arena.packed.used_end - region.arena.packed.start == 4 * strip_size(1024)
   }
 }
 

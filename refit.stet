@@ -40,7 +40,12 @@ inline fn Region.refit(edit self, block: Block, kept: Kept, length: Length, alig
       // The last bytes are past the block's end by now, but shrinking in place has left them alone.
       spec resized = @arena
       proof about_a_block(@arena, block.start, Block { start: block.start, length, class_size })
-      rows.move(edit @arena.memory, block.start + kept.head, block.end() - kept.tail, kept.tail)
+      byte_ranges.move(
+        edit @arena.memory,
+        block.start + kept.head,
+        block.end() - kept.tail,
+        kept.tail,
+      )
       proof writing_in_a_block(@allocator, @arena, resized, block.start + kept.head, kept.tail)
     }
 
@@ -135,9 +140,9 @@ inline fn copy_both_ends(edit memory: [u8], to: Size, block: Block, kept: Kept) 
 
   // Each end has to be read before the other is written over it.
   is_tail_first = block.start < to < block.end()
-  if not is_tail_first { rows.move(edit memory, to, block.start, kept.head) }
-  rows.move(edit memory, to + kept.head, block.end() - kept.tail, kept.tail)
-  if is_tail_first { rows.move(edit memory, to, block.start, kept.head) }
+  if not is_tail_first { byte_ranges.move(edit memory, to, block.start, kept.head) }
+  byte_ranges.move(edit memory, to + kept.head, block.end() - kept.tail, kept.tail)
+  if is_tail_first { byte_ranges.move(edit memory, to, block.start, kept.head) }
 }
 
 // Moves a block, and returns its new start. It writes no byte until it has found room, so a block

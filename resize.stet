@@ -82,7 +82,7 @@ pub fn Region.resize(edit self, start: Int, length: Int, alignment: Int = 1) -> 
   }
 
   proof about_a_block(@arena, new_start, resized)
-  rows.fill(edit @arena.memory[new_start + kept.head..new_start + length], 0)
+  byte_ranges.fill(edit @arena.memory[new_start + kept.head..new_start + length], 0)
   proof if kept.head < length {
     writing_in_a_block(@allocator, @arena, placed, new_start + kept.head, length - kept.head)
   }

@@ -20,7 +20,7 @@ inline fn Run.take_slot(
   spec taken = _model.taking(old @first_free, zone.slot_size + 1 - length)
   proved require zone.is_sound(self, _model, memory), not @is_full(), length <= zone.slot_size
   claim zone.is_sound(self, taken, memory)
-    and agree_outside(memory, old memory, zone.entries_at, zone.row_end())
+    and agree_outside(memory, old memory, zone.entries_at, zone.strip_end())
   claim @slot_count == old @slot_count and @live_count == old @live_count + 1
   claim result == zone.slot_start(old @first_free) and old @first_free < @slot_count
   claim _model.entry(old @first_free) == free_entry and _model.entries.size >= @slot_count
@@ -60,7 +60,7 @@ inline fn Run.free_slot(
   proved require _model.entry(number) != free_entry, start == zone.slot_start(number)
   claim zone.is_sound(self, _model.freeing(number), memory) and memory.size == old memory.size
   claim every at in 0..memory.size {
-    zone.entries_at <= at < zone.row_end()
+    zone.entries_at <= at < zone.strip_end()
       or start <= at < start + 2
       or memory[at] == (old memory)[at]
   }
@@ -97,9 +97,9 @@ inline fn Run.set_length(
   proved require zone.is_sound(self, _model, memory),
     zone.run_start <= start < _model.end * zone_size
   proved require _model.entry(number) != free_entry, length <= zone.slot_size <= length + zone_size
-  proved require zone.row_end() <= memory.size
+  proved require zone.strip_end() <= memory.size
   claim zone.is_sound(self, resized, memory)
-    and agree_outside(memory, old memory, zone.entries_at, zone.row_end())
+    and agree_outside(memory, old memory, zone.entries_at, zone.strip_end())
   claim never panics
 
   proof unfold zone.is_sound(self, _model, memory)

@@ -1,5 +1,6 @@
 // What a lookup reads: a record for each zone, and an entry for each slot. In a large heap a lookup
-// mostly waits for its entry, so entries are narrow and packed together.
+// mostly waits for its entry, so entries are narrow and packed together. One run's entries lie side
+// by side, and are called its strip.
 //
 // A live block's entry is one more than the number of bytes that its slot has to spare, which is
 // never more than a zone. A free slot's is 0. What's left over after a run's last slot has entries
@@ -63,7 +64,7 @@ fn Zone.entry_for(self, length: Length) -> u16 { u16(@slot_size - length + 1) }
 // In an entry of one byte, the second store replaces the first.
 inline fn Zone.set_entry(self, edit memory: [u8], slot: u16, entry: u16) {
   proved require @has_entry_size(), slot < entry_count(@slot_size), entry <= @slot_size + 1
-  claim agree_outside(memory, old memory, @entries_at, @row_end())
+  claim agree_outside(memory, old memory, @entries_at, @strip_end())
   claim every other in 0..entry_count(@slot_size) {
     @entry_in(memory, other)
       == if other == slot { Int(entry) } else { @entry_in(old memory, other) }
@@ -73,9 +74,9 @@ inline fn Zone.set_entry(self, edit memory: [u8], slot: u16, entry: u16) {
   memory[@entry_at(slot)] = u8(entry & 0xff)
 }
 
-// The bytes in a run's row of entries. A row that's given back needs 8, for its link.
-fn row_size(size: ClassSize) -> Size {
-  claim if is_run_class(size) { result == row_bytes(size) }
+// The bytes in a run's strip. One that's given back needs 8, for its link.
+fn strip_size(size: ClassSize) -> Size {
+  claim if is_run_class(size) { result == strip_bytes(size) }
 
   if classes.is_whole_zones(size) { return 8 }
   entry_count = (classes.usual_run_zones(size) * zone_size).ceil_div(size)

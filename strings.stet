@@ -12,7 +12,7 @@ pub simd fn Region.string_length(self, at: Int) -> Size fails Refusal {
   claim if succeeds { @is_string(at, result) }
 
   block = @bounds(at) else fail :no_block(at)
-  rows.find_zero(@arena.memory, at, block.end()) else fail :unterminated(at)
+  byte_ranges.find_zero(@arena.memory, at, block.end()) else fail :unterminated(at)
 }
 
 // Lends the bytes before the string's zero.
@@ -41,7 +41,7 @@ pub simd fn Region.write_string(edit self, at: Int, text: [u8]) fails Refusal {
   claim if succeeds { @is_overwritten(old self, at, text + [0]) } else { identical(self, old self) }
 
   @check_range(at, text.size + 1)
-  if not rows.copy_short_text(edit @arena.memory[at..at + text.size], text) {
+  if not byte_ranges.copy_short_text(edit @arena.memory[at..at + text.size], text) {
     if text.find(0) is some(position) { fail :zero_in_text(position) }
     @arena.memory[at..at + text.size].copy_from(text)
   }
@@ -69,7 +69,7 @@ pub simd fn Region.copy_string(edit self, to: Int, from: Int) fails Refusal {
 
   count = @string_length(from) + 1
   @check_range(to, count)
-  rows.move(edit @arena.memory, to, from, count)
+  byte_ranges.move(edit @arena.memory, to, from, count)
   proof writing_in_a_block(@allocator, @arena, old @arena, to, count)
 }
 
@@ -122,7 +122,7 @@ pub simd fn Region.compare_strings(self, left: Int, right: Int) -> Int fails Ref
 
   // If one string begins the other, the bytes that are compared include the shorter one's zero.
   (left_size, right_size) = (@string_length(left), @string_length(right))
-  same = rows.count_same(@arena.memory, left, right, min(left_size, right_size))
+  same = byte_ranges.count_same(@arena.memory, left, right, min(left_size, right_size))
   proof first_difference_decides(
     @arena.memory[left..left + left_size],
     @arena.memory[right..right + right_size],

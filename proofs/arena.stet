@@ -61,7 +61,7 @@ spec fn Arena.is_mapped(self, zone: Int) -> Bool {
     or (@has_run(run) and run <= zone < @end_of(run) and @zone(zone).is_copy_of(@zone(run)))
 }
 
-// A run has its zones, and its row is packed, at home or after its slots.
+// A run has its zones, and its strip is packed, at home or after its slots.
 spec fn Arena.is_placed(self, run: Int) -> Bool {
   opaque
   zone = @zone(run)
@@ -70,12 +70,12 @@ spec fn Arena.is_placed(self, run: Int) -> Bool {
     and run < @end_of(run) <= @zones.size
     and (every other in run..@end_of(run) { @zone(other).is_copy_of(zone) })
     and if @packed.start <= zone.entries_at < @packed.end {
-      zone.row_end() <= @packed.end
+      zone.strip_end() <= @packed.end
         and classes.is_shared(zone.slot_size)
-        and every at in zone.entries_at..zone.row_end() { @packed.holder(at) == :run(run) }
+        and every at in zone.entries_at..zone.strip_end() { @packed.holder(at) == :run(run) }
     } else {
       zone.entries_at >= zone.run_start
-        or (zone.entries_at == run * home_size and zone.row_end() <= (run + 1) * home_size)
+        or (zone.entries_at == run * home_size and zone.strip_end() <= (run + 1) * home_size)
     }
 }
 
@@ -120,7 +120,7 @@ proof fn about_a_zone(arena: Arena, zone: Int) {
 
 proof fn a_run_owns_its_bytes(arena: Arena, run: Int, at: Int) {
   require arena.is_sound(), arena.has_run(run)
-  require arena.zone(run).entries_at <= at < arena.zone(run).row_end()
+  require arena.zone(run).entries_at <= at < arena.zone(run).strip_end()
     or run * zone_size <= at < arena.end_of(run) * zone_size
   claim arena.owner_of(at) == run and 0 <= at < arena.memory.size
   claim arena.packed.holder(at) is not :chain(_, _)
@@ -144,7 +144,7 @@ proof fn a_run_needs_only_its_bytes(arena: Arena, run: Int, memory: [u8]) {
   a_run_is_kept(zone, arena.record_of(run), arena.model_of(run), memory, arena.memory)
 }
 
-// Whether nothing has changed but this run's record, its row and its slots.
+// Whether nothing has changed but this run's record, its strip and its slots.
 spec fn Arena.differs_only_in_run(self, before: Arena, run: Int) -> Bool {
   identical(self, Arena { ..self, packed: before.packed, growth: before.growth })
     and @zones == before.zones
@@ -152,7 +152,7 @@ spec fn Arena.differs_only_in_run(self, before: Arena, run: Int) -> Bool {
     and @end_of(run) == before.end_of(run)
     and (every other in 0..@runs.size { other == run or @has_same_run(before, other) })
     and every at in 0..@memory.size {
-      @zone(run).entries_at <= at < @zone(run).row_end()
+      @zone(run).entries_at <= at < @zone(run).strip_end()
         or run * zone_size <= at < @end_of(run) * zone_size
         or byte_at(@memory, at) == byte_at(before.memory, at)
     }

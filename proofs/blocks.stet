@@ -71,16 +71,16 @@ proof fn a_block_is_past_the_table(arena: Arena, block: Block) {
   about_a_block(arena, block.start, block)
 }
 
-// A block has no byte of any run's row.
+// A block has no byte of any run's strip.
 proof fn a_block_is_apart(arena: Arena, run: Int, at: Int) {
   require arena.is_sound(), arena.has_run(run), arena.block_at(at) is not none
-  claim not arena.zone(run).entries_at <= at < arena.zone(run).row_end()
+  claim not arena.zone(run).entries_at <= at < arena.zone(run).strip_end()
 
   own = arena.run_of(at / zone_size)
   if arena.block_at(at) is some(block) {
     about_a_block(arena, at, block)
     about_a_run(arena, own)
-    if arena.zone(run).entries_at <= at < arena.zone(run).row_end() {
+    if arena.zone(run).entries_at <= at < arena.zone(run).strip_end() {
       a_run_owns_its_bytes(arena, run, at)
     }
   }
@@ -104,7 +104,7 @@ proof fn one_slot_is_one_block(live: Arena, free: Arena, run: Int, slot: Int, bl
     block.class_size == zone.slot_size,
     0 <= block.length <= zone.slot_size
   require every at in 0..live.memory.size {
-    zone.entries_at <= at < zone.row_end()
+    zone.entries_at <= at < zone.strip_end()
       or block.start <= at < block.start + block.class_size
       or byte_at(live.memory, at) == byte_at(free.memory, at)
   }
@@ -199,9 +199,9 @@ proof fn writing_in_a_block(allocator: Allocator, now: Arena, before: Arena, at:
   run = before.run_of(at / zone_size)
   if before.block_at(at) is some(block) { about_a_block(before, at, block) }
 
-  // The run's row may be in the same zone as the block, but never in the block.
+  // The run's strip may be in the same zone as the block, but never in the block.
   prove every other in at..at + count {
-    not before.zone(run).entries_at <= other < before.zone(run).row_end()
+    not before.zone(run).entries_at <= other < before.zone(run).strip_end()
   } by {
     a_block_is_apart(before, run, other)
   }

@@ -21,7 +21,7 @@ spec fn agree_outside(memory: [u8], before: [u8], start: Int, end: Int) -> Bool 
 
 spec fn is_run_class(size: ClassSize) -> Bool { size % zone_size == 0 or classes.is_shared(size) }
 
-// A row has an entry for every slot that would begin in a run of the usual length.
+// A strip has an entry for every slot that would begin in a run of the usual length.
 spec fn entry_count(size: ClassSize) -> Int {
   opaque
 
@@ -30,11 +30,11 @@ spec fn entry_count(size: ClassSize) -> Int {
   if classes.is_shared(size) { (classes.usual_zones(size) * zone_size).ceil_div(size) } else { 1 }
 }
 
-spec fn row_bytes(size: ClassSize) -> Int {
+spec fn strip_bytes(size: ClassSize) -> Int {
   max(if size < 0xff { entry_count(size) } else { 2 * entry_count(size) }, 8)
 }
 
-spec fn Zone.row_end(self) -> Int { @entries_at + row_bytes(@slot_size) }
+spec fn Zone.strip_end(self) -> Int { @entries_at + strip_bytes(@slot_size) }
 
 // An entry is wide enough for the most that its slot can spare.
 spec fn Zone.has_entry_size(self) -> Bool {
@@ -89,7 +89,7 @@ spec fn is_used_up(run_size: Int, size: Int, slot_count: Int) -> Bool {
 }
 
 // Whether this record suits a run of this many slots, which ends at this offset. It has as many
-// slots as fit, its entries cover all of it, and its row isn't in any slot.
+// slots as fit, its entries cover all of it, and its strip isn't in any slot.
 spec fn Zone.is_laid_out(self, end: Int, slot_count: Int) -> Bool {
   is_run_class(@slot_size)
     and @has_entry_size()
@@ -98,7 +98,8 @@ spec fn Zone.is_laid_out(self, end: Int, slot_count: Int) -> Bool {
     and (classes.is_shared(@slot_size) or slot_count == 1)
     and is_used_up(end - @run_start, @slot_size, slot_count)
     and @slot_start(slot_count) <= end <= @slot_start(entry_count(@slot_size))
-    and (@row_end() <= @run_start or (@slot_start(slot_count) <= @entries_at and @row_end() < end))
+    and (@strip_end() <= @run_start
+      or (@slot_start(slot_count) <= @entries_at and @strip_end() < end))
 }
 
 spec fn Zone.divides_up_to(self, end: Int) -> Bool {
@@ -129,16 +130,16 @@ spec fn is_run_length(size: ClassSize, zone_count: Int) -> Bool {
   }
 }
 
-// A row that isn't packed fits in its zone's home, or else after its run's last slot, with a byte
+// A strip that isn't packed fits in its zone's home, or else after its run's last slot, with a byte
 // to spare since a lookup reads two.
-proof fn rows_fit_their_homes(size: ClassSize) {
+proof fn strips_fit_their_homes(size: ClassSize) {
   require is_run_class(size)
   claim entry_count(size) <= 2048
   claim if size < smallest_at_home {
     classes.usual_zones(size) == 1
-      and zone_size / (size + tail_bytes_per_slot) * size + row_bytes(size) < zone_size
+      and zone_size / (size + tail_bytes_per_slot) * size + strip_bytes(size) < zone_size
   } else {
-    row_bytes(size) <= home_size
+    strip_bytes(size) <= home_size
   }
 }
 
@@ -147,17 +148,17 @@ proof fn a_new_run_is_laid_out(
   first: Size,
   zone_count: Size,
   size: ClassSize,
-  row: Length,
+  strip: Length,
 ) {
   require first * zone_size <= classes.max_size,
     is_run_length(size, zone_count),
     zone_count <= 1 << 40
-  require zone == Zone.new(first, size, row)
-  require row + row_bytes(size) <= first * zone_size or row == home_of(first, size)
+  require zone == Zone.new(first, size, strip)
+  require strip + strip_bytes(size) <= first * zone_size or strip == home_of(first, size)
   require first > 0
   claim zone.is_laid_out((first + zone_count) * zone_size, slot_count_of(size, zone_count))
 
-  rows_fit_their_homes(size)
+  strips_fit_their_homes(size)
 }
 
 proof fn a_zone_is_aligned(zone: Int, alignment: Int) {

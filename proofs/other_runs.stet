@@ -33,7 +33,7 @@ proof fn another_run_stays(now: Arena, before: Arena, changed: Int, run: Int) {
 
   about_a_run(before, run)
   a_run_needs_only_its_bytes(before, run, now.memory)
-  prove every at in before.zone(run).entries_at..before.zone(run).row_end() {
+  prove every at in before.zone(run).entries_at..before.zone(run).strip_end() {
     now.packed.holder(at) == before.packed.holder(at)
   } by {
     a_run_owns_its_bytes(before, run, at)
@@ -121,7 +121,7 @@ spec fn Arena.has_started(self, other: Arena, first: Int, end: Int) -> Bool {
     }
 }
 
-// Whether the arenas differ only in this run's records, its zones and its row.
+// Whether the arenas differ only in this run's records, its zones and its strip.
 spec fn Arena.differs_only_by_run(self, other: Arena, run: Int) -> Bool {
   zone = @zone(run)
   @has_its_tables()
@@ -133,7 +133,7 @@ spec fn Arena.differs_only_by_run(self, other: Arena, run: Int) -> Bool {
     })
     and (every each in 0..@runs.size { each == run or @has_same_run(other, each) })
     and every at in 0..@memory.size {
-      zone.entries_at <= at < zone.row_end()
+      zone.entries_at <= at < zone.strip_end()
         or (byte_at(@memory, at) == byte_at(other.memory, at)
           and @packed.holder(at) == other.packed.holder(at))
     }
@@ -147,14 +147,14 @@ proof fn starting_a_run(now: Arena, before: Arena, run: Int) {
     now.packed.is_sound(before.memory)
   require now.is_placed(run), now.is_sound_run(run, now.memory), now.record_of(run).live_count == 0
   require every each in run..now.end_of(run) { before.run_of(each) == no_run }
-  require every at in zone.entries_at..zone.row_end() { before.packed.holder(at) is not :run(_) }
+  require every at in zone.entries_at..zone.strip_end() { before.packed.holder(at) is not :run(_) }
 
   claim now.is_sound()
     and now.has_blocks_of(before)
     and now.has_started(before, run, now.end_of(run))
 
-  // Clearing the new row wrote no byte of another run.
-  prove every at in zone.entries_at..zone.row_end() {
+  // Clearing the new strip wrote no byte of another run.
+  prove every at in zone.entries_at..zone.strip_end() {
     before.owner_of(at) == no_run or before.owner_of(at) == run
   }
 

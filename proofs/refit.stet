@@ -53,7 +53,7 @@ proof fn one_entry_is_one_length(now: Arena, before: Arena, block: Block, length
     now.model_of(run),
     before.model_of(run).resizing(zone.slot_with(block.start), zone.slot_size + 1 - length),
   )
-  require agree_outside(now.memory, before.memory, zone.entries_at, zone.row_end())
+  require agree_outside(now.memory, before.memory, zone.entries_at, zone.strip_end())
 
   claim now.has_replaced(before, block, Block { ..block, length })
 
@@ -136,7 +136,7 @@ spec fn Arena.has_moved_end(self, before: Arena, run: Int, end: Int) -> Bool {
   }
 }
 
-// A run of whole zones has one slot, and the same row however long it is.
+// A run of whole zones has one slot, and the same strip however long it is.
 proof fn a_whole_run_stays_sound(
   zone: Zone,
   run: Run,
@@ -153,7 +153,7 @@ proof fn a_whole_run_stays_sound(
   require zone.run_start % zone_size == 0, size % zone_size == 0, length <= size
   require resized.entry_in(memory, 0) == size + 1 - length
 
-  claim zone.row_end() == resized.row_end() <= zone.run_start
+  claim zone.strip_end() == resized.strip_end() <= zone.run_start
   claim resized.is_sound(run, RunModel { end, entries: [size + 1 - length], freed: [] }, memory)
 }
 
@@ -190,8 +190,8 @@ proof fn moving_an_end(now: Arena, before: Arena, was: Block, block: Block) {
   require every each in 0..now.runs.size { each == run or now.has_same_run(before, each) }
   require now.is_sound_run(run, now.memory),
     now.model_of(run).entry(0) == block.class_size + 1 - block.length
-  require zone.row_end() == before.zone(run).row_end() <= zone.run_start
-  require agree_outside(now.memory, before.memory, zone.entries_at, zone.row_end())
+  require zone.strip_end() == before.zone(run).strip_end() <= zone.run_start
+  require agree_outside(now.memory, before.memory, zone.entries_at, zone.strip_end())
 
   claim now.is_sound()
     and now.has_moved_end(before, run, end)

@@ -105,10 +105,10 @@ proof fn a_block_is_in_its_run(
   unfold zone.is_sound(run, model, memory)
 }
 
-// A run only depends on its row, and on its free slots.
+// A run only depends on its strip, and on its free slots.
 proof fn a_run_is_kept(zone: Zone, run: Run, model: RunModel, memory: [u8], before: [u8]) {
   require zone.is_sound(run, model, before),
-    agree_in(memory, before, zone.entries_at, zone.row_end())
+    agree_in(memory, before, zone.entries_at, zone.strip_end())
   require every slot in 0..run.slot_count {
     model.entry(slot) != 0
       or word_at(memory, zone.slot_start(slot)) == word_at(before, zone.slot_start(slot))
@@ -118,7 +118,7 @@ proof fn a_run_is_kept(zone: Zone, run: Run, model: RunModel, memory: [u8], befo
 }
 
 proof fn entries_are_kept(zone: Zone, memory: [u8], before: [u8]) {
-  require agree_in(memory, before, zone.entries_at, zone.row_end())
+  require agree_in(memory, before, zone.entries_at, zone.strip_end())
   claim every slot in 0..entry_count(zone.slot_size) {
     zone.entry_in(memory, slot) == zone.entry_in(before, slot)
   }
@@ -127,7 +127,7 @@ proof fn entries_are_kept(zone: Zone, memory: [u8], before: [u8]) {
 proof fn a_new_run_is_sound(zone: Zone, run: Run, end: Int, memory: [u8]) {
   require zone.is_laid_out(end * zone_size, run.slot_count),
     run == Run { slot_count: run.slot_count }
-  require every at in zone.entries_at..zone.row_end() { byte_at(memory, at) == free_entry }
+  require every at in zone.entries_at..zone.strip_end() { byte_at(memory, at) == free_entry }
 
   spec model = RunModel.empty(end, zone.slot_size)
   claim zone.is_sound(run, model, memory)

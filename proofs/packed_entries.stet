@@ -1,44 +1,44 @@
-// Why packed rows never overlap, and why their chains stay whole.
+// Why packed strips never overlap, and why their chains stay whole.
 
 part of lowfat
 
-// What a byte is used for: the row of some run, or the row at some depth of a class's chain.
+// What a byte is used for: the strip of some run, or the strip at some depth of a class's chain.
 spec type Holder = nobody | run(Int) | chain(Int, Int)
 
-// Each byte has one holder, so no two rows overlap. A chain is listed from its end.
-spec data RowModel { holders: List<Holder>, chains: List<List<Int>> }
+// Each byte has one holder, so no two strips overlap. A chain is listed from its end.
+spec data StripModel { holders: List<Holder>, chains: List<List<Int>> }
 
 spec fn PackedEntries.holder(self, at: Int) -> Holder { @model.holder(at) }
 spec fn PackedEntries.chain(self, class: Int) -> [Int] { @model.chain(class) }
-spec fn RowModel.holder(self, at: Int) -> Holder { @holders.get(at) else :nobody }
-spec fn RowModel.chain(self, class: Int) -> [Int] { @chains.get(class) else [] }
+spec fn StripModel.holder(self, at: Int) -> Holder { @holders.get(at) else :nobody }
+spec fn StripModel.chain(self, class: Int) -> [Int] { @chains.get(class) else [] }
 
-// Gives a row to a new holder, and its class a new chain.
-spec fn RowModel.handing(
+// Gives a strip to a new holder, and its class a new chain.
+spec fn StripModel.handing(
   self,
-  row: Int,
+  strip: Int,
   size: SharedSize,
   holder: Holder,
   chain: [Int],
-) -> RowModel {
+) -> StripModel {
   opaque
 
   require classes.is_shared(size),
-    0 <= row,
-    row + row_bytes(size) <= @holders.size,
+    0 <= strip,
+    strip + strip_bytes(size) <= @holders.size,
     @chains.size == classes.shared_count
   claim result.holders.size == @holders.size and result.chains.size == @chains.size
   claim every at: Int {
-    result.holder(at) == if row <= at < row + row_bytes(size) { holder } else { @holder(at) }
+    result.holder(at) == if strip <= at < strip + strip_bytes(size) { holder } else { @holder(at) }
   }
 
   claim every class: Int {
     result.chain(class) == if class == classes.number_of(size) { chain } else { @chain(class) }
   }
 
-  RowModel {
+  StripModel {
     holders: range_list(0, @holders.size)
-      .map(at => if row <= at < row + row_bytes(size) { holder } else { @holder(at) }),
+      .map(at => if strip <= at < strip + strip_bytes(size) { holder } else { @holder(at) }),
     chains: @chains.with_item_at(classes.number_of(size), chain),
   }
 }
@@ -51,26 +51,26 @@ spec fn PackedEntries.is_sound(self, memory: [u8]) -> Bool {
     and @model.chains.size == classes.shared_count
     and (every at in 0..@end { @start <= at < @used_end or @holder(at) == :nobody })
     and every class in 0..classes.shared_count {
-      @free_rows[class] == (@chain(class).last() else 0)
-        and every depth in 0..@chain(class).size { @has_free_row(memory, class, depth) }
+      @free_strips[class] == (@chain(class).last() else 0)
+        and every depth in 0..@chain(class).size { @has_free_strip(memory, class, depth) }
     }
 }
 
-spec fn PackedEntries.has_free_row(self, memory: [u8], class: Int, depth: Int) -> Bool {
+spec fn PackedEntries.has_free_strip(self, memory: [u8], class: Int, depth: Int) -> Bool {
   require 0 <= depth < @chain(class).size
 
-  row = @chain(class)[depth]
-  end = row + class_row_bytes(class)
-  @start <= row
+  strip = @chain(class)[depth]
+  end = strip + class_strip_bytes(class)
+  @start <= strip
     and end <= @used_end
-    and @holder(row) == :chain(class, depth)
-    and (every at in row..end { @holder(at) == :chain(class, depth) })
-    and link_at(memory, row) == (@chain(class).get(depth - 1) else 0)
+    and @holder(strip) == :chain(class, depth)
+    and (every at in strip..end { @holder(at) == :chain(class, depth) })
+    and link_at(memory, strip) == (@chain(class).get(depth - 1) else 0)
 }
 
-spec fn class_row_bytes(class: Int) -> Int {
+spec fn class_strip_bytes(class: Int) -> Int {
   size = classes.size_of(class)
-  if 16 <= size <= classes.max_size { row_bytes(size) } else { 8 }
+  if 16 <= size <= classes.max_size { strip_bytes(size) } else { 8 }
 }
 
 spec fn link_at(memory: [u8], at: Int) -> Int {
@@ -86,7 +86,7 @@ proof fn a_link_is_kept(memory: [u8], before: [u8], at: Int) {
   claim link_at(memory, at) == link_at(before, at)
 }
 
-// The chains only depend on the rows that are in them.
+// The chains only depend on the strips that are in them.
 proof fn chains_are_kept(packed: PackedEntries, memory: [u8], before: [u8]) {
   require packed.is_sound(before), packed.end <= min(memory.size, before.size)
   require every at in 0..packed.end {

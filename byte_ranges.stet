@@ -3,20 +3,20 @@
 
 import masks
 
-const row_size = 64
+const vector_size = 64
 
 // Returns how far it is from `at` to the first zero, if there's one before `end`. It looks at whole
-// rows, even past `end`, so that it needn't wait for the lookup that gives `end`.
+// vectors, even past `end`, so that it needn't wait for the lookup that gives `end`.
 pub inline fn find_zero(bytes: [u8], at: Int, end: Int) -> Int? {
   proved require 0 <= at <= end <= bytes.size
 
-  if 0 <= at <= bytes.size - 2 * row_size {
+  if 0 <= at <= bytes.size - 2 * vector_size {
     var distance = masks.first_set_bit(masks.bitmask_x64(k => bytes[at + k] == 0))
-    if distance == row_size {
-      distance += masks.first_set_bit(masks.bitmask_x64(k => bytes[at + row_size + k] == 0))
+    if distance == vector_size {
+      distance += masks.first_set_bit(masks.bitmask_x64(k => bytes[at + vector_size + k] == 0))
     }
 
-    if distance < 2 * row_size and at + distance < end { return distance }
+    if distance < 2 * vector_size and at + distance < end { return distance }
   }
 
   bytes[at..end].find(0)
@@ -31,16 +31,16 @@ pub inline fn count_same(bytes: [u8], left: Int, right: Int, limit: Int) -> Int 
   claim every i in 0..result { bytes[left + i] == bytes[right + i] }
   claim result == limit or bytes[left + result] != bytes[right + result]
 
-  if 0 <= left <= bytes.size - row_size and 0 <= right <= bytes.size - row_size {
+  if 0 <= left <= bytes.size - vector_size and 0 <= right <= bytes.size - vector_size {
     count = masks.first_set_bit(masks.bitmask_x64(k => bytes[left + k] != bytes[right + k]))
-    if min(count, limit) < row_size { return min(count, limit) }
+    if min(count, limit) < vector_size { return min(count, limit) }
   }
 
   bytes[left..left + limit].common_prefix(bytes[right..right + limit]).size
 }
 
-// The two ranges may overlap. Blending one row into the destination would take fewer branches, but
-// was slower, since it has to wait for the destination's old bytes.
+// The two ranges may overlap. Blending one vector into the destination would take fewer branches,
+// but was slower, since it has to wait for the destination's old bytes.
 pub inline fn move(edit bytes: [u8], to: Int, from: Int, count: Int) {
   require 0 <= count <= bytes.size, 0 <= to <= bytes.size - count, 0 <= from <= bytes.size - count
 
