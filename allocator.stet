@@ -65,7 +65,7 @@ fn Allocator.take_whole_zones(
   }
 
   claim if succeeds {
-    result % zone_size == 0 and result / zone_size % max(alignment >> zone_bits, 1) == 0
+    result % zone_size == 0 and result / zone_size % zone_alignment_of(alignment) == 0
   }
 
   claim if fails { fails :out_of_memory and arena.has_busy_runs_of(old arena) }
@@ -75,9 +75,9 @@ fn Allocator.take_whole_zones(
   }
 
   zone_count = size >> zone_bits
-  first = @acquire_zones(edit arena, zone_count, max(alignment >> zone_bits, 1))
+  first = @acquire_zones(edit arena, zone_count, zone_alignment_of(alignment))
     else fail Refusal.out_of_memory
-  proof an_idle_row(old arena, first, zone_count, max(alignment >> zone_bits, 1))
+  proof an_idle_row(old arena, first, zone_count, in_zones(alignment))
   arena.start_whole_run(first, size, length, used_size: length)
 }
 
@@ -103,7 +103,7 @@ fn Allocator.take_zones_with_margins(
     whole_runs_are_full(old self, old arena, size)
   }
 
-  first = @acquire_zones_with_margins(edit arena, size >> zone_bits, max(alignment >> zone_bits, 1))
+  first = @acquire_zones_with_margins(edit arena, size >> zone_bits, zone_alignment_of(alignment))
     else fail Refusal.out_of_memory
 
   // The margin before it is there to be used, so it doesn't count as skipped.
@@ -227,7 +227,7 @@ fn Allocator.new_run(edit self, edit arena: Arena, size: SharedSize) -> Size {
     invariant arena.has_busy_runs_of(old arena)
     invariant zone_count > fewest or not (old arena).has_idle_row(fewest, 1)
 
-    run = @acquire_zones(edit arena, zone_count, 1) else continue
+    run = @acquire_zones(edit arena, zone_count, zone_alignment: 1) else continue
     proof an_idle_row(old arena, run, fewest, 1)
     arena.reach(run + zone_count, used_size: zone_count * zone_size)
     arena.start_run(run, zone_count, size)

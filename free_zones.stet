@@ -1,7 +1,8 @@
 // Keeps track of which zones are free, and finds the first row of them that's long enough.
 //
 // It's a complete binary tree over the zones, so a search takes logarithmic time however many gaps
-// it has to pass, at any alignment, and neighboring gaps join by themselves.
+// it has to pass, at any alignment, and neighboring gaps join by themselves. Every length and
+// alignment here is a number of zones.
 
 part proofs/gap_tree
 
@@ -10,7 +11,7 @@ data Gaps { at_start: Size, at_end: Size }
 
 // For each node that's wider than the alignment, the length of the longest row of free zones under
 // it that starts at a multiple of the alignment.
-data LongestRows { alignment: Size, lengths: List<Size> }
+data LongestRows { zone_alignment: Size, lengths: List<Size> }
 
 // Node 1 is the root, node n has children 2n and 2n + 1, and zone z is node leaf_count + z.
 pub type FreeZones {
@@ -51,12 +52,12 @@ pub fn FreeZones.new(first: Size, end: Size) -> FreeZones {
 
 // Takes the first row of this many free zones that starts at a multiple of the alignment, and
 // returns where it starts.
-pub fn FreeZones.acquire(edit self, count: Size, alignment: Int) -> Size? {
+pub fn FreeZones.acquire(edit self, count: Size, zone_alignment: Int) -> Size? {
   require count > 0
-  proved require alignment.is_power_of_two(), alignment <= 1 << 48
+  proved require zone_alignment.is_power_of_two(), zone_alignment <= 1 << 48
   claim never panics
   claim if result is some(first) {
-    first % alignment == 0 and (old self).has_row(first, first + count) and every zone: Int {
+    first % zone_alignment == 0 and (old self).has_row(first, first + count) and every zone: Int {
       @has(zone) == ((old self).has(zone) and not first <= zone < first + count)
     }
   } else {
@@ -65,31 +66,34 @@ pub fn FreeZones.acquire(edit self, count: Size, alignment: Int) -> Size? {
 
   // No row is passed over.
   claim every other: Size {
-    if other % alignment == 0 and (old self).has_row(other, other + count) {
+    if other % zone_alignment == 0 and (old self).has_row(other, other + count) {
       result is some(first) and first <= other
     }
   }
 
-  first = try @find(count, alignment)
+  first = try @find(count, zone_alignment)
   @mark(first, count, is_free: false)
   first
 }
 
 // Returns where the row that `acquire` would take starts, and leaves it free.
-pub fn FreeZones.find(edit self, count: Size, alignment: Int) -> Size? {
-  proved require count > 0, alignment.is_power_of_two(), alignment <= 1 << 48
+pub fn FreeZones.find(edit self, count: Size, zone_alignment: Int) -> Size? {
+  proved require count > 0, zone_alignment.is_power_of_two(), zone_alignment <= 1 << 48
   claim never panics
   claim every zone: Int { @has(zone) == (old self).has(zone) }
-  claim if result is some(first) { first % alignment == 0 and @has_row(first, first + count) }
+  claim if result is some(first) {
+    first % zone_alignment == 0 and @has_row(first, first + count)
+  }
+
   claim every other: Size {
-    if other % alignment == 0 and (old self).has_row(other, other + count) {
+    if other % zone_alignment == 0 and (old self).has_row(other, other + count) {
       result is some(first) and first <= other
     }
   }
 
-  index = @longest.find_where(rows => rows.alignment == alignment) else @longest.size
+  index = @longest.find_where(rows => rows.zone_alignment == zone_alignment) else @longest.size
   if index == @longest.size {
-    @longest.push(LongestRows.new(@nodes, @leaf_count, alignment))
+    @longest.push(LongestRows.new(@nodes, @leaf_count, zone_alignment))
   }
 
   @first_row(@longest[index], count)
@@ -120,14 +124,14 @@ pub fn FreeZones.exchange(
   old_first: Size,
   old_count: Size,
   count: Size,
-  alignment: Int,
+  zone_alignment: Int,
 ) -> Size? {
   spec old_end = old_first + old_count
-  proved require count > 0, alignment.is_power_of_two(), alignment <= 1 << 48
+  proved require count > 0, zone_alignment.is_power_of_two(), zone_alignment <= 1 << 48
   proved require old_end <= @leaf_count, every zone in old_first..old_end { not @has(zone) }
   claim never panics
   claim if result is some(first) {
-    first % alignment == 0
+    first % zone_alignment == 0
       and (old self).has_row_with(first, first + count, old_first, old_end)
       and every zone: Int {
         @has(zone)
@@ -139,14 +143,14 @@ pub fn FreeZones.exchange(
   }
 
   claim every other: Size {
-    if other % alignment == 0
+    if other % zone_alignment == 0
         and (old self).has_row_with(other, other + count, old_first, old_end) {
       result is not none
     }
   }
 
   @release(old_first, old_count)
-  first = @acquire(count, alignment)
+  first = @acquire(count, zone_alignment)
   if first is none { @mark(old_first, old_count, is_free: false) }
   first
 }
@@ -166,22 +170,22 @@ fn FreeZones.first_row(self, rows: LongestRows, count: Size) -> Size? {
   proved require count > 0, rows.covers(@leaf_count), rows.agrees_with(@nodes)
   claim never panics
   claim if result is some(first) {
-    first % rows.alignment == 0 and @has_row(first, first + count)
+    first % rows.zone_alignment == 0 and @has_row(first, first + count)
   }
 
-  claim @starts_no_row(0, result else @leaf_count, count, rows.alignment)
+  claim @starts_no_row(0, result else @leaf_count, count, rows.zone_alignment)
 
   proof about_a_node(@leaf_count, 1)
   proof longest_is_true(self, rows, 1, 0, @leaf_count, count)
   if rows.under(@nodes, 1) < count { return none }
 
   var node = 1, zone = 0, width = @leaf_count
-  while width > rows.alignment {
-    invariant spans(@leaf_count, node, zone, width) and zone % rows.alignment == 0
+  while width > rows.zone_alignment {
+    invariant spans(@leaf_count, node, zone, width) and zone % rows.zone_alignment == 0
     invariant rows.under(@nodes, node) >= count
 
     // This is why the row that's found is the first.
-    invariant @starts_no_row(0, zone, count, rows.alignment)
+    invariant @starts_no_row(0, zone, count, rows.zone_alignment)
 
     proof descending(self, rows, node, zone, width, count)
     (left, right) = (2 * node, 2 * node + 1)
@@ -276,13 +280,15 @@ fn join(left: Gaps, right: Gaps, width: Size) -> Gaps {
   }
 }
 
-fn LongestRows.new(nodes: [Gaps], leaf_count: Size, alignment: Size) -> LongestRows {
+fn LongestRows.new(nodes: [Gaps], leaf_count: Size, zone_alignment: Size) -> LongestRows {
   proved require is_tree(nodes, leaf_count), has_short_gaps(nodes, leaf_count)
-  proved require alignment.is_power_of_two()
+  proved require zone_alignment.is_power_of_two()
   claim never panics
-  claim result.alignment == alignment and result.covers(leaf_count) and result.agrees_with(nodes)
+  claim result.zone_alignment == zone_alignment
+    and result.covers(leaf_count)
+    and result.agrees_with(nodes)
 
-  var rows = LongestRows { alignment, lengths: List.filled(leaf_count / alignment, 0) }
+  var rows = LongestRows { zone_alignment, lengths: List.filled(leaf_count / zone_alignment, 0) }
   for node in reverse 1..rows.lengths.size {
     // A node's halves have higher numbers, so they're done before it.
     invariant every n in node..rows.lengths.size { rows.is_joined(nodes, n) }
@@ -296,8 +302,8 @@ fn LongestRows.new(nodes: [Gaps], leaf_count: Size, alignment: Size) -> LongestR
 }
 
 fn LongestRows.update(edit self, nodes: [Gaps], node: Int) {
-  proved require @alignment.is_power_of_two(), node >= 1
-  claim @alignment == old @alignment and @lengths.size == old @lengths.size
+  proved require @zone_alignment.is_power_of_two(), node >= 1
+  claim @zone_alignment == old @zone_alignment and @lengths.size == old @lengths.size
   claim every n in 1..@lengths.size {
     if n == node or (n != node / 2 and (old self).is_joined(nodes, n)) { @is_joined(nodes, n) }
   }
@@ -315,4 +321,4 @@ fn LongestRows.under(self, nodes: [Gaps], node: Int) -> Size {
 }
 
 // The longest aligned row at the end of a node that's at least as wide as the alignment.
-fn LongestRows.at_end(self, gaps: Gaps) -> Int { gaps.at_end & ~(@alignment - 1) }
+fn LongestRows.at_end(self, gaps: Gaps) -> Int { gaps.at_end & ~(@zone_alignment - 1) }

@@ -36,8 +36,8 @@ test "a given row is only taken if all of it is free" {
 test "a row is only given up if there's another to take" {
   var zones = FreeZones.new(1, 8)
   expect zones.acquire_at(3, 2) and zones.acquire_at(6, 1)
-  expect zones.exchange(3, 2, count: 6, alignment: 1) is none and not zones.acquire_at(4, 1)
-  expect zones.exchange(3, 2, count: 3, alignment: 2) == 2 and zones.acquire_at(5, 1)
+  expect zones.exchange(3, 2, count: 6, zone_alignment: 1) is none and not zones.acquire_at(4, 1)
+  expect zones.exchange(3, 2, count: 3, zone_alignment: 2) == 2 and zones.acquire_at(5, 1)
 }
 
 test "with no zones, there's nothing to take" {
@@ -50,9 +50,11 @@ type Count = Int where 1 <= it <= 12
 type AlignmentBits = Int where 0 <= it <= 4
 type Step = acquire(Count, AlignmentBits) | release(u8)
 
-fn plain_first_row(is_free: [Bool], count: Int, alignment: Int) -> Int? {
+fn plain_first_row(is_free: [Bool], count: Int, zone_alignment: Int) -> Int? {
   for first in 0..=is_free.size - count {
-    if first % alignment == 0 and is_free[first..first + count].all(free => free) { return first }
+    if first % zone_alignment == 0 and is_free[first..first + count].all(free => free) {
+      return first
+    }
   }
 
   none

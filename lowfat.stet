@@ -165,6 +165,13 @@ pub simd fn Region.allocate(edit self, length: Int, alignment: Int = 1) -> Size 
   @check_request(length, alignment)
   size = classes.class_for(length, alignment)
   proof classes.each_class_is_whole_or_shared(size)
+
+  // The capacity is itself a class. Without this step, the claim on an empty region is slow to
+  // prove.
+  prove if max(length, 1) <= @capacity() { size <= @capacity() } by {
+    prove classes.serves(@capacity(), length, alignment)
+  }
+
   proof if @is_empty() { an_empty_arena_has_room(@arena, size) }
   proof every_zone_has_a_small_alignment(@arena, size, alignment)
   start = @allocator.take_slot(edit @arena, size, length, alignment)

@@ -4,26 +4,30 @@
 
 part of lowfat
 
+// An `alignment` is always in bytes, and a `zone_alignment` in zones. Any zone will do for an
+// alignment of up to a zone's size.
+fn zone_alignment_of(alignment: Int) -> Int { max(alignment >> zone_bits, 1) }
+
 // Takes the first row of free zones that's long enough, and returns where it starts.
 fn Allocator.acquire_zones(
   edit self,
   edit arena: Arena,
   count: ZoneCount,
-  alignment: Int,
+  zone_alignment: Int,
 ) -> Size? {
   proved require @tracks(arena, no_run), count > 0
-  proved require alignment.is_power_of_two(), alignment <= classes.max_size
+  proved require zone_alignment.is_power_of_two(), zone_alignment <= classes.max_size
   claim never panics
   claim arena.has_blocks_of(old arena) and arena.has_busy_runs_of(old arena)
   claim if result is some(first) {
-    @has_acquired(arena, first, first + count) and first % alignment == 0
+    @has_acquired(arena, first, first + count) and first % zone_alignment == 0
   } else {
-    @tracks(arena, no_run) and not (old arena).has_idle_row(count, alignment)
+    @tracks(arena, no_run) and not (old arena).has_idle_row(count, zone_alignment)
   }
 
   // One zone isn't worth giving up the spares for, unless it would split the room.
   if count == 1
-      and @free_zones.find(1, alignment) is some(first)
+      and @free_zones.find(1, zone_alignment) is some(first)
       and not would_split_room(arena, first)
       and @free_zones.acquire_at(first, 1) {
     return first
@@ -32,7 +36,7 @@ fn Allocator.acquire_zones(
   // Any other row is placed as if there were no spares, since one in the middle of the free zones
   // would push it aside, and leave them split for as long as it lives.
   @release_spares(edit arena)
-  @free_zones.acquire(count, alignment)
+  @free_zones.acquire(count, zone_alignment)
 }
 
 // A region of at least this many zones keeps a lone small block in its first quarter. A smaller
@@ -92,25 +96,25 @@ fn Allocator.acquire_zones_with_margins(
   edit self,
   edit arena: Arena,
   count: ZoneCount,
-  alignment: Int,
+  zone_alignment: Int,
 ) -> Size? {
   proved require @tracks(arena, no_run), count > 0
-  proved require alignment.is_power_of_two(), alignment <= classes.max_size
+  proved require zone_alignment.is_power_of_two(), zone_alignment <= classes.max_size
   claim never panics
   claim arena.has_blocks_of(old arena) and arena.has_busy_runs_of(old arena)
   claim if result is some(first) {
-    @has_acquired(arena, first, first + count) and first % alignment == 0
+    @has_acquired(arena, first, first + count) and first % zone_alignment == 0
   } else {
-    @tracks(arena, no_run) and not (old arena).has_idle_row(count, alignment)
+    @tracks(arena, no_run) and not (old arena).has_idle_row(count, zone_alignment)
   }
 
   @release_spares(edit arena)
-  if @place_with_margins(arena, count, alignment) is some(first)
+  if @place_with_margins(arena, count, zone_alignment) is some(first)
       and @free_zones.acquire_at(first, count) {
     return first
   }
 
-  @free_zones.acquire(count, alignment)
+  @free_zones.acquire(count, zone_alignment)
 }
 
 // Chooses a place for a growing block in a row that's twice as long, or as near that as there is.
@@ -120,19 +124,21 @@ fn Allocator.place_with_margins(
   edit self,
   arena: Arena,
   count: ZoneCount,
-  alignment: Int,
+  zone_alignment: Int,
 ) -> Size? {
-  proved require @tracks(arena, no_run), alignment.is_power_of_two(), alignment <= classes.max_size
+  proved require @tracks(arena, no_run),
+    zone_alignment.is_power_of_two(),
+    zone_alignment <= classes.max_size
   claim never panics
   claim @tracks(arena, no_run)
-  claim if result is some(first) { first % alignment == 0 }
+  claim if result is some(first) { first % zone_alignment == 0 }
 
   var extra = count
   while extra > 0 {
     decreases extra
 
-    if @free_zones.find(count + extra, alignment) is some(first) {
-      return (first + min(extra / 2, buffer_zones_at(arena, first - 1))) & ~(alignment - 1)
+    if @free_zones.find(count + extra, zone_alignment) is some(first) {
+      return (first + min(extra / 2, buffer_zones_at(arena, first - 1))) & ~(zone_alignment - 1)
     }
 
     extra /= 2

@@ -207,7 +207,7 @@ fn Allocator.move_over_own_run(
 ) -> Size {
   proved require @tracks(arena, no_run), arena.has_block(block), is_request(size, length, alignment)
   proved require kept.head + kept.tail == min(block.length, length)
-  proved require not arena.has_idle_row(size.ceil_div(zone_size), max(alignment >> zone_bits, 1))
+  proved require not arena.has_idle_row(size.ceil_div(zone_size), in_zones(alignment))
   claim never panics
   claim @tracks(arena, no_run)
   claim if succeeds {
@@ -232,7 +232,7 @@ fn Allocator.move_over_own_run(
     run,
     arena.zone_count_of(run),
     size.ceil_div(zone_size),
-    max(alignment >> zone_bits, 1),
+    zone_alignment_of(alignment),
   ) else fail Refusal.out_of_memory
 
   if not arena.runs[run].is_full() { @open_runs.remove(classes.number_of(block.class_size), run) }

@@ -126,7 +126,7 @@ proof fn one_slot_is_one_block(live: Arena, free: Arena, run: Int, slot: Int, bl
 spec fn is_aligned_slot(start: Int, size: ClassSize, alignment: Int) -> Bool {
   alignment.is_power_of_two()
     and if size % zone_size == 0 {
-      start % zone_size == 0 and start / zone_size % max(alignment >> zone_bits, 1) == 0
+      start % zone_size == 0 and start / zone_size % in_zones(alignment) == 0
     } else {
       size & (alignment - 1) == 0
     }

@@ -127,7 +127,7 @@ proof fn gaps_are_true(tree: FreeZones, node: Int, zone: Int, width: Int) {
 
 // Whether there's a length for just the nodes that are wider than the alignment.
 spec fn LongestRows.covers(self, leaf_count: Int) -> Bool {
-  @alignment.is_power_of_two() and @lengths.size == leaf_count / @alignment <= leaf_count
+  @zone_alignment.is_power_of_two() and @lengths.size == leaf_count / @zone_alignment <= leaf_count
 }
 
 spec fn LongestRows.agrees_with(self, nodes: [Gaps]) -> Bool {
@@ -147,13 +147,20 @@ spec fn LongestRows.length_of(self, nodes: [Gaps], node: Int) -> Int {
 }
 
 spec fn LongestRows.aligned_part(self, length: Int) -> Int {
-  if @alignment > 0 { length - length % @alignment } else { 0 }
+  if @zone_alignment > 0 { length - length % @zone_alignment } else { 0 }
 }
 
 // Whether no aligned row of this many free zones starts in first..end.
-spec fn FreeZones.starts_no_row(self, first: Int, end: Int, count: Int, alignment: Int) -> Bool {
-  alignment > 0
-    and every start in first..end { start % alignment != 0 or not @has_row(start, start + count) }
+spec fn FreeZones.starts_no_row(
+  self,
+  first: Int,
+  end: Int,
+  count: Int,
+  zone_alignment: Int,
+) -> Bool {
+  zone_alignment > 0 and every start in first..end {
+    start % zone_alignment != 0 or not @has_row(start, start + count)
+  }
 }
 
 // A node's number, times its width, is the number of its first leaf.
@@ -176,25 +183,25 @@ proof fn about_a_node(leaf_count: Int, node: Int) {
 proof fn wide_nodes_are_covered(rows: LongestRows, leaf_count: Int, node: Int) {
   require is_doubling(leaf_count), rows.covers(leaf_count), 1 <= node < 2 * leaf_count
 
-  spec (width, alignment) = (width_of(leaf_count, node), rows.alignment)
-  claim (node < rows.lengths.size) == (width > alignment)
-  claim if width > alignment { width / 2 % alignment == 0 }
+  spec (width, zone_alignment) = (width_of(leaf_count, node), rows.zone_alignment)
+  claim (node < rows.lengths.size) == (width > zone_alignment)
+  claim if width > zone_alignment { width / 2 % zone_alignment == 0 }
 
   about_a_node(leaf_count, node)
-  shifting_doubles(alignment.trailing_zeros())
-  quotient_bound(leaf_count, alignment, node + 1)
-  if width > alignment { doublings_are_apart(alignment, width) }
+  shifting_doubles(zone_alignment.trailing_zeros())
+  quotient_bound(leaf_count, zone_alignment, node + 1)
+  if width > zone_alignment { doublings_are_apart(zone_alignment, width) }
 }
 
 // Only an aligned part of the gap that ends at `middle` can be in an aligned row.
 proof fn crossing(tree: FreeZones, rows: LongestRows, gaps: Gaps, zone: Int, middle: Int) {
-  spec (alignment, first) = (rows.alignment, middle - rows.aligned_part(gaps.at_end))
+  spec (zone_alignment, first) = (rows.zone_alignment, middle - rows.aligned_part(gaps.at_end))
 
-  require alignment.is_power_of_two(), zone >= 0, middle % alignment == 0
+  require zone_alignment.is_power_of_two(), zone >= 0, middle % zone_alignment == 0
   require tree.has_gaps(gaps, zone, middle)
 
-  claim zone <= first <= middle and first % alignment == 0 and tree.has_row(first, middle)
-  claim every start in zone..first { start % alignment != 0 or start < middle - gaps.at_end }
+  claim zone <= first <= middle and first % zone_alignment == 0 and tree.has_row(first, middle)
+  claim every start in zone..first { start % zone_alignment != 0 or start < middle - gaps.at_end }
 }
 
 // No aligned row under a node is longer than its length says.
@@ -207,15 +214,15 @@ proof fn longest_is_true(
   count: Int,
 ) {
   require rows.covers(tree.leaf_count), rows.agrees_with(tree.nodes)
-  require spans(tree.leaf_count, node, zone, width), zone >= 0, zone % rows.alignment == 0
+  require spans(tree.leaf_count, node, zone, width), zone >= 0, zone % rows.zone_alignment == 0
   decreases width
   claim rows.length_of(tree.nodes, node) <= width
   claim if rows.length_of(tree.nodes, node) < count {
-    tree.starts_no_row(zone, zone + width - count + 1, count, rows.alignment)
+    tree.starts_no_row(zone, zone + width - count + 1, count, rows.zone_alignment)
   }
 
   wide_nodes_are_covered(rows, tree.leaf_count, node)
-  if width > rows.alignment {
+  if width > rows.zone_alignment {
     middle = zone + width / 2
     halves(tree.leaf_count, node, zone, width)
 
@@ -239,21 +246,21 @@ proof fn descending(
   width: Int,
   count: Int,
 ) {
-  require rows.covers(tree.leaf_count), rows.agrees_with(tree.nodes), width > rows.alignment
-  require spans(tree.leaf_count, node, zone, width), zone >= 0, zone % rows.alignment == 0
+  require rows.covers(tree.leaf_count), rows.agrees_with(tree.nodes), width > rows.zone_alignment
+  require spans(tree.leaf_count, node, zone, width), zone >= 0, zone % rows.zone_alignment == 0
 
   spec (left, right, middle) = (2 * node, 2 * node + 1, zone + width / 2)
   claim spans(tree.leaf_count, left, zone, width / 2)
     and spans(tree.leaf_count, right, middle, width / 2)
-  claim rows.is_joined(tree.nodes, node) and middle % rows.alignment == 0
+  claim rows.is_joined(tree.nodes, node) and middle % rows.zone_alignment == 0
   claim if rows.length_of(tree.nodes, left) < count <= rows.length_of(tree.nodes, node) {
     first = middle - rows.aligned_part(tree.nodes[left].at_end)
     if first + count <= middle + tree.nodes[right].at_start {
-      first % rows.alignment == 0
+      first % rows.zone_alignment == 0
         and tree.has_row(first, first + count)
-        and tree.starts_no_row(zone, first, count, rows.alignment)
+        and tree.starts_no_row(zone, first, count, rows.zone_alignment)
     } else {
-      tree.starts_no_row(zone, middle, count, rows.alignment)
+      tree.starts_no_row(zone, middle, count, rows.zone_alignment)
     }
   }
 

@@ -162,7 +162,7 @@ proof fn a_new_run_is_laid_out(
 }
 
 proof fn a_zone_is_aligned(zone: Int, alignment: Int) {
-  require alignment.is_power_of_two(), zone >= 0, zone % max(alignment >> zone_bits, 1) == 0
+  require alignment.is_power_of_two(), zone >= 0, zone % in_zones(alignment) == 0
   claim zone * zone_size % alignment == 0
 
   prove alignment == 1 << (alignment.bit_width() - 1) by bits

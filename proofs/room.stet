@@ -22,10 +22,12 @@ spec fn Arena.has_busy_runs_of(self, before: Arena) -> Bool {
   }
 }
 
-// Both the count and the alignment are in zones.
-spec fn Arena.has_idle_row(self, count: Int, alignment: Int) -> Bool {
-  alignment > 0 and any first: Size {
-    first % alignment == 0 and every zone in first..first + count { @is_idle(zone) }
+// A row has this alignment in bytes if the number of its first zone is a multiple of the result.
+spec fn in_zones(alignment: Int) -> Int { max(alignment >> zone_bits, 1) }
+
+spec fn Arena.has_idle_row(self, count: Int, zone_alignment: Int) -> Bool {
+  zone_alignment > 0 and any first: Size {
+    first % zone_alignment == 0 and every zone in first..first + count { @is_idle(zone) }
   }
 }
 
@@ -40,7 +42,7 @@ spec fn Arena.has_free_slot(self, size: Int) -> Bool {
 // The class has a free slot, or a row of idle zones would hold one at this alignment.
 spec fn Arena.has_room(self, size: Int, alignment: Int) -> Bool {
   opaque
-  @has_free_slot(size) or @has_idle_row(size.ceil_div(zone_size), max(alignment >> zone_bits, 1))
+  @has_free_slot(size) or @has_idle_row(size.ceil_div(zone_size), in_zones(alignment))
 }
 
 proof fn every_zone_has_a_small_alignment(arena: Arena, size: Int, alignment: Int) {
@@ -104,7 +106,7 @@ spec fn Arena.is_idle_without(self, start: Int, zone: Int) -> Bool {
 
 spec fn Arena.has_row_without(self, start: Int, size: Int, alignment: Int) -> Bool {
   any first: Size {
-    first % max(alignment >> zone_bits, 1) == 0
+    first % in_zones(alignment) == 0
       and every zone in first..first + size.ceil_div(zone_size) { @is_idle_without(start, zone) }
   }
 }
@@ -118,7 +120,7 @@ spec fn Arena.has_room_without(self, start: Int, size: Int, alignment: Int) -> B
 
 // Giving up empty runs doesn't change which rows there are.
 proof fn the_same_rows(now: Arena, before: Arena, start: Int, size: Int, alignment: Int) {
-  spec (count, step) = (size.ceil_div(zone_size), max(alignment >> zone_bits, 1))
+  spec (count, zone_alignment) = (size.ceil_div(zone_size), in_zones(alignment))
 
   require now.has_busy_runs_of(before), before.live_count_at(start / zone_size) > 0
 
@@ -126,14 +128,14 @@ proof fn the_same_rows(now: Arena, before: Arena, start: Int, size: Int, alignme
     now.has_row_without(start, size, alignment)
   }
 
-  claim if now.has_idle_row(count, step) { before.has_idle_row(count, step) }
+  claim if now.has_idle_row(count, zone_alignment) { before.has_idle_row(count, zone_alignment) }
 }
 
-proof fn an_idle_row(arena: Arena, first: Size, count: Int, alignment: Int) {
-  require alignment > 0,
-    first % alignment == 0,
+proof fn an_idle_row(arena: Arena, first: Size, count: Int, zone_alignment: Int) {
+  require zone_alignment > 0,
+    first % zone_alignment == 0,
     every zone in first..first + count { arena.is_idle(zone) }
-  claim arena.has_idle_row(count, alignment)
+  claim arena.has_idle_row(count, zone_alignment)
 }
 
 proof fn a_run_holds_a_slot(arena: Arena, run: Int) {

@@ -41,15 +41,15 @@ fn PlainAllocator.open(edit self, take run: PlainRun) -> Int? {
   @runs[0].free_slots.pop()
 }
 
-fn PlainAllocator.new_run(edit self, size: Int, alignment: Int) -> PlainRun? {
+fn PlainAllocator.new_run(edit self, size: Int, zone_alignment: Int) -> PlainRun? {
   var usual = 1
   while usual * zone % size > usual * zone / 16 { usual += 1 }
 
   for zone_count in reverse size.ceil_div(zone)..=usual {
-    has_good_zone = @first_row(1, alignment) is some(free) and not @is_far_and_alone(free)
+    has_good_zone = @first_row(1, zone_alignment) is some(free) and not @is_far_and_alone(free)
     if zone_count > 1 or not has_good_zone { @release_spares() }
 
-    first = @first_row(zone_count, alignment) else continue
+    first = @first_row(zone_count, zone_alignment) else continue
     return @cut_run(first, zone_count, size)
   }
 
@@ -112,20 +112,22 @@ fn PlainAllocator.release_spares(edit self) {
   while @runs.find_where(run => run.is_empty()) is some(spare) { @release(spare) }
 }
 
-fn PlainAllocator.first_row(self, count: Int, alignment: Int) -> Int? {
+fn PlainAllocator.first_row(self, count: Int, zone_alignment: Int) -> Int? {
   for first in 0..=@is_free.size - count {
-    if first % alignment == 0 and not @is_free[first..first + count].has(false) { return first }
+    if first % zone_alignment == 0 and not @is_free[first..first + count].has(false) {
+      return first
+    }
   }
 
   none
 }
 
-fn PlainAllocator.row_with_margins(self, count: Int, alignment: Int) -> Int? {
+fn PlainAllocator.row_with_margins(self, count: Int, zone_alignment: Int) -> Int? {
   for halvings in 0..count.bit_width() {
     extra = count >> halvings
-    first = @first_row(count + extra, alignment) else continue
+    first = @first_row(count + extra, zone_alignment) else continue
     buffer = @runs.first_where(run => run.first + run.zone_count == first and run.size >= 4 * zone)
-    return first + min(extra / 2, buffer?.zone_count else 0) / alignment * alignment
+    return first + min(extra / 2, buffer?.zone_count else 0) / zone_alignment * zone_alignment
   }
 
   none
