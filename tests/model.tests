@@ -5,7 +5,7 @@ import codec
 import lowfat { Block, Refusal, Region }
 import random
 import ../plain
-import ./helpers { zone }
+import ./helpers { pattern, zone }
 
 data PlainBlock { start: Int, class_size: Int, bytes: List<u8> }
 type PlainHeap { blocks: List<PlainBlock> = [] }
@@ -70,10 +70,8 @@ fn PlainHeap.read_string(self, at: Int) -> List<u8> fails Refusal {
   text
 }
 
+// The plain heap can answer each of these by itself.
 type Operation =
-  | allocate
-  | resize
-  | cut_bytes
   | free
   | step
   | read_bytes
@@ -85,22 +83,28 @@ type Operation =
   | append_string
   | compare_strings
 
-data Call { operation: Operation, at: Int, other: Int, count: Int, byte: u8 }
+// The heaps place a block together, and answer any other operation separately.
+type Turn = allocate | resize | cut_bytes | answer(Operation)
 
-fn Call.bytes(self) -> List<u8> { List.filled(@count.abs(), @byte) }
+const placing_turns: List<Turn> = [:allocate, :resize, :cut_bytes]
+const turns: List<Turn> = placing_turns + Operation.all.map(operation => Turn.answer(operation))
+
+data Arguments { at: Int, other: Int, count: Int, byte: u8 }
+
+fn Arguments.bytes(self) -> List<u8> { List.filled(@count.abs(), @byte) }
 
 // These two make a call, and describe its answer.
-fn real_answer(edit region: Region, call: Call) -> Text fails Refusal {
-  Call { at, other, count, byte, .. } = call
-  match call.operation {
-    :allocate | :resize | :cut_bytes => panic("the heaps place blocks together")
+fn real_answer(edit region: Region, operation: Operation, arguments: Arguments) -> Text
+    fails Refusal {
+  Arguments { at, other, count, byte } = arguments
+  match operation {
     :free => region.free(at)
     :step => return "{region.step(at, count)}"
     :read_bytes => return codec.hex(region.read_bytes(at, count))
-    :write_bytes => region.write_bytes(at, call.bytes())
+    :write_bytes => region.write_bytes(at, arguments.bytes())
     :copy_bytes => region.copy_bytes(at, other, count)
     :fill_bytes => region.fill_bytes(at, byte, count)
-    :write_string => region.write_string(at, call.bytes())
+    :write_string => region.write_string(at, arguments.bytes())
     :copy_string => region.copy_string(at, other)
     :append_string => region.append_string(at, other)
     :compare_strings => return "{region.compare_strings(at, other)}"
@@ -109,14 +113,14 @@ fn real_answer(edit region: Region, call: Call) -> Text fails Refusal {
   "done"
 }
 
-fn plain_answer(edit heap: PlainHeap, call: Call) -> Text fails Refusal {
-  Call { at, other, count, byte, .. } = call
-  match call.operation {
-    :allocate | :resize | :cut_bytes => panic("the heaps place blocks together")
+fn plain_answer(edit heap: PlainHeap, operation: Operation, arguments: Arguments) -> Text
+    fails Refusal {
+  Arguments { at, other, count, byte } = arguments
+  match operation {
     :free => heap.free(at)
     :step => return "{heap.step(at, count)}"
     :read_bytes => return codec.hex(heap.read_bytes(at, count))
-    :write_bytes => heap.write_bytes(at, call.bytes())
+    :write_bytes => heap.write_bytes(at, arguments.bytes())
     :copy_bytes => {
       _ = heap.read_bytes(at, count)
       heap.write_bytes(at, heap.read_bytes(other, count))
@@ -124,8 +128,8 @@ fn plain_answer(edit heap: PlainHeap, call: Call) -> Text fails Refusal {
     :fill_bytes => heap.write_bytes(at, heap.read_bytes(at, count).map(_ => byte))
     :write_string => {
       _ = heap.read_bytes(at, count.abs() + 1)
-      if call.bytes().has(0) { fail :zero_in_text(0) }
-      heap.write_bytes(at, call.bytes() + [0])
+      if arguments.bytes().has(0) { fail :zero_in_text(0) }
+      heap.write_bytes(at, arguments.bytes() + [0])
     }
     :copy_string => heap.write_bytes(at, heap.read_string(other) + [0])
     :append_string => {
@@ -159,7 +163,7 @@ fn any_place(edit rng: random.Rng, heap: PlainHeap) -> (Int, Int) {
   (block.start + position, max(block.bytes.size - position, 0))
 }
 
-fn any_call(edit rng: random.Rng, heap: PlainHeap, operation: Operation) -> Call {
+fn any_arguments(edit rng: random.Rng, heap: PlainHeap) -> Arguments {
   (at, room) = any_place(edit rng, heap)
   (other, other_room) = any_place(edit rng, heap)
   count = match rng.below(4) {
@@ -169,7 +173,13 @@ fn any_call(edit rng: random.Rng, heap: PlainHeap, operation: Operation) -> Call
     else => rng.below(min(room, other_room) + 1)
   }
 
-  Call { operation, at, other, count, byte: u8(rng.below(4) * 85) }
+  Arguments { at, other, count, byte: u8(rng.below(4) * 85) }
+}
+
+// Returns a length and an alignment.
+fn any_request(edit rng: random.Rng, usual_lengths: [Int]) -> (Int, Int) {
+  length = usual_lengths.get(rng.below(5)) else rng.below(1 << rng.below(19))
+  (length, if rng.below(6) == 0 { 1 << rng.below(19) } else { 1 })
 }
 
 fn allocate_in_both(edit region: Region, edit heap: PlainHeap, length: Int, alignment: Int) {
@@ -240,32 +250,36 @@ fn compare_heaps(seed: u64, call_count: Int) {
 
   for number in 1..=call_count {
     is_growing = number % 400 < 250
-    operation = match rng.below(3) {
-      0 => if is_growing { Operation.allocate } else { Operation.free }
-      else => Operation.all[rng.below(Operation.all.size)]
+    turn = match rng.below(3) {
+      0 => if is_growing { Turn.allocate } else { Turn.answer(:free) }
+      else => turns[rng.below(turns.size)]
     }
 
-    if operation is :allocate | :resize {
-      length = usual_lengths.get(rng.below(5)) else rng.below(1 << rng.below(19))
-      alignment = if rng.below(6) == 0 { 1 << rng.below(19) } else { 1 }
-      if operation == :allocate {
+    match turn {
+      :allocate => {
+        (length, alignment) = any_request(edit rng, usual_lengths)
         allocate_in_both(edit region, edit heap, length, alignment)
-      } else {
+      }
+      :resize => {
+        (length, alignment) = any_request(edit rng, usual_lengths)
         (at, room) = any_place(edit rng, heap)
         new_length = if rng.below(2) == 0 { length } else { room - 8 + rng.below(16) }
         resize_in_both(edit region, edit heap, at, new_length, alignment)
         expect region.bounds(at) == heap.bounds(at)
       }
-    } else if operation == :cut_bytes {
-      call = any_call(edit rng, heap, operation)
-      alignment = if rng.below(4) == 0 { (1 << rng.below(19)) - rng.below(2) } else { 1 }
-      cut_in_both(edit region, edit heap, call.at, call.count, alignment)
-      expect region.bounds(call.at) == heap.bounds(call.at)
-    } else {
-      call = any_call(edit rng, heap, operation)
-      answer = real_answer(edit region, call) catch refusal { "{refusal}" }
-      expect answer == (plain_answer(edit heap, call) catch refusal { "{refusal}" })
-      expect region.bounds(call.at) == heap.bounds(call.at)
+      :cut_bytes => {
+        Arguments { at, count, .. } = any_arguments(edit rng, heap)
+        alignment = if rng.below(4) == 0 { (1 << rng.below(19)) - rng.below(2) } else { 1 }
+        cut_in_both(edit region, edit heap, at, count, alignment)
+        expect region.bounds(at) == heap.bounds(at)
+      }
+      :answer(operation) => {
+        arguments = any_arguments(edit rng, heap)
+        answer = real_answer(edit region, operation, arguments) catch refusal { "{refusal}" }
+        expected = plain_answer(edit heap, operation, arguments) catch refusal { "{refusal}" }
+        expect answer == expected
+        expect region.bounds(arguments.at) == heap.bounds(arguments.at)
+      }
     }
 
     if number % 50 == 0 { expect_same_blocks(region, heap) }
@@ -280,7 +294,7 @@ test "short histories agree with a plain heap" (seed: u64) { compare_heaps(seed,
 
 test "long histories agree with a plain heap" { compare_heaps(u64(each(0..6)), 4000) }
 
-const noise: List<u8> = List.filled_by(9 * zone, i => u8(1 + i % 251))
+const long_pattern: List<u8> = pattern(9 * zone)
 
 // With few blocks in few zones, a resize or a cut often needs its block's own memory, or is
 // refused.
@@ -296,7 +310,7 @@ fn compare_crowded_heaps(seed: u64, cuts: Bool) {
     }
 
     block = heap.blocks[rng.below(heap.blocks.size)]
-    bytes = noise[rng.below(100)..][..block.bytes.size]
+    bytes = long_pattern[rng.below(100)..][..block.bytes.size]
     start = block.start
     region.write_bytes(start, bytes)
     heap.write_bytes(start, bytes)
