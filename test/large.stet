@@ -48,41 +48,41 @@ fn try_high_offsets() {
   check(region.read_string(high + 299_996) == "far", "the copied string")
 }
 
-fn try_a_growing_buffer() {
-  var region = Region.new(1 << 30)
-  var start = region.allocate(0)
-  for length in 4096..=256 << 20 by 4096 {
-    resized = region.resize(start, length)
-    check(resized == start or length <= 128 << 10, "a long buffer's start")
-    start = resized
-    region.write_bytes(start + length - 1, [1])
-  }
+const page_size = 4096
 
-  page = List.filled(4095, u8(0)) + [1]
-  for at in start..start + (256 << 20) by 4096 {
-    check(region.read_bytes(at, 4096) == page, "the grown buffer's bytes")
-  }
-}
-
-fn try_buffers_side_by_side(count: Int, size: Int) {
-  var region = Region.new(1 << 30), moved_size = 0
+// Grows buffers in turn, a page at a time, and checks their bounds and bytes. For each resize that
+// moved a buffer, it returns the length that was moved.
+fn grow_buffers(count: Int, size: Int) -> List<Int> {
+  var region = Region.new(1 << 30), moved_lengths = List<Int>()
   var starts = List.filled_by(count, _ => region.allocate(0))
-  for length in 4096..=size by 4096 {
+  for length in page_size..=size by page_size {
     for edit start in starts {
       resized = region.resize(start, length)
-      if resized != start { moved_size += length - 4096 }
+      if resized != start { moved_lengths.push(length - page_size) }
       start = resized
       region.write_bytes(start + length - 1, [1])
     }
   }
 
-  check(moved_size <= 4 << 30, "{count} buffers moved {moved_size} bytes")
-  bytes = (List.filled(4095, u8(0)) + [1]).repeat(size / 4096)
+  page = List.filled(page_size - 1, u8(0)) + [1]
   for start in starts {
     block = Block { start, length: size, class_size: size }
     check(region.bounds(start) == block, "a buffer's bounds")
-    check(region.read_bytes(start, size) == bytes, "a buffer's bytes")
+    for at in start..start + size by page_size {
+      check(region.read_bytes(at, page_size) == page, "a buffer's bytes")
+    }
   }
+
+  moved_lengths
+}
+
+fn try_a_growing_buffer() {
+  check(grow_buffers(1, 256 << 20).all(length => length < 128 << 10), "a long buffer's start")
+}
+
+fn try_buffers_side_by_side(count: Int, size: Int) {
+  moved_size = grow_buffers(count, size).sum()
+  check(moved_size <= 4 << 30, "{count} buffers moved {moved_size} bytes")
 }
 
 // Unlike the clock, this doesn't count the time that other programs take.
