@@ -60,7 +60,7 @@ fn plain_first_row(is_free: [Bool], count: Int, zone_alignment: Int) -> Int? {
   none
 }
 
-test "it finds the same rows as a search of every zone" (size: u8, steps: List<Step>) {
+test "the tree finds the same rows as a search of every zone" (size: u8, steps: List<Step>) {
   var zones = FreeZones.new(0, size), is_free = List.filled(size, true), rows = List<(Int, Int)>()
   for step in steps {
     match step {

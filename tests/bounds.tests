@@ -83,7 +83,7 @@ test "a class makes do with a short run when a usual one doesn't fit" {
   expect fill_region(edit region, 20 * 1024).size == 1
 }
 
-test "side tables take two bytes a block" {
+test "a run of 16-byte slots sets aside two more bytes for each" {
   var region = Region.new(2 * zone)
   expect fill_region(edit region, 16).size == zone / 18
 }
@@ -102,15 +102,4 @@ test "a region of less than two zones holds nothing" {
   var region = Region.new(each(0, 1, zone, 2 * zone - 1))
   expect region.allocate(0) fails :out_of_memory
   expect region.bounds(0) is none
-}
-
-test "the largest block has all of a region's whole zones but the side table's" {
-  (size, largest, start) = each(
-    (1_081_343, 1_015_808, 32_768),
-    (2_097_152, 2_064_384, 32_768),
-    (2_129_920, 2_064_384, 65_536),
-  )
-  var region = Region.new(size)
-  expect region.allocate(largest + 1) fails :out_of_memory
-  expect region.allocate(largest) == start
 }

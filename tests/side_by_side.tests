@@ -72,6 +72,6 @@ test "any buffers that grow to half of a region move at most eight times their t
   grow_to_half(count, zone_count, page, 1)
 }
 
-test "so do buffers that grow by other amounts, or with an alignment" {
+test "buffers that grow by any amount, aligned or not, move at most eight times their total" {
   grow_to_half(each(2, 3, 7, 20), 1200, each(500, zone, 100_000), each(1, 2 * zone))
 }
