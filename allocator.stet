@@ -162,6 +162,7 @@ inline fn Allocator.free(edit self, edit arena: Arena, start: Length) {
   if classes.is_whole_zones(slot_size) { return @release_run(edit arena, run) }
 
   class = classes.number_of(slot_size)
+  prove arena.class_of(run) == class  // Without this, closing the run is slow to prove.
   if was_full { @open_runs.add(class, run) }
   if arena.runs[run].live_count == 0 { @close_run(edit arena, class, run) }
 }

@@ -21,10 +21,10 @@ part proofs/refit
 part proofs/room
 part proofs/run
 
+import ./byte_ranges
 import ./classes { ClassSize, Length, SharedSize, zone_bits, zone_size }
 import ./free_zones { FreeZones }
 import ./open_runs { OpenRuns, no_run, unlisted }
-import ./byte_ranges
 
 pub type Region { arena: Arena, allocator: Allocator }
   claim @allocator.is_in_step(@arena)
