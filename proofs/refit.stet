@@ -203,7 +203,6 @@ proof fn moving_an_end(now: Arena, before: Arena, was: Block, block: Block) {
   a_run_has_just_its_zones(before, run)
 
   chains_are_kept(now.packed, now.memory, before.memory)
-  prove now.is_placed(run)
   recutting_a_run(now, before, run)
 
   // The run has just one block, both before and after.
