@@ -65,7 +65,7 @@ fn Allocator.take_whole_zones(
   }
 
   claim if succeeds {
-    result % zone_size == 0 and result / zone_size % zone_alignment_of(alignment) == 0
+    result % zone_size == 0 and result / zone_size % in_zones(alignment) == 0
   }
 
   claim if fails { fails :out_of_memory and arena.has_busy_runs_of(old arena) }
