@@ -65,8 +65,7 @@ pub fn Region.cut_bytes(edit self, at: Int, count: Int, alignment: Int = 1) -> S
   proof about_a_block(@arena, at, block)
   length = block.length - count
   @check_request(length, alignment)
-  kept = Kept { head: at - block.start, tail: block.end() - at - count }
-  @refit(block, kept, length, alignment)
+  @refit(block, length, alignment, tail: block.end() - at - count)
 }
 
 // A cut that names bytes of a block is only refused if freeing the block and then allocating its

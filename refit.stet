@@ -5,20 +5,24 @@ part of lowfat
 
 // The bytes that a block keeps: its first `head`, and right after those, its last `tail`. Together
 // they're as many as fit both of its lengths.
-type Kept { head: Int, tail: Int }
-  // Fields of type Length would be tested in every resize.
-  claim 0 <= @head <= classes.max_size and 0 <= @tail <= classes.max_size
+data Kept { head: Length, tail: Length }
 
-// Gives a block a new length, in the smallest class that holds it, and returns its start. It then
-// begins with the kept bytes, and any after those aren't cleared.
-inline fn Region.refit(edit self, block: Block, kept: Kept, length: Length, alignment: Int) -> Size
+// Gives a block a new length, in the smallest class that holds it, and returns its start. It keeps
+// as many bytes as fit, and `tail` of them come from its end. Any that it gains aren't cleared.
+inline fn Region.refit(edit self, block: Block, length: Length, alignment: Int, tail: Int) -> Size
     fails Refusal {
   spec class_size = classes.class_for(length, alignment)
+  spec head = min(block.length, length) - tail
   proved require @arena.has_block(block), alignment.is_power_of_two()
-  proved require kept.head + kept.tail == min(block.length, length)
+  proved require block.length >= 0, tail == 0 or 0 < tail <= length <= block.length
   claim never panics
   claim if succeeds {
-    @arena.has_refitted(old @arena, block, Block { start: result, length, class_size }, kept)
+    @arena.has_refitted(
+      old @arena,
+      block,
+      Block { start: result, length, class_size },
+      Kept { head, tail },
+    )
   } else {
     fails :out_of_memory
       and @arena.has_blocks_of(old @arena)
@@ -36,27 +40,23 @@ inline fn Region.refit(edit self, block: Block, kept: Kept, length: Length, alig
 
   is_aligned = block.start & (alignment - 1) == 0
   start = if is_aligned and @allocator.resize_in_place(edit @arena, block, size, length) {
-    if kept.tail > 0 {
+    if tail > 0 {
       // The last bytes are past the block's end by now, but shrinking in place has left them alone.
       spec resized = @arena
       proof about_a_block(@arena, block.start, Block { start: block.start, length, class_size })
-      byte_ranges.move(
-        edit @arena.memory,
-        block.start + kept.head,
-        block.end() - kept.tail,
-        kept.tail,
-      )
-      proof writing_in_a_block(@allocator, @arena, resized, block.start + kept.head, kept.tail)
+      byte_ranges.move(edit @arena.memory, block.start + length - tail, block.end() - tail, tail)
+      proof writing_in_a_block(@allocator, @arena, resized, block.start + head, tail)
     }
 
     block.start
   } else {
     proof the_same_rows(@arena, old @arena, block.start, size, alignment)
+    kept = Kept { head: min(block.length, length) - tail, tail }
     @allocator.move_block(edit @arena, block, kept, size, length, alignment)
   }
 
   spec refitted = Block { start, length, class_size }
-  prove @arena.has_refitted(old @arena, block, refitted, kept)
+  prove @arena.has_refitted(old @arena, block, refitted, Kept { head, tail })
   proof about_a_block(@arena, start, refitted)
   proof a_start_is_aligned(@arena, refitted)
   proof if is_aligned_slot(start, size, alignment) {

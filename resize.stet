@@ -71,8 +71,7 @@ pub fn Region.resize(edit self, start: Int, length: Int, alignment: Int = 1) -> 
 
   block = @block_starting_at(start)
   @check_request(length, alignment)
-  kept = Kept { head: min(block.length, length), tail: 0 }
-  new_start = @refit(block, kept, length, alignment)
+  new_start = @refit(block, length, alignment, tail: 0)
 
   spec placed = @arena
   spec resized = Block {
@@ -82,12 +81,13 @@ pub fn Region.resize(edit self, start: Int, length: Int, alignment: Int = 1) -> 
   }
 
   proof about_a_block(@arena, new_start, resized)
-  byte_ranges.fill(edit @arena.memory[new_start + kept.head..new_start + length], 0)
-  proof if kept.head < length {
-    writing_in_a_block(@allocator, @arena, placed, new_start + kept.head, length - kept.head)
+  head = min(block.length, length)
+  byte_ranges.fill(edit @arena.memory[new_start + head..new_start + length], 0)
+  proof if head < length {
+    writing_in_a_block(@allocator, @arena, placed, new_start + head, length - head)
   }
 
-  prove @arena.has_refitted(old @arena, block, resized, kept)
+  prove @arena.has_refitted(old @arena, block, resized, Kept { head, tail: 0 })
   new_start
 }
 
