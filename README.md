@@ -94,6 +94,8 @@ An offset is only a number, so two mistakes can't be caught:
 - **An offset into a freed block** is refused only until that memory is allocated again.
 
 ### Room in a region
+The first 64th of a region, rounded up to a zone, is its *side table*, which records the blocks' lengths. Blocks can have all of the rest.
+
 One live block holds on to its whole *run*, which is the row of 32 KiB zones that its slot was cut from, and only blocks of its class can use the rest.
 
 | A block of | Can hold on to |
@@ -125,7 +127,7 @@ A region takes memory from the system as it's used, however many regions there a
 |-|-:|-:|-:|-:|-:|
 | 1,000 of them take | 68 MiB | 110 MiB | 335 MiB | 160 MiB | 545 MiB |
 
-A region of under 32 MiB starts with a 64th of its size and one zone, and grows by at least a quarter at a time, which may copy it. A larger one takes only the pages that are written. Once a region has used an eighth of its size and 2 MiB more, one call copies that part into huge pages, and all of that part then takes memory. If alignments of 32 KiB or more skip much of a region before its blocks have reached past its middle, it keeps to small pages or is copied back to them once. Offsets never change.
+A region of under 32 MiB starts with its side table and one zone, and grows by at least a quarter at a time, which may copy it. A larger one takes only the pages that are written. Once a region has used an eighth of its size and 2 MiB more, one call copies that part into huge pages, and all of that part then takes memory. If alignments of 32 KiB or more skip much of a region before its blocks have reached past its middle, it keeps to small pages or is copied back to them once. Offsets never change.
 
 - **A region that has just moved to huge pages can take over twice what's in use.** 500 regions of 16 MiB, with 4 MiB of blocks in each, took 4,350 MiB.
 - **Zones that an alignment skips can take memory,** even before half of the region has live blocks. With 400 MiB live in 1 GiB, two large alignments took 353 MiB more.
@@ -182,7 +184,7 @@ The tests fill regions with each class up to 192 KiB, and compare random histori
 ## How it works
 A zone in use has slots of one class. A lookup shifts the offset to index a table of zones, and multiplies by that zone's reciprocal to get the slot's number. It then reads the slot's entry in a side table inside the region. That's one byte in a class under 256 bytes, and otherwise two, however long the block is, since it holds only what the slot has to spare. The slot's size comes from the first zone of its run, so a resize needn't rewrite the others.
 
-The first 64th of the region, rounded up to a zone, is the side table. Entries are packed together there, so that they stay in the cache. If that part fills up, each zone has a place of its own for them, which for a class under 128 bytes is two bytes a slot after its last slot. The table of zones and the allocator's records are outside the region, and add under half a percent to it. A free slot holds the number of the next one.
+Entries are packed together in the side table, so that they stay in the cache. If that part fills up, each zone has a place of its own for them, which for a class under 128 bytes is two bytes a slot after its last slot. The table of zones and the allocator's records are outside the region, and add under half a percent to it. A free slot holds the number of the next one.
 
 A class keeps one empty run, so that a block can come and go cheaply. Those runs are given up when their room is needed, or if they would put a lone small block past the first quarter of a region of 1 MiB or more.
 
